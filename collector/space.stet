@@ -1,4 +1,8 @@
-// The simulated heap: a table of cells, each of which holds one object or is free.
+// The simulated heap: a table of cells, each of which holds one object or is free. This module
+// knows how to mark it in slices, and leaves it to its caller to say when, and who pays.
+//
+// Marking has one unit of work for each object, and one for each of its slots. There's no sweep:
+// when marking ends, the marks become the set of cells in use, and any other cell can be reused.
 
 import ./cell_set { CellSet }
 
@@ -8,8 +12,13 @@ const slot_bytes = 8
 // What an empty slot holds. No cell has this number.
 const no_cell: u32 = 0xffff_ffff
 
+const roots_cell: u32 = 0
+
 // An object with up to this many slots has them in its cell, which saves a cache miss.
 const inline_slots = 6
+
+// How far ahead in the queue marking asks for cells to be loaded.
+const prefetch_distance = 16
 
 // A cell stores its counts in 32 bits.
 pub type Count = Int where 0 <= it <= 0xffff_ffff
@@ -35,26 +44,48 @@ pub Problem is Shown {
 type Slots = few([u32; inline_slots]) | many(List<u32>)
 type Cell { serial: Int, slot_count: u32, payload: u32, slots: Slots }
 
+// The simulated size of some objects, and the work that it takes to mark them.
+pub data Totals { bytes: Int = 0, work: Int = 0 }
+
+// How far marking has got.
+type Trace {
+  marks: CellSet,
+  // The objects that have been marked, in order, apart from those allocated during the cycle.
+  queue: List<u32> = [],
+  // Scanning goes on from this slot of this item of the queue.
+  next_item: Size = 0,
+  next_slot: Size = 0,
+  // The objects that have been scanned, or were allocated during the cycle.
+  kept: Totals = Totals {},
+}
+
 pub type Space {
   cells: List<Cell>,
   in_use: CellSet,
   next_serial: Int = 0,
-  // The simulated size of all the objects in use.
-  pub readonly bytes: Int = 0,
+  trace: Trace,
+  pub readonly is_marking: Bool = false,
+  // All the objects in use, whether or not they're reachable.
+  pub readonly used: Totals = Totals {},
 }
 
 pub fn object_bytes(slots: Count, payload: Count) -> Int {
   header_bytes + slots * slot_bytes + payload
 }
 
+fn Totals.add_object(edit self, slots: Count, payload: Count) {
+  @bytes += object_bytes(slots, payload)
+  @work += 1 + slots
+}
+
 // The space starts with one object, whose slots are the roots.
 pub fn Space.new(root_slots: Count) -> Space {
-  var space = Space { cells: [], in_use: CellSet.new() }
+  var space = Space { cells: [], in_use: CellSet.new(), trace: Trace { marks: CellSet.new() } }
   _ = space.allocate(root_slots, 0) catch _ { panic("an empty space has room") }
   space
 }
 
-pub fn Space.roots(self) -> Ref { @ref_to(0) }
+pub fn Space.roots(self) -> Ref { @ref_to(roots_cell) }
 
 pub fn Space.allocate(edit self, slots: Count, payload: Count) -> Ref fails Problem {
   lowest_free = @in_use.first_absent()
@@ -73,11 +104,19 @@ pub fn Space.allocate(edit self, slots: Count, payload: Count) -> Ref fails Prob
   } else {
     @cells.push(object)
     @in_use.make_room(cell)
+    @trace.marks.make_room(cell)
   }
 
   _ = @in_use.add(cell)
   @next_serial += 1
-  @bytes += object_bytes(slots, payload)
+  @used.add_object(slots, payload)
+
+  // A new object survives without being scanned, since `set` marks whatever is stored in it.
+  if @is_marking {
+    _ = @trace.marks.add(cell)
+    @trace.kept.add_object(slots, payload)
+  }
+
   @ref_to(cell)
 }
 
@@ -107,7 +146,81 @@ pub fn Space.set(edit self, object: Ref, slot: Int, value: Ref?) fails Problem {
   if not 0 <= slot < @slot_count(object) { fail :no_such_slot }
   if value is some(target) and not @has(target) { fail :freed }
 
-  @cells[object.cell].targets()[slot] = value?.cell else no_cell
+  stored = value?.cell else no_cell
+  overwritten = replace(edit @cells[object.cell].targets()[slot], stored)
+  if @is_marking {
+    // This keeps the snapshot, as the slot may have been marking's only way to the old object.
+    @trace.shade(overwritten)
+
+    // The snapshot alone would miss an object that only the caller's own variables led to when the
+    // cycle started. Freeing it would leave this slot dangling.
+    @trace.shade(stored)
+  }
+}
+
+pub fn Space.start_marking(edit self) {
+  require not @is_marking
+
+  @is_marking = true
+  @trace.restart()
+  @trace.shade(roots_cell)
+}
+
+// Marks for at most `budget` units, and returns how many it used. If that completes the marking, it
+// also frees every object that wasn't marked.
+pub fn Space.mark(edit self, budget: Size) -> Size {
+  require @is_marking
+  claim result <= budget
+  claim if @is_marking { result == budget }
+
+  work = @trace.scan(@cells, budget)
+  if @trace.is_complete() {
+    swap(edit @in_use, edit @trace.marks)
+    @used = @trace.kept
+    @is_marking = false
+  }
+
+  work
+}
+
+fn Trace.restart(edit self) {
+  @marks.clear()
+  @queue.clear()
+  @next_item = 0
+  @next_slot = 0
+  @kept = Totals {}
+}
+
+// Marks an object, and queues it to be scanned, unless it's marked already.
+inline fn Trace.shade(edit self, cell: u32) {
+  if cell != no_cell and @marks.add(cell) { @queue.push(cell) }
+}
+
+fn Trace.is_complete(self) -> Bool { @next_item >= @queue.size }
+
+fn Trace.scan(edit self, cells: [Cell], budget: Size) -> Size {
+  claim result <= budget
+  claim result == budget or @is_complete()
+
+  var left = budget
+  while left > 0 and not @is_complete() {
+    if @queue.get(@next_item + prefetch_distance) is some(soon) { cells.prefetch(soon) }
+
+    object = cells[@queue[@next_item]]
+    batch = object.targets()[@next_slot..].first_items(left)
+    for target in batch { @shade(target) }
+    @next_slot += batch.size
+    left -= batch.size
+    if left == 0 { break }
+
+    // An object's own unit comes after its slots.
+    left -= 1
+    @kept.add_object(object.slot_count, object.payload)
+    @next_item += 1
+    @next_slot = 0
+  }
+
+  budget - left
 }
 
 fn Space.ref_to(self, cell: u32) -> Ref { Ref { cell, serial: @cells[cell].serial } }
