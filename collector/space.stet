@@ -17,6 +17,10 @@ const roots_cell: u32 = 0
 // An object with up to this many slots has them in its cell, which saves a cache miss.
 const inline_slots = 6
 
+// At this rate, the arrays that are allocated during one pass over the table take less real memory
+// than the table does.
+const slots_per_tidied_cell = 8
+
 // How far ahead in the queue marking asks for cells to be loaded.
 const prefetch_distance = 16
 
@@ -63,6 +67,7 @@ pub type Space {
   cells: List<Cell>,
   in_use: CellSet,
   next_serial: Int = 0,
+  next_to_tidy: Size = 0,
   trace: Trace,
   pub readonly is_marking: Bool = false,
   // All the objects in use, whether or not they're reachable.
@@ -91,6 +96,8 @@ pub fn Space.allocate(edit self, slots: Count, payload: Count) -> Ref fails Prob
   lowest_free = @in_use.first_absent()
   if lowest_free == no_cell { fail :full }
 
+  if slots > inline_slots { @release_dead_arrays(slots.ceil_div(slots_per_tidied_cell)) }
+
   cell = u32(lowest_free)
   object = Cell {
     serial: @next_serial,
@@ -118,6 +125,18 @@ pub fn Space.allocate(edit self, slots: Count, payload: Count) -> Ref fails Prob
   }
 
   @ref_to(cell)
+}
+
+// With no sweep, a freed array would keep its real memory until its cell was reused, which might be
+// never. So allocating an array looks through the next few cells, in proportion to its own size.
+fn Space.release_dead_arrays(edit self, cell_count: Size) {
+  for _ in 0..min(cell_count, @cells.size) {
+    @next_to_tidy = if @next_to_tidy + 1 < @cells.size { @next_to_tidy + 1 } else { 0 }
+    if @in_use.has(u32(@next_to_tidy)) { continue }
+
+    edit dead = @cells[@next_to_tidy]
+    if dead.slots is :many(_) { dead = Cell { ..dead, slot_count: 0, slots: empty_slots(0) } }
+  }
 }
 
 fn empty_slots(count: Count) -> Slots {

@@ -96,6 +96,23 @@ test "a slice stops inside a giant array, and the next one resumes there" {
   expect space.mark(20_000) == 10_001 and not space.is_marking
 }
 
+test "freed arrays give back their memory, even if their cells are never reused" {
+  var space = Space.new(1)
+  kept = space.allocate(50, 0)
+  space.set(space.roots(), 0, kept)
+  space.set(kept, 49, kept)
+
+  // Each array lands in a lower cell than the last.
+  for small_objects in reverse 0..100 {
+    for _ in 0..small_objects { _ = space.allocate(0, 0) }
+    _ = space.allocate(1000, 0)
+    expect space.cells.count(cell => cell.slots is :many(_)) == 2
+    space.collect()
+  }
+
+  expect space.get(kept, 49) == kept
+}
+
 // The plain version numbers objects in order of allocation, and stops the world to trace a copy.
 type Graph = List<List<Int?>>
 
