@@ -1,0 +1,90 @@
+// Decides when a cycle starts, and what allocating costs while it runs.
+//
+// A cycle's runway is the number of bytes that may be allocated before it has to end. A longer one
+// spreads the work more thinly, but everything allocated on it survives, so cycles come more often.
+
+import ./ledger { fractions_per_unit }
+import ./space { Totals }
+
+// A runway is at least this fraction of the heap. That limits the price of a byte, so a program
+// whose live objects outgrow the goal slows down, but doesn't grind to a halt.
+const shortest_runway_divisor = 16
+
+// What a byte costs at each point on the runway, in fractions of a unit of work.
+//
+// The first three quarters pay for the work that's expected. The last quarter pays for the most
+// that there could be, so the cycle ends in time however wrong the estimate was.
+pub data Prices { runway: Size, early_bytes: Size, early: Size, late: Size }
+
+// The cost of allocating `bytes` more, when the cycle has already charged for `so_far`.
+pub fn Prices.cost(self, so_far: Size, bytes: Size) -> Int {
+  early_part = min(bytes, max(@early_bytes - so_far, 0))
+  early_part * @early + (bytes - early_part) * @late
+}
+
+pub type Pacer {
+  pub readonly goal: Size,
+  // The heap's size when the last cycle ended.
+  survived: Size = 0,
+  // These two are estimated from earlier cycles, so they're none until one has ended.
+  expected_work: Size? = none,
+  wanted_runway: Size? = none,
+}
+
+pub fn Pacer.new(goal: Size) -> Pacer { Pacer { goal } }
+
+pub fn Pacer.set_goal(edit self, goal: Size) { @goal = goal }
+
+// A cycle should start before the heap grows past this size.
+pub fn Pacer.trigger(self) -> Int {
+  wanted = @wanted_runway else @longest_runway()
+  @goal - max(min(wanted, @longest_runway()), @goal / shortest_runway_divisor)
+}
+
+// Taking more than half of the free room would leave the next cycle with less than this one.
+fn Pacer.longest_runway(self) -> Size {
+  max((@goal - @survived) / 2, @goal / shortest_runway_divisor)
+}
+
+// Sets the prices for a cycle that starts with these objects in the heap.
+pub fn Pacer.prices(self, used: Totals) -> Prices {
+  // The runway ends within the goal, unless the heap is nearly there already.
+  claim if used.bytes < @goal - @goal / 16 { used.bytes + result.runway <= @goal }
+
+  // Using up the runway costs enough to mark every object, reachable or not.
+  claim result.early_bytes * result.early + (result.runway - result.early_bytes) * result.late
+    >= used.work * fractions_per_unit
+
+  room = min(@goal - used.bytes, @longest_runway())
+  runway = max(room, max(used.bytes / shortest_runway_divisor, 1))
+  late_bytes = runway.ceil_div(4)
+  early_bytes = runway - late_bytes
+
+  expected = min(@expected_work else used.work, used.work)
+  early = (expected * fractions_per_unit).ceil_div(max(early_bytes, 1))
+  uncovered = used.work * fractions_per_unit - early * early_bytes
+  Prices { runway, early_bytes, early, late: max(early, uncovered.ceil_div(late_bytes)) }
+}
+
+// What a finished cycle did. `spare_work` is the part of `work` that was done in spare time.
+pub data Outcome { work: Size, spare_work: Size, allocated: Size, survived: Size }
+
+pub fn Pacer.learn(edit self, outcome: Outcome) {
+  @survived = outcome.survived
+  work = revised(@expected_work, outcome.work)
+  @expected_work = work
+
+  // Spare time alone would have done that work within this many bytes. The answer is none if there
+  // was no spare time, or so little that it overflows.
+  needed = outcome.allocated.mul_div(work, outcome.spare_work, :up)
+
+  // Half as much again fits that into the runway's early part, with a little to spare.
+  longest = @longest_runway()
+  runway = if needed is some(bytes) and bytes < longest { bytes + bytes / 2 } else { longest }
+  @wanted_runway = revised(@wanted_runway, min(runway, longest))
+}
+
+// An estimate rises at once and falls slowly, since one that's too low makes tasks wait.
+fn revised(estimate: Size?, observed: Size) -> Size {
+  max(observed, ((estimate else observed) + observed) / 2)
+}

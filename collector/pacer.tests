@@ -1,0 +1,43 @@
+// A pacer with a goal of 16,000 bytes, whose cycles each left 4,000 and took 300 units of work.
+fn after_cycles(spare_work_and_allocated: [(Size, Size)]) -> Pacer {
+  var pacer = Pacer.new(16_000)
+  for (spare_work, allocated) in spare_work_and_allocated {
+    pacer.learn(Outcome { work: 300, spare_work, allocated, survived: 4000 })
+  }
+
+  pacer
+}
+
+test "with no spare time to count on, a cycle starts halfway to the goal" {
+  expect after_cycles([]).trigger() == 8000
+  expect after_cycles([(0, 2000)]).trigger() == 10_000
+}
+
+test "the more spare time there was, the later a cycle starts, up to 15/16 of the goal" {
+  expect after_cycles([(100, 1000)]).trigger() == 11_500
+  expect after_cycles([(300, 1000)]).trigger() == 14_500
+  expect after_cycles([(300, 0)]).trigger() == 15_000
+}
+
+test "one busy cycle brings the start forward at once, and quiet ones put it back gradually" {
+  expect after_cycles([(300, 1000), (100, 1000)]).trigger() == 11_500
+  expect after_cycles([(100, 1000), (300, 1000)]).trigger() == 13_000
+}
+
+test "the early bytes pay for the expected work, and the late ones for all the rest" {
+  prices = after_cycles([(0, 2000)]).prices(Totals { bytes: 11_200, work: 1500 })
+  expect prices.runway == 4800
+  expect prices.cost(0, 3600) / fractions_per_unit == 300
+  expect prices.cost(0, 4800) / fractions_per_unit == 1500
+}
+
+test "a heap that's over its goal still gets a runway" {
+  prices = after_cycles([(0, 2000)]).prices(Totals { bytes: 32_000, work: 4000 })
+  expect prices.runway == 2000
+}
+
+test "splitting an allocation doesn't change its cost" (so_far: u16, first: u16, second: u16) {
+  prices = after_cycles([(0, 2000)]).prices(Totals { bytes: 11_200, work: 1500 })
+  expect prices.cost(so_far, Int(first) + second)
+    == prices.cost(so_far, first) + prices.cost(Int(so_far) + first, second)
+}
