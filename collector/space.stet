@@ -72,6 +72,8 @@ pub type Space {
   pub readonly is_marking: Bool = false,
   // All the objects in use, whether or not they're reachable.
   pub readonly used: Totals = Totals {},
+  // The bytes in use just before the latest cycle freed its garbage.
+  pub readonly last_peak: Int = 0,
 }
 
 pub fn object_bytes(slots: Count, payload: Count) -> Int {
@@ -195,6 +197,7 @@ pub fn Space.mark(edit self, budget: Size) -> Size {
   work = @trace.scan(@cells, budget)
   if @trace.is_complete() {
     swap(edit @in_use, edit @trace.marks)
+    @last_peak = @used.bytes
     @used = @trace.kept
     @is_marking = false
   }

@@ -1,0 +1,100 @@
+const ann = Task(1)
+const bo = Task(2)
+
+// A heap of 8,024 bytes that takes 1,000 units to mark, and whose first cycle has just started. Its
+// goal makes the runway 21,333 bytes, of which the first 15,999 cost a unit for every 16.
+fn marking_heap() -> Heap {
+  var heap = Heap.new(goal: 42_666, root_slots: 1, slice_budget: 100)
+  heap.set(heap.roots(), 0, heap.allocate(ann, 997, payload: 8))
+  heap.start_cycle()
+  heap
+}
+
+fn Heap.finish_cycle(edit self) -> Report {
+  while @is_marking() { @idle() }
+  [report] = @take_reports() else panic("exactly one cycle should have ended")
+  report
+}
+
+test "a cycle starts when an allocation would pass the trigger, and frees the garbage" {
+  var heap = Heap.new(goal: 2000, root_slots: 1, slice_budget: 1)
+  kept = heap.allocate(ann, 0)
+  heap.set(heap.roots(), 0, kept)
+  garbage = heap.allocate(ann, 0, payload: 944)
+  expect heap.size() == 1000 and not heap.is_marking()
+
+  fresh = heap.allocate(ann, 0)
+  expect heap.is_marking()
+  report = heap.finish_cycle()
+  expect heap.has(kept) and heap.has(fresh) and not heap.has(garbage)
+  expect (report.start_bytes, report.peak_bytes, report.survived_bytes) == (1000, 1016, 56)
+  expect report.number == 1 and report.goal == 2000 and heap.take_reports().is_empty()
+}
+
+test "each task is charged in proportion to what it allocates" {
+  var heap = marking_heap()
+  for _ in 0..20 {
+    for _ in 0..9 { _ = heap.allocate(ann, 0) }
+    _ = heap.allocate(bo, 0)
+  }
+
+  // Each is rounded up.
+  accounts = heap.finish_cycle().accounts
+  expect accounts.get(ann)?.allocated == 2880 and accounts.get(ann)?.worked == 181
+  expect accounts.get(bo)?.allocated == 320 and accounts.get(bo)?.worked == 21
+}
+
+test "spare time's credit spares a task from helping, but only once" {
+  var heap = marking_heap()
+  expect heap.idle() == 100
+  _ = heap.allocate(ann, 0, payload: 1100)
+  _ = heap.allocate(bo, 0, payload: 1100)
+
+  report = heap.finish_cycle()
+  expect report.accounts.get(ann)?.from_credit == 70 and report.accounts.get(ann)?.worked == 0
+  expect report.accounts.get(bo)?.from_credit == 30 and report.accounts.get(bo)?.worked == 40
+  expect report.slice_sizes == Map.of_pairs([(100, 9), (40, 1), (60, 1)])
+  expect report.largest_slice() == 100 and report.slice_count() == 11
+  expect (report.work, report.spare_work, report.unspent_credit) == (1000, 960, 860)
+}
+
+test "credit isn't carried into the next cycle" {
+  var heap = marking_heap()
+  expect heap.finish_cycle().unspent_credit == 1000
+  heap.start_cycle()
+  _ = heap.allocate(ann, 0, payload: 100)
+  expect heap.finish_cycle().accounts.get(ann)?.from_credit == 0
+}
+
+test "a large allocation runs one slice, and only its own task can be made to pay the rest" {
+  var heap = marking_heap()
+  _ = heap.allocate(ann, 0, payload: 3980)
+  expect heap.debt(ann) == 150 and heap.debt(bo) == 0
+  expect heap.pay(bo) == 0
+  expect heap.pay(ann) == 100 and heap.pay(ann) == 50 and heap.pay(ann) == 0
+  expect heap.finish_cycle().accounts.keys() == [ann]
+}
+
+test "a debt that's left when the cycle ends is reported, and forgiven" {
+  var heap = marking_heap()
+  _ = heap.allocate(ann, 0, payload: 3980)
+  expect heap.finish_cycle().accounts.get(ann)?.debt == 150
+  heap.start_cycle()
+  expect heap.debt(ann) == 0
+}
+
+test "writing does no marking work" {
+  var heap = marking_heap()
+  array = heap.get(heap.roots(), 0) else panic("it was stored")
+  for slot in 0..heap.slot_count(array) { heap.set(array, slot, array) }
+  report = heap.finish_cycle()
+  expect report.spare_work == report.work and report.accounts.is_empty()
+}
+
+test "a new goal applies from the next cycle" {
+  var heap = marking_heap()
+  heap.set_goal(9000)
+  expect heap.goal() == 9000 and heap.finish_cycle().goal == 42_666
+  _ = heap.allocate(ann, 0, payload: 500)
+  expect heap.finish_cycle().goal == 9000
+}
