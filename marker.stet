@@ -92,6 +92,7 @@ pub fn Heap.allocate(edit self, task: Task, slots: Count, payload: Count = 0) ->
     @pay(task)
   }
 
+  @pace.note_allocation(bytes)
   @objects.allocate(slots, payload)
 }
 
@@ -129,12 +130,17 @@ pub fn Heap.start_cycle(edit self) {
     books: ledger.Ledger.new(),
   }
 
+  @pace.note_cycle_start()
   @objects.start_marking()
 }
 
 // Spends spare time on one slice, which earns credit for tasks that allocate during this cycle.
-// Returns the work that it did, which is 0 if there's nothing to do.
+// It starts a cycle if one is nearly due. Returns the work that it did, which is 0 only if there's
+// nothing to do.
 pub fn Heap.idle(edit self) -> ignorable Size {
+  @pace.note_spare_time()
+  if @pace.is_due_in_spare_time(@size()) { @start_cycle() }
+
   edit cycle = @cycle else return 0
   work = cycle.run_slice(edit @objects, @slice_budget)
   cycle.books.earn(work)

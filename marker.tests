@@ -98,3 +98,19 @@ test "a new goal applies from the next cycle" {
   _ = heap.allocate(ann, 0, payload: 500)
   expect heap.finish_cycle().goal == 9000
 }
+
+test "spare time starts a cycle only if the next burst would" {
+  var heap = Heap.new(goal: 2000, root_slots: 0)
+  _ = heap.allocate(ann, 0, payload: 384)
+  expect heap.idle() == 0
+  _ = heap.allocate(ann, 0, payload: 384)
+  expect not heap.is_marking() and heap.idle() == 1 and heap.size() == 16
+}
+
+test "a resting heap that's over its goal is marked once, and then left alone" {
+  var heap = marking_heap()
+  _ = heap.finish_cycle()
+  heap.set_goal(100)
+  for _ in 0..10 { expect heap.idle() == 100 }
+  expect heap.idle() == 0 and heap.finished_cycles == 2
+}

@@ -29,11 +29,37 @@ pub type Pacer {
   // These two are estimated from earlier cycles, so they're none until one has ended.
   expected_work: Size? = none,
   wanted_runway: Size? = none,
+  // A burst is the bytes that are allocated between one spell of spare time and the next.
+  this_burst: Size = 0,
+  last_burst: Size = 0,
+  // Whether anything was allocated, or the goal was changed, since the last cycle started. Without
+  // this, a heap that's near its goal would be marked over and over while the program rests.
+  has_changed: Bool = false,
 }
 
 pub fn Pacer.new(goal: Size) -> Pacer { Pacer { goal } }
 
-pub fn Pacer.set_goal(edit self, goal: Size) { @goal = goal }
+pub fn Pacer.set_goal(edit self, goal: Size) {
+  if goal != @goal { @has_changed = true }
+  @goal = goal
+}
+
+pub fn Pacer.note_allocation(edit self, bytes: Size) {
+  @this_burst += bytes
+  @has_changed = true
+}
+
+pub fn Pacer.note_spare_time(edit self) {
+  if @this_burst > 0 { @last_burst = replace(edit @this_burst, 0) }
+}
+
+pub fn Pacer.note_cycle_start(edit self) { @has_changed = false }
+
+// Spare time starts a cycle that the next burst would start anyway, so that the burst finds credit
+// waiting for it.
+pub fn Pacer.is_due_in_spare_time(self, heap_bytes: Size) -> Bool {
+  @has_changed and heap_bytes + @last_burst > @trigger()
+}
 
 // A cycle should start before the heap grows past this size.
 pub fn Pacer.trigger(self) -> Int {
