@@ -1,0 +1,86 @@
+// Times the collector on large heaps. The argument is the number of live objects.
+
+import marker { Heap, Ref, Task }
+import random
+
+const task = Task(1)
+
+// Times each slice of one whole cycle.
+fn time_marking(name: Str, edit heap: Heap) {
+  heap.start_cycle()
+  var longest = 0s
+  start = Clock.monotonic()
+  while heap.is_marking() {
+    before = Clock.monotonic()
+    heap.idle()
+    longest = max(longest, Clock.monotonic() - before)
+  }
+
+  elapsed = Clock.monotonic() - start
+  work = heap.take_reports().sum(report => report.work)
+  Console.print("{name}: {nanoseconds_each(elapsed, work)} ns a unit, longest slice {longest}")
+}
+
+fn nanoseconds_each(elapsed: Duration, count: Int) -> Text {
+  (elapsed.float_seconds() * 1e9 / F64(count)).to_fixed(1)
+}
+
+fn roomy_heap() -> Heap { Heap.new(goal: 1 << 50, root_slots: 1) }
+
+fn giant_array(count: Size) {
+  var heap = roomy_heap(), longest = 0s
+  array = heap.allocate(task, count)
+  heap.set(heap.roots(), 0, array)
+  for slot in 0..count {
+    before = Clock.monotonic()
+    leaf = heap.allocate(task, 0)
+    longest = max(longest, Clock.monotonic() - before)
+    heap.set(array, slot, leaf)
+  }
+
+  Console.print("growing the heap: longest allocation {longest}")
+  time_marking("marking one giant array", edit heap)
+}
+
+// Every edge leads to a random object, so nearly every one misses the cache.
+fn random_graph(count: Size) {
+  var heap = roomy_heap(), rng = random.new(1)
+  objects: List<Ref> = List.filled_by(count, _ => heap.allocate(task, 3))
+  heap.set(heap.roots(), 0, objects[0])
+  for object in objects {
+    for slot in 0..3 { heap.set(object, slot, rng.choice(objects)) }
+  }
+
+  time_marking("marking a random graph", edit heap)
+}
+
+// Keeps replacing live objects with no spare time, so that allocations pay for all the marking.
+fn churn(count: Size) {
+  goal = 3 * count * (8 + 32)
+  var heap = Heap.new(goal, root_slots: count)
+  start = Clock.monotonic()
+  for n in 0..count * 10 { heap.set(heap.roots(), n % count, heap.allocate(task, 2)) }
+  each_took = nanoseconds_each(Clock.monotonic() - start, count * 10)
+
+  reports = heap.take_reports()
+  peak = reports.map(report => report.peak_bytes).max() else heap.size()
+  Console.print(
+    "churn: {each_took} ns an allocation, {reports.size} cycles, peak {100 * peak / goal}% of goal"
+  )
+}
+
+fn main() -> u8 {
+  count = match Env.args() {
+    [] => 10_000_000
+    [text] if text.to_int() is some(number) and number >= 1 => number
+    else => {
+      Log.line("usage: bench [LIVE_OBJECTS]")
+      return 2
+    }
+  }
+
+  giant_array(count)
+  random_graph(count)
+  churn(count)
+  0
+}
