@@ -7,7 +7,7 @@
 
 pub module
 
-import ./collector/ledger
+import ./collector/ledger { Ledger }
 import ./collector/pacer { Outcome, Pacer, Prices }
 import ./collector/space { Space }
 
@@ -55,7 +55,7 @@ type Cycle {
   goal: Size,
   start_bytes: Size,
   prices: Prices,
-  books: ledger.Ledger,
+  books: Ledger,
   allocated: Size = 0,
   work: Size = 0,
   slice_sizes: Map<Int, Int> = Map(),
@@ -69,9 +69,18 @@ pub type Heap {
   cycle: Cycle? = none,
   reports: List<Report> = [],
 }
+  claim every pub method { @slice_budget == old @slice_budget }
+
+  // Nothing but a task's own allocation puts it in debt.
+  claim every pub method except [allocate] {
+    every task: Task { @debt(task) <= (old self).debt(task) }
+  }
 
 // `goal` is the size in bytes that the heap should stay within.
 pub fn Heap.new(goal: Size, root_slots: Count, slice_budget: Budget = 1000) -> Heap {
+  claim result.slice_budget == slice_budget
+  claim every task: Task { result.debt(task) == 0 }
+
   Heap { slice_budget, objects: Space.new(root_slots), pace: Pacer.new(goal) }
 }
 
@@ -83,6 +92,12 @@ pub fn Heap.roots(self) -> Ref { @objects.roots() }
 // During a cycle the task pays first, with at most one slice, and owes the rest. Store the object
 // somewhere reachable before the next `allocate`, `pay` or `idle`, which may free it otherwise.
 pub fn Heap.allocate(edit self, task: Task, slots: Count, payload: Count = 0) -> Ref fails Problem {
+  claim Space.mark.calls.size <= 1
+  claim before Space.mark(_, budget) { budget <= old @slice_budget }
+  claim Ledger.earn never called
+  claim if (old self).is_marking() { Ledger.charge(task: task) called }
+  claim every other: Task { other == task or @debt(other) <= (old self).debt(other) }
+
   bytes = space.object_bytes(slots, payload)
   if @size() + bytes > @pace.trigger() { @start_cycle() }
 
@@ -101,6 +116,8 @@ pub fn Heap.get(self, object: Ref, slot: Int) -> Ref? fails Problem { @objects.g
 
 // Stores a reference in one of the object's slots, or empties it. This never runs a slice.
 pub fn Heap.set(edit self, object: Ref, slot: Int, value: Ref?) fails Problem {
+  claim Space.mark never called
+
   @objects.set(object, slot, value)
 }
 
@@ -121,13 +138,15 @@ pub fn Heap.is_marking(self) -> Bool { @cycle is not none }
 
 // Starts a cycle without waiting for the pacer, unless one is under way. It does no marking.
 pub fn Heap.start_cycle(edit self) {
+  claim Space.mark never called
+
   if @is_marking() { return }
 
   @cycle = Cycle {
     goal: @pace.goal,
     start_bytes: @size(),
     prices: @pace.prices(@objects.used),
-    books: ledger.Ledger.new(),
+    books: Ledger.new(),
   }
 
   @pace.note_cycle_start()
@@ -138,6 +157,14 @@ pub fn Heap.start_cycle(edit self) {
 // It starts a cycle if one is nearly due. Returns the work that it did, which is 0 only if there's
 // nothing to do.
 pub fn Heap.idle(edit self) -> ignorable Size {
+  claim Space.mark.calls.size <= 1
+  claim before Space.mark(_, budget) { budget <= old @slice_budget }
+  claim if (old self).is_marking() { Space.mark called }
+
+  // Credit is only earned by work that was just done, and that work pays no debt as well.
+  claim before Ledger.earn(_, earned) { last Space.mark returned done and earned == done }
+  claim Ledger.earn.calls.size <= 1 and Ledger.repay never called
+
   @pace.note_spare_time()
   if @pace.is_due_in_spare_time(@size()) { @start_cycle() }
 
@@ -156,6 +183,14 @@ pub fn Heap.debt(self, task: Task) -> Int {
 // Pays toward the task's debt, first from credit and then with at most one slice. Returns the work
 // that the task did.
 pub fn Heap.pay(edit self, task: Task) -> ignorable Size {
+  claim Space.mark.calls.size <= 1
+  claim before Space.mark(_, budget) { budget <= old @slice_budget }
+  claim before Space.mark(_, budget) { 0 < budget <= (old self).debt(task) }
+  claim Ledger.earn never called
+
+  // So a loop that pays until nothing is owed comes to an end.
+  claim if (old self).debt(task) > 0 { @debt(task) < (old self).debt(task) }
+
   edit cycle = @cycle else return 0
   owed = cycle.books.spend_credit(task)
   if owed == 0 { return 0 }

@@ -32,11 +32,7 @@ pub type Ledger {
 
 pub fn Ledger.new() -> Ledger { Ledger {} }
 
-pub fn Ledger.debt(self, task: Task) -> Int {
-  claim result >= 0
-
-  @accounts.get(task)?.debt else 0
-}
+pub fn Ledger.debt(self, task: Task) -> Int { @accounts.get(task)?.debt else 0 }
 
 // Records work that was done in spare time.
 pub fn Ledger.earn(edit self, work: Size) {
@@ -48,6 +44,7 @@ pub fn Ledger.earn(edit self, work: Size) {
 
 // Adds an allocation's cost, in fractions of a unit, to the task's debt.
 pub fn Ledger.charge(edit self, task: Task, bytes: Size, cost: Size) {
+  claim 0 <= @debt(task) - (old self).debt(task) - cost / fractions_per_unit <= 1
   claim @earned == old @earned and @credit == old @credit
   claim every other: Task { other == task or @debt(other) == (old self).debt(other) }
 
