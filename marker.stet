@@ -95,10 +95,11 @@ pub fn Heap.allocate(edit self, task: Task, slots: Count, payload: Count = 0) ->
   claim Space.mark.calls.size <= 1
   claim before Space.mark(_, budget) { budget <= old @slice_budget }
   claim Ledger.earn never called
-  claim if (old self).is_marking() { Ledger.charge(task: task) called }
+  claim if succeeds and (old self).is_marking() { Ledger.charge(task: task) called }
   claim every other: Task { other == task or @debt(other) <= (old self).debt(other) }
 
   bytes = space.object_bytes(slots, payload)
+  if not @objects.has_room_for(bytes) { fail :full }
   if @size() + bytes > @pace.trigger() { @start_cycle() }
 
   if edit @cycle is some(cycle) {

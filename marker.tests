@@ -114,3 +114,16 @@ test "a resting heap that's over its goal is marked once, and then left alone" {
   for _ in 0..10 { expect heap.idle() == 100 }
   expect heap.idle() == 0 and heap.finished_cycles == 2
 }
+
+test "the extreme goals and budgets work with the largest payloads" {
+  var heap = Heap.new(goal: each(0, 1, 1 << 56), root_slots: 1, slice_budget: each(1, 1 << 56))
+  for round in 0..50 {
+    heap.set(heap.roots(), 0, heap.allocate(ann, 1, payload: 0xffff_ffff))
+    if round % 7 == 0 { heap.idle() }
+  }
+
+  while heap.is_marking() { heap.idle() }
+  _ = heap.take_reports()
+  heap.start_cycle()
+  expect heap.finish_cycle().survived_bytes == 24 + 24 + 0xffff_ffff
+}

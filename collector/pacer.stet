@@ -45,7 +45,8 @@ pub fn Pacer.set_goal(edit self, goal: Size) {
 }
 
 pub fn Pacer.note_allocation(edit self, bytes: Size) {
-  @this_burst += bytes
+  // A program may never have spare time, and a burst past the goal is no different from one at it.
+  @this_burst = min(@this_burst + bytes, @goal)
   @has_changed = true
 }
 

@@ -41,3 +41,10 @@ test "splitting an allocation doesn't change its cost" (so_far: u16, first: u16,
   expect prices.cost(so_far, Int(first) + second)
     == prices.cost(so_far, first) + prices.cost(Int(so_far) + first, second)
 }
+
+test "a program with no spare time can allocate for ever" {
+  var pacer = Pacer.new(16_000)
+  for _ in 0..1000 { pacer.note_allocation(1 << 55) }
+  pacer.note_spare_time()
+  expect pacer.is_due_in_spare_time(16)
+}

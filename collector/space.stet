@@ -41,7 +41,7 @@ pub Problem is Shown {
     match self {
       :freed => "the object has been freed"
       :no_such_slot => "the object has no such slot"
-      :full => "the heap already has 2^32 - 1 objects"
+      :full => "the heap can't hold more than 2^32 - 1 objects or 2^56 bytes"
     }
   }
 }
@@ -94,6 +94,9 @@ pub fn Space.new(root_slots: Count) -> Space {
 }
 
 pub fn Space.roots(self) -> Ref { @ref_to(roots_cell) }
+
+// Payloads take no real memory, so nothing else keeps the heap's size within a Size.
+pub fn Space.has_room_for(self, bytes: Size) -> Bool { Size.of(@used.bytes + bytes) is not none }
 
 pub fn Space.allocate(edit self, slots: Count, payload: Count) -> Ref fails Problem {
   lowest_free = @in_use.first_absent()

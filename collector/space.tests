@@ -202,3 +202,9 @@ test "each cycle keeps exactly what a stop-the-world trace of its snapshot would
 
   expect_same(space, refs, model)
 }
+
+test "there's room for 2^56 bytes, and no more" {
+  var space = Space.new(0)
+  space.used.bytes = (1 << 56) - 16
+  expect space.has_room_for(16) and not space.has_room_for(17)
+}
