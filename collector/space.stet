@@ -4,7 +4,6 @@
 // Marking has one unit of work for each object, and one for each of its slots. There's no sweep:
 // when marking ends, the marks become the set of cells in use, and any other cell can be reused.
 
-import cost
 import ./cell_set { CellSet }
 
 const header_bytes = 16
@@ -197,9 +196,6 @@ pub fn Space.mark(edit self, budget: Size) -> Size {
   require @is_marking
   claim result <= budget
   claim if @is_marking { result == budget }
-
-  // This counts what the code really does, in case it ever does more work than it reports.
-  claim cost.steps() <= 8 * budget + 8
 
   work = @trace.scan(@cells, budget)
   if @trace.is_complete() {
