@@ -70,6 +70,8 @@ pub type Heap {
   reports: List<Report> = [],
 }
   claim every pub method { @slice_budget == old @slice_budget }
+  claim every pub method except [allocate, pay, idle] { Space.mark never called }
+  claim every pub method except [idle] { Ledger.earn never called }
 
   // Nothing but a task's own allocation puts it in debt.
   claim every pub method except [allocate] {
@@ -94,7 +96,6 @@ pub fn Heap.roots(self) -> Ref { @objects.roots() }
 pub fn Heap.allocate(edit self, task: Task, slots: Count, payload: Count = 0) -> Ref fails Problem {
   claim Space.mark.calls.size <= 1
   claim before Space.mark(_, budget) { budget <= old @slice_budget }
-  claim Ledger.earn never called
   claim if succeeds and (old self).is_marking() { Ledger.charge(task: task) called }
   claim every other: Task { other == task or @debt(other) <= (old self).debt(other) }
 
@@ -117,8 +118,6 @@ pub fn Heap.get(self, object: Ref, slot: Int) -> Ref? fails Problem { @objects.g
 
 // Stores a reference in one of the object's slots, or empties it. This never runs a slice.
 pub fn Heap.set(edit self, object: Ref, slot: Int, value: Ref?) fails Problem {
-  claim Space.mark never called
-
   @objects.set(object, slot, value)
 }
 
@@ -139,8 +138,6 @@ pub fn Heap.is_marking(self) -> Bool { @cycle is not none }
 
 // Starts a cycle without waiting for the pacer, unless one is under way. It does no marking.
 pub fn Heap.start_cycle(edit self) {
-  claim Space.mark never called
-
   if @is_marking() { return }
 
   @cycle = Cycle {
@@ -187,7 +184,6 @@ pub fn Heap.pay(edit self, task: Task) -> ignorable Size {
   claim Space.mark.calls.size <= 1
   claim before Space.mark(_, budget) { budget <= old @slice_budget }
   claim before Space.mark(_, budget) { 0 < budget <= (old self).debt(task) }
-  claim Ledger.earn never called
 
   // So a loop that pays until nothing is owed comes to an end.
   claim if (old self).debt(task) > 0 { @debt(task) < (old self).debt(task) }

@@ -94,6 +94,24 @@ test "a task whose allocations cost many slices keeps to the goal by paying its 
   expect heap.take_reports().all(report => report.peak_bytes <= goal + 4016)
 }
 
+test "without debts, any cycle that starts with room ends within the goal" (seed: u32) {
+  var rng = random.new(seed)
+  heap_goal = rng.between(2000, 20_000)
+  idle_chance = rng.float() / 4.0
+  var heap = Heap.new(heap_goal, root_slots: 40, slice_budget: 3000)
+  for _ in 0..1500 {
+    task = Task(rng.below(3))
+    object = heap.allocate(task, rng.below(20), payload: rng.below(100))
+    expect heap.debt(task) == 0
+    heap.set(heap.roots(), rng.below(40), object)
+    if rng.chance(idle_chance) { heap.idle() }
+  }
+
+  for report in heap.take_reports() {
+    if report.start_bytes * 16 < heap_goal * 15 { expect report.peak_bytes <= heap_goal }
+  }
+}
+
 fn reachable(heap: Heap) -> List<Ref> {
   var found = Set.of([heap.roots()]), pending = [heap.roots()] + List<Ref>()
   while pending.pop() is some(object) {
