@@ -15,4 +15,20 @@
 4. A task that allocates nothing is never made to help, and none does more than it was charged.
 5. Credit is never spent twice.
 6. Garbage is freed by the first cycle that starts after it became unreachable, if I leave it alone.
-7. While tasks pay their debts and the live objects leave room, the heap stays within its goal.
+7. While no task is left in debt, a cycle that starts below 15/16 of the goal stays within it.
+
+## Other rules
+- Credit and debts belong to one cycle. When it ends, they're reported, and then dropped.
+- An allocation pays before it gets its memory. If its slice ends the cycle, it's charged to that
+  cycle, but counts toward the next one's peak.
+- An unreachable object can still be used until it's freed. If it's stored or overwritten during a
+  cycle, it survives that cycle, with what it points to.
+- The first cycle starts at half of the goal. Later ones start between halfway from what survived to
+  the goal and 15/16 of the goal, and the more spare time there has been, the later.
+- Spare time starts a cycle early if another burst of allocation like the last would start it. It
+  starts none if nothing was allocated, and the goal hasn't changed, since the last one started.
+- If the live objects outgrow the goal, cycles run back to back, and the prices are set so that each
+  ends before the heap has grown by a sixteenth.
+- An object has at most 2^32 - 1 slots, and as many bytes of payload. `allocate` fails with `:full`
+  past 2^32 - 1 objects or 2^56 bytes.
+- The table of objects never shrinks. A freed array's real memory goes back as others are allocated.
