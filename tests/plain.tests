@@ -1,0 +1,165 @@
+// A plain heap, which gives the answers that the real one has to. It numbers objects in order of
+// allocation, never reuses one, and marks them a unit at a time, first come first served. Only the
+// pacer is shared with the package.
+
+import ../collector/pacer { Outcome, Pacer, Prices }
+import ../collector/space { Totals }
+
+pub data Object { slots: List<Int?>, payload: Int, is_freed: Bool = false }
+
+// `cost` is in 65,536ths of a unit.
+pub data PlainAccount { allocated: Int = 0, cost: Int = 0, from_credit: Int = 0, worked: Int = 0 }
+
+pub fn PlainAccount.charged(self) -> Int { @cost.ceil_div(65_536) }
+pub fn PlainAccount.debt(self) -> Int { @charged() - @from_credit - @worked }
+
+pub data PlainCycle {
+  goal: Int,
+  start_bytes: Int,
+  prices: Prices,
+  peak_bytes: Int = 0,
+  survived_bytes: Int = 0,
+  allocated: Int = 0,
+  work: Int = 0,
+  spare_work: Int = 0,
+  credit: Int = 0,
+  slice_sizes: Map<Int, Int> = Map(),
+  accounts: Map<Int, PlainAccount> = Map(),
+}
+
+pub type PlainHeap {
+  pub readonly objects: List<Object> = [],
+  pub readonly used: Totals = Totals {},
+  pub readonly cycle: PlainCycle? = none,
+  pub finished: List<PlainCycle> = [],
+  slice_budget: Int,
+  pace: Pacer,
+  marked: Set<Int> = Set(),
+  queue: Deque<Int> = Deque(),
+  next_slot: Int = 0,
+}
+
+pub fn PlainHeap.new(goal: Size, root_slots: Size, slice_budget: Size) -> PlainHeap {
+  var heap = PlainHeap { slice_budget, pace: Pacer.new(goal) }
+  heap.add_object(root_slots, 0)
+  heap
+}
+
+fn PlainHeap.add_object(edit self, slots: Size, payload: Size) {
+  @marked.add(@objects.size)
+  @objects.push(Object { slots: List<Int?>.filled(slots, none), payload })
+  @used.bytes += 16 + 8 * slots + payload
+  @used.work += 1 + slots
+}
+
+pub fn PlainHeap.allocate(edit self, task: Int, slots: Size, payload: Size) -> Int {
+  bytes = 16 + 8 * slots + payload
+  if @used.bytes + bytes > @pace.trigger() { @start_cycle() }
+  if edit @cycle is some(cycle) {
+    edit account = cycle.accounts.get_or_insert(task, PlainAccount {})
+    account.allocated += bytes
+    account.cost += cycle.prices.cost(cycle.allocated, bytes)
+    cycle.allocated += bytes
+    _ = @pay(task)
+  }
+
+  @pace.note_allocation(bytes)
+  @add_object(slots, payload)
+  @objects.size - 1
+}
+
+pub fn PlainHeap.set(edit self, object: Int, slot: Int, value: Int?) {
+  overwritten = replace(edit @objects[object].slots[slot], value)
+  if @cycle is none { return }
+  @shade(overwritten)
+  @shade(value)
+}
+
+pub fn PlainHeap.start_cycle(edit self) {
+  if @cycle is not none { return }
+  @cycle = PlainCycle { goal: @pace.goal, start_bytes: @used.bytes, prices: @pace.prices(@used) }
+  @pace.note_cycle_start()
+  @marked = Set()
+  @shade(0)
+}
+
+pub fn PlainHeap.set_goal(edit self, goal: Size) { @pace.set_goal(goal) }
+
+pub fn PlainHeap.idle(edit self) -> Int {
+  @pace.note_spare_time()
+  if @pace.is_due_in_spare_time(@used.bytes) { @start_cycle() }
+  if @cycle is none { 0 } else { @run_slice(@slice_budget, none) }
+}
+
+pub fn PlainHeap.debt(self, task: Int) -> Int {
+  if @cycle is some(cycle) and cycle.accounts.get(task) is some(account) {
+    account.debt()
+  } else {
+    0
+  }
+}
+
+pub fn PlainHeap.pay(edit self, task: Int) -> Int {
+  edit cycle = @cycle else return 0
+  edit account = cycle.accounts.get(task) else return 0
+  spent = min(account.debt(), cycle.credit)
+  cycle.credit -= spent
+  account.from_credit += spent
+  owed = account.debt()
+  if owed == 0 { 0 } else { @run_slice(min(owed, @slice_budget), task) }
+}
+
+fn PlainHeap.shade(edit self, target: Int?) {
+  if target is some(object) and not @marked.has(object) {
+    @marked.add(object)
+    @queue.push_back(object)
+  }
+}
+
+// The task is none in spare time.
+fn PlainHeap.run_slice(edit self, budget: Int, task: Int?) -> Int {
+  var work = 0
+  while work < budget and not @queue.is_empty() {
+    work += 1
+    if @objects[@queue[0]].slots.get(@next_slot) is some(target) {
+      @shade(target)
+      @next_slot += 1
+    } else {
+      @queue.pop_front()
+      @next_slot = 0
+    }
+  }
+
+  edit cycle = @cycle else panic("only a cycle runs slices")
+  cycle.work += work
+  cycle.slice_sizes.increment(work)
+  if task is some(payer) {
+    cycle.accounts[payer].worked += work
+  } else {
+    cycle.spare_work += work
+    cycle.credit += work
+  }
+
+  if @queue.is_empty() { @sweep() }
+  work
+}
+
+fn PlainHeap.sweep(edit self) {
+  cycle = @cycle.take() else panic("only a cycle sweeps")
+  peak_bytes = @used.bytes
+  for number, edit object in @objects {
+    if object.is_freed or @marked.has(number) { continue }
+    object.is_freed = true
+    @used.bytes -= 16 + 8 * object.slots.size + object.payload
+    @used.work -= 1 + object.slots.size
+  }
+
+  @pace.learn(Outcome {
+    work: cycle.work,
+    spare_work: cycle.spare_work,
+    allocated: cycle.allocated,
+    survived: @used.bytes,
+  })
+
+  @finished.push(PlainCycle { ..cycle, peak_bytes, survived_bytes: @used.bytes })
+}
