@@ -47,3 +47,15 @@ test "a gap is found behind full words at every level, and clearing forgets them
     expect set.first_absent() == 0 and not set.has(u32(size - 1))
   }
 }
+
+test "bits from before a clear never come back, in whatever order blocks are wiped" (
+  rounds: List<List<u8>>,
+) {
+  var set = CellSet.new()
+  set.make_room(255 * 40)
+  for round in rounds {
+    for number in round { _ = set.add(u32(number) * 40) }
+    for number in 0..256 { expect set.has(u32(number * 40)) == round.has(u8(number)) }
+    set.clear()
+  }
+}
