@@ -78,6 +78,6 @@ never calls `pay` can take the heap far beyond it.
 ## Speed
 With 10 million live objects, marking takes about 6 ns a unit in a giant array, and 13 ns in a random
 graph. An allocation and a store take about 60 ns, including their share of the marking. The longest
-single slice or small allocation took 1 to 3 ms. Each object takes about 52 bytes of real memory, and 4
+single slice or small allocation took 1 to 3 ms. Each object takes about 36 bytes of real memory, and 4
 more for each slot if it has over six. To time it, run `stet build bench/main.stet -o tmp/bench` and
 then tmp/bench.

@@ -10,10 +10,11 @@ pub module
 import ./collector/ledger { Ledger }
 import ./collector/pacer { Outcome, Pacer, Prices }
 import ./collector/space { Space }
+import ./collector/store
 
 // Refers to an object. It doesn't keep the object alive, and once that's freed, the heap refuses
 // it. Use it only with the heap that it came from.
-pub type Ref = space.Ref
+pub type Ref = store.Ref
 
 // A number of the caller's choosing, as in `Task(1)`, that says whom to charge.
 pub type Task = ledger.Task
@@ -23,7 +24,7 @@ pub type Task = ledger.Task
 pub type Account = ledger.Account
 
 pub type Problem = space.Problem
-pub type Count = space.Count
+pub type Count = store.Count
 
 // The most units of work that one slice may do.
 pub type Budget = Int where 1 <= it <= 1 << 56
@@ -114,17 +115,21 @@ pub fn Heap.allocate(edit self, task: Task, slots: Count, payload: Count = 0) ->
 }
 
 // Returns what's in one of the object's slots, or none if it's empty.
-pub fn Heap.get(self, object: Ref, slot: Int) -> Ref? fails Problem { @objects.get(object, slot) }
+pub inline fn Heap.get(self, object: Ref, slot: Int) -> Ref? fails Problem {
+  @objects.get(object, slot)
+}
 
 // Stores a reference in one of the object's slots, or empties it. This never runs a slice.
-pub fn Heap.set(edit self, object: Ref, slot: Int, value: Ref?) fails Problem {
+pub inline fn Heap.set(edit self, object: Ref, slot: Int, value: Ref?) fails Problem {
   @objects.set(object, slot, value)
 }
 
 // Returns false once the object has been freed.
-pub fn Heap.has(self, object: Ref) -> Bool { @objects.has(object) }
+pub inline fn Heap.has(self, object: Ref) -> Bool { @objects.has(object) }
 
-pub fn Heap.slot_count(self, object: Ref) -> Count fails Problem { @objects.slot_count(object) }
+pub inline fn Heap.slot_count(self, object: Ref) -> Count fails Problem {
+  @objects.slot_count(object)
+}
 
 // The bytes of all the objects that haven't been freed.
 pub fn Heap.size(self) -> Int { @objects.used.bytes }

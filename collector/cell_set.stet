@@ -4,8 +4,6 @@
 // It takes one bit for each cell, so that it mostly stays in the processor's cache. Clearing
 // only starts a new epoch, and the words are wiped later, a block at a time.
 
-import hint
-
 const words_per_block = 8
 const all_ones: u64 = 0xffff_ffff_ffff_ffff
 
@@ -67,12 +65,10 @@ pub inline fn CellSet.first_absent(edit self) -> Size {
 inline fn CellSet.word(self, at: Size) -> u64 {
   if at < @current_words { return @words[at] }
 
-  hint.cold_path()
   if @wiped_in.get(at / words_per_block) == @epoch { @words[at] } else { 0 }
 }
 
 fn CellSet.grow(edit self, last_word: Size) {
-  hint.no_inline()
   blocks = last_word / words_per_block + 1
   @wiped_in.grow_to(blocks, @epoch)
   @words.grow_to(blocks * words_per_block, 0)
@@ -85,7 +81,6 @@ fn CellSet.grow(edit self, last_word: Size) {
 
 // Wipes this block, and the first that may be stale, so that all of them are soon current.
 fn CellSet.catch_up(edit self, block: Size) {
-  hint.no_inline()
   @wipe_if_stale(block)
   @wipe_if_stale(@current_words / words_per_block)
   @current_words += words_per_block
@@ -98,7 +93,6 @@ fn CellSet.wipe_if_stale(edit self, block: Size) {
 }
 
 fn CellSet.note_full_word(edit self, word: Size) {
-  hint.no_inline()
   var below: Size = word
   for level in 0..level_count {
     bits = @summary(level, below >> 6) | bit(below)
@@ -110,7 +104,6 @@ fn CellSet.note_full_word(edit self, word: Size) {
 }
 
 fn CellSet.find_open_word(edit self) {
-  hint.no_inline()
   var at: Size = 0
   for level in reverse 0..level_count { at = first_zero(at, @summary(level, at)) }
   @first_open = at

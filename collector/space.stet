@@ -5,33 +5,19 @@
 // when marking ends, the marks become the set of cells in use, and any other cell can be reused.
 
 import ./cell_set { CellSet }
+import ./store { Count, Ref, Store, cell_of, inline_slots, no_cell }
 
 const header_bytes = 16
 const slot_bytes = 8
 
-// What an empty slot holds. No cell has this number.
-const no_cell: u32 = 0xffff_ffff
-
 const roots_cell: u32 = 0
 
-// An object with up to this many slots has them in its cell, which saves a cache miss.
-const inline_slots = 6
-
-// At this rate, the arrays that are allocated during one pass over the table take less real memory
-// than the table does.
-const slots_per_tidied_cell = 8
+// At this rate, the arrays that are allocated during one pass over the boxes take less real memory
+// than the boxes do.
+const slots_per_tidied_box = 8
 
 // How far ahead in the queue marking asks for cells to be loaded.
 const prefetch_distance = 16
-
-// A cell stores its counts in 32 bits.
-pub type Count = Int where 0 <= it <= 0xffff_ffff
-
-// Refers to an object. No two objects of a heap have the same serial number, so an old reference
-// can't lead to whatever took its cell.
-pub type Ref { cell: u32, serial: Int }
-
-pub Ref is Equal
 
 pub type Problem = freed | no_such_slot | full
 
@@ -44,9 +30,6 @@ pub Problem is Shown {
     }
   }
 }
-
-type Slots = few([u32; inline_slots]) | many(List<u32>)
-type Cell { serial: Int, slot_count: u32, payload: u32, slots: Slots }
 
 // The simulated size of some objects, and the work that it takes to mark them.
 pub data Totals { bytes: Int = 0, work: Int = 0 }
@@ -64,9 +47,8 @@ type Trace {
 }
 
 pub type Space {
-  cells: List<Cell>,
+  cells: Store,
   in_use: CellSet,
-  next_serial: Int = 0,
   next_to_tidy: Size = 0,
   trace: Trace,
   pub readonly is_marking: Bool = false,
@@ -87,12 +69,17 @@ fn Totals.add_object(edit self, slots: Count, payload: Count) {
 
 // The space starts with one object, whose slots are the roots.
 pub fn Space.new(root_slots: Count) -> Space {
-  var space = Space { cells: [], in_use: CellSet.new(), trace: Trace { marks: CellSet.new() } }
+  var space = Space {
+    cells: Store.new(),
+    in_use: CellSet.new(),
+    trace: Trace { marks: CellSet.new() },
+  }
+
   _ = space.allocate(root_slots, 0) catch _ { panic("an empty space has room") }
   space
 }
 
-pub fn Space.roots(self) -> Ref { @ref_to(roots_cell) }
+pub fn Space.roots(self) -> Ref { @cells.ref_to(roots_cell) }
 
 // Payloads take no real memory, so nothing else keeps the heap's size within a Size.
 pub fn Space.has_room_for(self, bytes: Size) -> Bool { Size.of(@used.bytes + bytes) is not none }
@@ -101,26 +88,12 @@ pub fn Space.allocate(edit self, slots: Count, payload: Count) -> Ref fails Prob
   lowest_free = @in_use.first_absent()
   if lowest_free == no_cell { fail :full }
 
-  if slots > inline_slots { @release_dead_arrays(slots.ceil_div(slots_per_tidied_cell)) }
+  if slots > inline_slots { @release_dead_arrays(slots) }
 
   cell = u32(lowest_free)
-  object = Cell {
-    serial: @next_serial,
-    slot_count: u32(slots),
-    payload: u32(payload),
-    slots: empty_slots(slots),
-  }
-
-  if cell < @cells.size {
-    @cells[cell] = object
-  } else {
-    @cells.push(object)
-    @in_use.make_room(cell)
-    @trace.marks.make_room(cell)
-  }
-
+  @in_use.make_room(cell)
+  @trace.marks.make_room(cell)
   _ = @in_use.add(cell)
-  @next_serial += 1
   @used.add_object(slots, payload)
 
   // A new object survives without being scanned, since `set` marks whatever is stored in it.
@@ -129,49 +102,44 @@ pub fn Space.allocate(edit self, slots: Count, payload: Count) -> Ref fails Prob
     @trace.kept.add_object(slots, payload)
   }
 
-  @ref_to(cell)
+  @cells.put(cell, slots, payload)
 }
 
 // With no sweep, a freed array would keep its real memory until its cell was reused, which might be
-// never. So allocating an array looks through the next few cells, in proportion to its own size.
-fn Space.release_dead_arrays(edit self, cell_count: Size) {
-  for _ in 0..min(cell_count, @cells.size) {
-    @next_to_tidy = if @next_to_tidy + 1 < @cells.size { @next_to_tidy + 1 } else { 0 }
-    if @in_use.has(u32(@next_to_tidy)) { continue }
-
-    edit dead = @cells[@next_to_tidy]
-    if dead.slots is :many(_) { dead = Cell { ..dead, slot_count: 0, slots: empty_slots(0) } }
+// never. So allocating an array looks through the next few boxes, in proportion to its own size,
+// and stops sooner if they give back as much as it takes.
+fn Space.release_dead_arrays(edit self, slots: Count) {
+  var wanted: Int = slots
+  for _ in 0..@cells.box_count() {
+    if @next_to_tidy >= @cells.box_count() { @next_to_tidy = 0 }
+    cell = @cells.owner_of_box(@next_to_tidy)
+    if @in_use.has(cell) { @next_to_tidy += 1 } else { wanted -= @cells.release(cell) }
+    wanted -= slots_per_tidied_box
+    if wanted <= 0 { return }
   }
 }
 
-fn empty_slots(count: Count) -> Slots {
-  if count <= inline_slots { return :few([no_cell; inline_slots]) }
-  :many(List.filled(count, no_cell))
+pub inline fn Space.has(self, object: Ref) -> Bool {
+  @in_use.has(cell_of(object)) and @cells.ref_to(cell_of(object)) == object
 }
 
-pub fn Space.has(self, object: Ref) -> Bool {
-  @cells.get(object.cell) is some(cell)
-    and cell.serial == object.serial
-    and @in_use.has(object.cell)
-}
-
-pub fn Space.slot_count(self, object: Ref) -> Count fails Problem {
+pub inline fn Space.slot_count(self, object: Ref) -> Count fails Problem {
   if not @has(object) { fail :freed }
-  @cells[object.cell].slot_count
+  @cells.targets(cell_of(object)).size
 }
 
-pub fn Space.get(self, object: Ref, slot: Int) -> Ref? fails Problem {
+pub inline fn Space.get(self, object: Ref, slot: Int) -> Ref? fails Problem {
   if not 0 <= slot < @slot_count(object) { fail :no_such_slot }
-  target = @cells[object.cell].targets()[slot]
-  if target == no_cell { none } else { @ref_to(target) }
+  target = @cells.targets(cell_of(object))[slot]
+  if target == no_cell { none } else { @cells.ref_to(target) }
 }
 
-pub fn Space.set(edit self, object: Ref, slot: Int, value: Ref?) fails Problem {
+pub inline fn Space.set(edit self, object: Ref, slot: Int, value: Ref?) fails Problem {
   if not 0 <= slot < @slot_count(object) { fail :no_such_slot }
   if value is some(target) and not @has(target) { fail :freed }
 
-  stored = value?.cell else no_cell
-  overwritten = replace(edit @cells[object.cell].targets()[slot], stored)
+  stored = value.map(cell_of) else no_cell
+  overwritten = replace(edit @cells.targets(cell_of(object))[slot], stored)
   if @is_marking {
     // This keeps the snapshot, as the slot may have been marking's only way to the old object.
     @trace.shade(overwritten)
@@ -223,7 +191,7 @@ inline fn Trace.shade(edit self, cell: u32) {
 
 fn Trace.is_complete(self) -> Bool { @next_item >= @queue.size }
 
-fn Trace.scan(edit self, cells: [Cell], budget: Size) -> Size {
+fn Trace.scan(edit self, cells: Store, budget: Size) -> Size {
   claim result <= budget
   claim result == budget or @is_complete()
 
@@ -231,8 +199,9 @@ fn Trace.scan(edit self, cells: [Cell], budget: Size) -> Size {
   while left > 0 and not @is_complete() {
     if @queue.get(@next_item + prefetch_distance) is some(soon) { cells.prefetch(soon) }
 
-    object = cells[@queue[@next_item]]
-    batch = object.targets()[@next_slot..].first_items(left)
+    cell = @queue[@next_item]
+    targets = cells.targets(cell)
+    batch = targets[@next_slot..].first_items(left)
     for target in batch { @shade(target) }
     @next_slot += batch.size
     left -= batch.size
@@ -240,20 +209,10 @@ fn Trace.scan(edit self, cells: [Cell], budget: Size) -> Size {
 
     // An object's own unit comes after its slots.
     left -= 1
-    @kept.add_object(object.slot_count, object.payload)
+    @kept.add_object(targets.size, cells.payload(cell))
     @next_item += 1
     @next_slot = 0
   }
 
   budget - left
-}
-
-fn Space.ref_to(self, cell: u32) -> Ref { Ref { cell, serial: @cells[cell].serial } }
-
-// The cells that the object's slots point to.
-inline fn Cell.targets(self) -> edit [u32] {
-  match edit @slots {
-    :few(targets) => targets[..@slot_count]
-    :many(targets) => targets[..]
-  }
 }

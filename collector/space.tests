@@ -75,7 +75,7 @@ test "a freed object is refused, even once its cell has been reused" {
   var space = Space.new(1)
   freed = space.allocate(1, 0)
   space.collect()
-  if each(false, true) { expect space.allocate(1, 0).cell == freed.cell }
+  if each(false, true) { expect cell_of(space.allocate(1, 0)) == cell_of(freed) }
   expect space.get(freed, 0) fails :freed
   expect space.set(freed, 0, none) fails :freed
   expect space.set(space.roots(), 0, freed) fails :freed
@@ -106,7 +106,7 @@ test "freed arrays give back their memory, even if their cells are never reused"
   for small_objects in reverse 0..100 {
     for _ in 0..small_objects { _ = space.allocate(0, 0) }
     _ = space.allocate(1000, 0)
-    expect space.cells.count(cell => cell.slots is :many(_)) == 2
+    expect space.cells.box_count() == 2
     space.collect()
   }
 

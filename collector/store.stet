@@ -1,0 +1,101 @@
+// Lays objects out in memory. It's up to the caller to know which cells are in use.
+//
+// A cell is 32 bytes, so it never spans two cache lines. An object that doesn't fit in one is
+// *boxed*, which means that it has a record of its own.
+
+// What an empty slot holds. No cell has this number.
+pub const no_cell: u32 = 0xffff_ffff
+
+pub const inline_slots = 6
+
+// From its lowest bit, a header has a slot count or `boxed`, a payload, and how many objects the
+// cell has held. A cell that reaches `worn_out` boxes its objects, so no stamp is used twice.
+const boxed = 7
+const payload_limit = 1 << 20
+const one_reuse = payload_limit * 8
+const worn_out = 1 << 62
+
+pub type Count = Int where 0 <= it <= 0xffff_ffff
+
+// Refers to an object. No two objects of one cell have the same stamp, so an old reference can't
+// lead to whatever took its place. It's the header, or a negative serial number if it's boxed.
+pub type Ref { cell: u32, stamp: Int }
+
+pub Ref is Equal
+
+pub inline fn cell_of(object: Ref) -> u32 { object.cell }
+
+// A boxed object's first slot holds the number of its box.
+type Cell { header: Int = 0, slots: [u32; inline_slots] = [no_cell; inline_slots] }
+type Boxed { stamp: Int, cell: u32, payload: u32, slots: List<u32> }
+
+pub type Store { cells: List<Cell> = [], boxes: List<Boxed> = [], last_stamp: Int = 0 }
+
+pub fn Store.new() -> Store { Store {} }
+
+// Puts an object with empty slots in a cell that has been used before, or in the next new one.
+pub inline fn Store.put(edit self, cell: u32, slots: Count, payload: Count) -> Ref {
+  if cell >= @cells.size { @cells.push(Cell {}) }
+  if @is_boxed(cell) { _ = @release(cell) }
+
+  @cells.prefetch(Int(cell) + 16)
+  reuses = min((@cells[cell].header | (one_reuse - 1)) + 1, worn_out)
+  if slots > inline_slots or payload >= payload_limit or reuses == worn_out {
+    @cells[cell].header = reuses + boxed
+    return @add_box(cell, slots, payload)
+  }
+
+  header = reuses + payload * 8 + slots
+  @cells[cell] = Cell { header }
+  Ref { cell, stamp: header }
+}
+
+fn Store.add_box(edit self, cell: u32, slots: Count, payload: Count) -> Ref {
+  @last_stamp -= 1
+  stamp = @last_stamp
+  @cells[cell].slots[0] = u32(@boxes.size)
+  @boxes.push(Boxed { stamp, cell, payload: u32(payload), slots: List.filled(slots, no_cell) })
+  Ref { cell, stamp }
+}
+
+// Gives back a freed object's box, and returns how many slots it had. The last box takes its
+// number.
+pub fn Store.release(edit self, cell: u32) -> Size {
+  number = @cells[cell].slots[0]
+  @cells[cell].header -= boxed
+  moved = @boxes[@boxes.size - 1].cell
+  @cells[moved].slots[0] = number
+  @boxes.swap_remove(number).slots.size
+}
+
+pub fn Store.box_count(self) -> Size { @boxes.size }
+pub fn Store.owner_of_box(self, number: Size) -> u32 { @boxes[number].cell }
+
+// Refers to the object that the cell holds now.
+pub inline fn Store.ref_to(self, cell: u32) -> Ref {
+  Ref { cell, stamp: if @is_boxed(cell) { @box(cell).stamp } else { @cells[cell].header } }
+}
+
+// The cells that the object's slots point to.
+pub inline fn Store.targets(self, cell: u32) -> edit [u32] {
+  count = @cells[cell].header & boxed
+  if count == boxed { return @box(cell).slots[..] }
+  @cells[cell].slots[..count]
+}
+
+pub inline fn Store.payload(self, cell: u32) -> Count {
+  if @is_boxed(cell) {
+    @box(cell).payload
+  } else {
+    (@cells[cell].header >> 3) & (payload_limit - 1)
+  }
+}
+
+pub inline fn Store.prefetch(self, cell: u32) { @cells.prefetch(cell) }
+
+inline fn Store.is_boxed(self, cell: u32) -> Bool { (@cells[cell].header & boxed) == boxed }
+
+inline fn Store.box(self, cell: u32) -> edit Boxed {
+  number = @cells[cell].slots[0]
+  @boxes[number]
+}
