@@ -100,7 +100,7 @@ pub fn Heap.allocate(edit self, task: Task, slots: Count, payload: Count = 0) ->
   claim if succeeds and (old self).is_marking() { Ledger.charge(task: task) called }
   claim every other: Task { other == task or @debt(other) <= (old self).debt(other) }
 
-  bytes = space.object_bytes(slots, payload)
+  bytes = store.object_bytes(slots, payload)
   if not @objects.has_room_for(bytes) { fail :full }
   if @size() + bytes > @pace.trigger() { @start_cycle() }
 

@@ -4,7 +4,7 @@
 // spreads the work more thinly, but everything allocated on it survives, so cycles come more often.
 
 import ./ledger { fractions_per_unit }
-import ./space { Totals }
+import ./store { Totals }
 
 // A runway is at least this fraction of the heap. That limits the price of a byte, so a program
 // whose live objects outgrow the goal slows down, but doesn't grind to a halt.

@@ -5,19 +5,14 @@
 // when marking ends, the marks become the set of cells in use, and any other cell can be reused.
 
 import ./cell_set { CellSet }
-import ./store { Count, Ref, Store, cell_of, inline_slots, no_cell }
-
-const header_bytes = 16
-const slot_bytes = 8
+import ./marking { Trace }
+import ./store { Count, Ref, Store, Totals, cell_of, inline_slots, no_cell }
 
 const roots_cell: u32 = 0
 
 // At this rate, the arrays that are allocated during one pass over the boxes take less real memory
 // than the boxes do.
 const slots_per_tidied_box = 8
-
-// How far ahead in the queue marking asks for cells to be loaded.
-const prefetch_distance = 16
 
 pub type Problem = freed | no_such_slot | full
 
@@ -29,21 +24,6 @@ pub Problem is Shown {
       :full => "the heap can't hold more than 2^32 - 1 objects or 2^56 bytes"
     }
   }
-}
-
-// The simulated size of some objects, and the work that it takes to mark them.
-pub data Totals { bytes: Int = 0, work: Int = 0 }
-
-// How far marking has got.
-type Trace {
-  marks: CellSet,
-  // The objects that have been marked, in order, apart from those allocated during the cycle.
-  queue: List<u32> = [],
-  // Scanning goes on from this slot of this item of the queue.
-  next_item: Size = 0,
-  next_slot: Size = 0,
-  // The objects that have been scanned, or were allocated during the cycle.
-  kept: Totals = Totals {},
 }
 
 pub type Space {
@@ -58,22 +38,9 @@ pub type Space {
   pub readonly last_peak: Int = 0,
 }
 
-pub fn object_bytes(slots: Count, payload: Count) -> Int {
-  header_bytes + slots * slot_bytes + payload
-}
-
-fn Totals.add_object(edit self, slots: Count, payload: Count) {
-  @bytes += object_bytes(slots, payload)
-  @work += 1 + slots
-}
-
 // The space starts with one object, whose slots are the roots.
 pub fn Space.new(root_slots: Count) -> Space {
-  var space = Space {
-    cells: Store.new(),
-    in_use: CellSet.new(),
-    trace: Trace { marks: CellSet.new() },
-  }
+  var space = Space { cells: Store.new(), in_use: CellSet.new(), trace: Trace.new() }
 
   _ = space.allocate(root_slots, 0) catch _ { panic("an empty space has room") }
   space
@@ -140,22 +107,18 @@ pub inline fn Space.set(edit self, object: Ref, slot: Int, value: Ref?) fails Pr
 
   stored = value.map(cell_of) else no_cell
   overwritten = replace(edit @cells.targets(cell_of(object))[slot], stored)
-  if @is_marking {
-    // This keeps the snapshot, as the slot may have been marking's only way to the old object.
-    @trace.shade(overwritten)
 
-    // The snapshot alone would miss an object that only the caller's own variables led to when the
-    // cycle started. Freeing it would leave this slot dangling.
-    @trace.shade(stored)
-  }
+  // Keeping the old object keeps the snapshot, as the slot may have been marking's only way to it.
+  // The snapshot alone would miss a stored object that only the caller's own variables led to when
+  // the cycle started, and freeing that would leave this slot dangling.
+  if @is_marking { @trace.record(overwritten, stored) }
 }
 
 pub fn Space.start_marking(edit self) {
   require not @is_marking
 
   @is_marking = true
-  @trace.restart()
-  @trace.shade(roots_cell)
+  @trace.restart(roots_cell)
 }
 
 // Marks for at most `budget` units, and returns how many it used. If that completes the marking, it
@@ -174,45 +137,4 @@ pub fn Space.mark(edit self, budget: Size) -> Size {
   }
 
   work
-}
-
-fn Trace.restart(edit self) {
-  @marks.clear()
-  @queue.clear()
-  @next_item = 0
-  @next_slot = 0
-  @kept = Totals {}
-}
-
-// Marks an object, and queues it to be scanned, unless it's marked already.
-inline fn Trace.shade(edit self, cell: u32) {
-  if cell != no_cell and @marks.add(cell) { @queue.push(cell) }
-}
-
-fn Trace.is_complete(self) -> Bool { @next_item >= @queue.size }
-
-fn Trace.scan(edit self, cells: Store, budget: Size) -> Size {
-  claim result <= budget
-  claim result == budget or @is_complete()
-
-  var left = budget
-  while left > 0 and not @is_complete() {
-    if @queue.get(@next_item + prefetch_distance) is some(soon) { cells.prefetch(soon) }
-
-    cell = @queue[@next_item]
-    targets = cells.targets(cell)
-    batch = targets[@next_slot..].first_items(left)
-    for target in batch { @shade(target) }
-    @next_slot += batch.size
-    left -= batch.size
-    if left == 0 { break }
-
-    // An object's own unit comes after its slots.
-    left -= 1
-    @kept.add_object(targets.size, cells.payload(cell))
-    @next_item += 1
-    @next_slot = 0
-  }
-
-  budget - left
 }

@@ -82,20 +82,6 @@ test "a freed object is refused, even once its cell has been reused" {
   expect space.get(space.roots(), 0) is none
 }
 
-test "a slice stops inside a giant array, and the next one resumes there" {
-  var space = Space.new(10_000)
-  for slot in 0..10_000 { space.set(space.roots(), slot, space.allocate(0, 0)) }
-  space.start_marking()
-
-  // The queue shows how many slots were really visited, whatever `mark` reports.
-  for slices in 1..=100 {
-    expect space.mark(100) == 100
-    expect space.trace.queue.size == 1 + slices * 100
-  }
-
-  expect space.mark(20_000) == 10_001 and not space.is_marking
-}
-
 test "freed arrays give back their memory, even if their cells are never reused" {
   var space = Space.new(1)
   kept = space.allocate(50, 0)

@@ -17,6 +17,21 @@ const worn_out = 1 << 62
 
 pub type Count = Int where 0 <= it <= 0xffff_ffff
 
+const header_bytes = 16
+const slot_bytes = 8
+
+// The simulated size of some objects, and the work that it takes to mark them.
+pub data Totals { bytes: Int = 0, work: Int = 0 }
+
+pub fn object_bytes(slots: Count, payload: Count) -> Int {
+  header_bytes + slots * slot_bytes + payload
+}
+
+pub fn Totals.add_object(edit self, slots: Count, payload: Count) {
+  @bytes += object_bytes(slots, payload)
+  @work += 1 + slots
+}
+
 // Refers to an object. No two objects of one cell have the same stamp, so an old reference can't
 // lead to whatever took its place. It's the header, or a negative serial number if it's boxed.
 pub type Ref { cell: u32, stamp: Int }
@@ -93,7 +108,12 @@ pub inline fn Store.payload(self, cell: u32) -> Count {
 
 pub inline fn Store.prefetch(self, cell: u32) { @cells.prefetch(cell) }
 
-inline fn Store.is_boxed(self, cell: u32) -> Bool { (@cells[cell].header & boxed) == boxed }
+pub inline fn Store.prefetch_box(self, cell: u32) { @boxes.prefetch(@cells[cell].slots[0]) }
+
+// The slots of an object that isn't boxed, padded with empty ones.
+pub inline fn Store.padded_targets(self, cell: u32) -> [u32; inline_slots] { @cells[cell].slots }
+
+pub inline fn Store.is_boxed(self, cell: u32) -> Bool { (@cells[cell].header & boxed) == boxed }
 
 inline fn Store.box(self, cell: u32) -> edit Boxed {
   number = @cells[cell].slots[0]

@@ -3,7 +3,7 @@
 // pacer is shared with the package.
 
 import ../collector/pacer { Outcome, Pacer, Prices }
-import ../collector/space { Totals }
+import ../collector/store { Totals }
 
 pub data Object { slots: List<Int?>, payload: Int, is_freed: Bool = false }
 
