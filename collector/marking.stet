@@ -69,17 +69,20 @@ fn Trace.has_objects_to_scan(self) -> Bool {
 }
 
 // Scans for at most `budget` units, and returns how many it used.
-pub fn Trace.scan(edit self, objects: Store, budget: Size) -> Size {
+pub fn Trace.scan(edit self, edit objects: Store, budget: Size) -> Size {
   claim result <= budget
   claim result == budget or @is_complete()
 
   var left: Size = budget
   while left > 0 and not @is_complete() {
-    done = @scan_loaded(objects, left)
+    done = @scan_loaded(edit objects, left)
     left -= done
 
     // An array only adds to the gray objects when they run short, which keeps their number down.
-    if done == 0 or @gray.is_empty() or left <= inline_slots { left -= @scan_part(objects, left) }
+    if done == 0 or @gray.is_empty() or left <= inline_slots {
+      left -= @scan_part(edit objects, left)
+    }
+
     @load_more(objects)
   }
 
@@ -87,7 +90,7 @@ pub fn Trace.scan(edit self, objects: Store, budget: Size) -> Size {
 }
 
 // Scans whole objects, until one doesn't fit the budget or the batch.
-inline fn Trace.scan_loaded(edit self, objects: Store, budget: Size) -> Size {
+inline fn Trace.scan_loaded(edit self, edit objects: Store, budget: Size) -> Size {
   var left: Size = budget, size = @found.size, at = @scanned, kept = @kept
   end = min(@loaded, at + loading_size / 2)
   while at < end {
@@ -100,6 +103,7 @@ inline fn Trace.scan_loaded(edit self, objects: Store, budget: Size) -> Size {
       if slots >= left { break }
       @found.cells[size..size + inline_slots].copy_from(objects.padded_targets(cell))
       kept.add_object(slots, objects.payload(cell))
+      objects.keep(cell)
       size += slots
       left -= 1 + slots
     }
@@ -112,7 +116,7 @@ inline fn Trace.scan_loaded(edit self, objects: Store, budget: Size) -> Size {
 }
 
 // Scans as much of one object as fits the budget and the batch.
-inline fn Trace.scan_part(edit self, objects: Store, budget: Size) -> Size {
+inline fn Trace.scan_part(edit self, edit objects: Store, budget: Size) -> Size {
   if budget == 0 { return 0 }
   if @unfinished.is_empty() {
     if @scanned >= @loaded { return 0 }
@@ -133,6 +137,7 @@ inline fn Trace.scan_part(edit self, objects: Store, budget: Size) -> Size {
 
   // An object's own unit comes after its slots.
   @kept.add_object(slots.size, objects.payload(part.cell))
+  objects.keep(part.cell)
   @unfinished.pop()
   if @unfinished.last() is some(next) { objects.targets(next.cell).prefetch(next.next_slot) }
   count + 1

@@ -14,16 +14,16 @@ fn array_of_leaves(count: Size) -> (Store, Trace) {
 
 test "a slice stops inside a giant array, and the next one resumes there" {
   budget = each(1, 7, 100, 1000)
-  (objects, started) = array_of_leaves(10_500)
-  var marking = started
+  (built, started) = array_of_leaves(10_500)
+  var objects = built, marking = started
 
   // The queues show how many slots and objects were really visited, whatever `scan` reports.
   for slices in 1..=21_000 / budget {
-    expect marking.scan(objects, budget) == budget
+    expect marking.scan(edit objects, budget) == budget
     slots_visited = marking.found.size + marking.gray.size + marking.loaded
     objects_visited = 1 + marking.scanned - marking.unfinished.size
     expect slots_visited + objects_visited == slices * budget
   }
 
-  expect marking.scan(objects, 20_000) == 1 and marking.is_complete()
+  expect marking.scan(edit objects, 20_000) == 1 and marking.is_complete()
 }

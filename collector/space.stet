@@ -31,6 +31,7 @@ pub type Space {
   in_use: CellSet,
   next_to_tidy: Size = 0,
   trace: Trace,
+  finished_cycles: Size = 0,
   pub readonly is_marking: Bool = false,
   // All the objects in use, whether or not they're reachable.
   pub readonly used: Totals = Totals {},
@@ -87,6 +88,7 @@ fn Space.release_dead_arrays(edit self, slots: Count) {
 }
 
 pub inline fn Space.has(self, object: Ref) -> Bool {
+  if @cells.is_known_to_outlive(object, @finished_cycles) { return true }
   @in_use.has(cell_of(object)) and @cells.ref_to(cell_of(object)) == object
 }
 
@@ -118,6 +120,7 @@ pub fn Space.start_marking(edit self) {
   require not @is_marking
 
   @is_marking = true
+  @cells.start_cycle(@finished_cycles + 1)
   @trace.restart(roots_cell)
 }
 
@@ -128,11 +131,12 @@ pub fn Space.mark(edit self, budget: Size) -> Size {
   claim result <= budget
   claim if @is_marking { result == budget }
 
-  work = @trace.scan(@cells, budget)
+  work = @trace.scan(edit @cells, budget)
   if @trace.is_complete() {
     swap(edit @in_use, edit @trace.marks)
     @last_peak = @used.bytes
     @used = @trace.kept
+    @finished_cycles += 1
     @is_marking = false
   }
 

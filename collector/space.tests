@@ -194,3 +194,15 @@ test "there's room for 2^56 bytes, and no more" {
   space.used.bytes = (1 << 56) - 16
   expect space.has_room_for(16) and not space.has_room_for(17)
 }
+
+test "live and freed objects are told apart after more cycles than a header can count" {
+  var space = Space.new(1)
+  space.finished_cycles = (1 << 20) - 4
+  for _ in 0..8 {
+    (kept, garbage) = (space.allocate(0, 0), space.allocate(0, 0))
+    space.set(space.roots(), 0, kept)
+    expect space.has(garbage)
+    space.collect()
+    expect space.has(kept) and not space.has(garbage)
+  }
+}

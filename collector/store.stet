@@ -11,9 +11,15 @@ pub const inline_slots = 6
 // From its lowest bit, a header has a slot count or `boxed`, a payload, and how many objects the
 // cell has held. A cell that reaches `worn_out` boxes its objects, so no stamp is used twice.
 const boxed = 7
-const payload_limit = 1 << 20
+const payload_limit = 1 << 14
 const one_reuse = payload_limit * 8
-const worn_out = 1 << 62
+const worn_out = 1 << 42
+
+// Above those, it has the latest cycle that's known to keep the object. That spares most calls a
+// cache miss in the set of cells in use. Once cycles outnumber these bits, that set is asked.
+const stamp_bits = 43
+const stamp_mask = (1 << stamp_bits) - 1
+const last_noted_cycle = (1 << 20) - 1
 
 pub type Count = Int where 0 <= it <= 0xffff_ffff
 
@@ -33,7 +39,7 @@ pub fn Totals.add_object(edit self, slots: Count, payload: Count) {
 }
 
 // Refers to an object. No two objects of one cell have the same stamp, so an old reference can't
-// lead to whatever took its place. It's the header, or a negative serial number if it's boxed.
+// lead to whatever took its place. It's from the header, or a negative serial number if it's boxed.
 pub type Ref { cell: u32, stamp: Int }
 
 pub Ref is Equal
@@ -44,9 +50,30 @@ pub inline fn cell_of(object: Ref) -> u32 { object.cell }
 type Cell { header: Int = 0, slots: [u32; inline_slots] = [no_cell; inline_slots] }
 type Boxed { stamp: Int, cell: u32, payload: u32, slots: List<u32> }
 
-pub type Store { cells: List<Cell> = [], boxes: List<Boxed> = [], last_stamp: Int = 0 }
+pub type Store {
+  cells: List<Cell> = [],
+  boxes: List<Boxed> = [],
+  last_stamp: Int = 0,
+  cycle_bits: Int = 0,
+}
 
 pub fn Store.new() -> Store { Store {} }
+
+// From now on, an object that's put or kept is noted as outliving this cycle.
+pub fn Store.start_cycle(edit self, number: Size) {
+  @cycle_bits = min(number, last_noted_cycle) << stamp_bits
+}
+
+pub inline fn Store.keep(edit self, cell: u32) {
+  @cells[cell].header = (@cells[cell].header & stamp_mask) | @cycle_bits
+}
+
+// Returns true if the header alone shows that the object is in its cell and outlives the cycle.
+pub inline fn Store.is_known_to_outlive(self, object: Ref, cycle: Size) -> Bool {
+  @cells.get(object.cell) is some(found)
+    and found.header >> stamp_bits >= cycle
+    and @ref_to(object.cell) == object
+}
 
 // Puts an object with empty slots in a cell that has been used before, or in the next new one.
 pub inline fn Store.put(edit self, cell: u32, slots: Count, payload: Count) -> Ref {
@@ -54,14 +81,14 @@ pub inline fn Store.put(edit self, cell: u32, slots: Count, payload: Count) -> R
   if @is_boxed(cell) { _ = @release(cell) }
 
   @cells.prefetch(Int(cell) + 16)
-  reuses = min((@cells[cell].header | (one_reuse - 1)) + 1, worn_out)
+  reuses = min(((@cells[cell].header & stamp_mask) | (one_reuse - 1)) + 1, worn_out)
   if slots > inline_slots or payload >= payload_limit or reuses == worn_out {
-    @cells[cell].header = reuses + boxed
+    @cells[cell].header = (reuses + boxed) | @cycle_bits
     return @add_box(cell, slots, payload)
   }
 
   header = reuses + payload * 8 + slots
-  @cells[cell] = Cell { header }
+  @cells[cell] = Cell { header: header | @cycle_bits }
   Ref { cell, stamp: header }
 }
 
@@ -88,7 +115,10 @@ pub fn Store.owner_of_box(self, number: Size) -> u32 { @boxes[number].cell }
 
 // Refers to the object that the cell holds now.
 pub inline fn Store.ref_to(self, cell: u32) -> Ref {
-  Ref { cell, stamp: if @is_boxed(cell) { @box(cell).stamp } else { @cells[cell].header } }
+  Ref {
+    cell,
+    stamp: if @is_boxed(cell) { @box(cell).stamp } else { @cells[cell].header & stamp_mask },
+  }
 }
 
 // The cells that the object's slots point to.
