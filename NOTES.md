@@ -24,7 +24,7 @@
 - An unreachable object can still be used until it's freed. If it's stored or overwritten during a
   cycle, it survives that cycle, with what it points to.
 - Marks are looked up in batches. So a write may look up those of the last 32 writes, and a slice
-  those of up to 126 references that earlier calls left. No call scans anything outside its slice.
+  those of up to 320 references that earlier calls left. No call scans anything outside its slice.
 - A negative slot is refused with `:no_such_slot`, even if the object has been freed.
 - The first cycle starts at half of the goal. Later ones start between halfway from what survived to
   the goal and 15/16 of the goal, and the more spare time there has been, the later.

@@ -41,6 +41,8 @@ pub fn CellSet.clear(edit self) {
 
 pub inline fn CellSet.has(self, cell: u32) -> Bool { (@word(cell >> 6) & bit(cell)) != 0 }
 
+pub inline fn CellSet.prefetch(self, cell: u32) { @words.prefetch(cell >> 6) }
+
 // Returns false if the cell was there already.
 pub inline fn CellSet.add(edit self, cell: u32) -> Bool {
   at = cell >> 6

@@ -15,7 +15,7 @@ const batch_size = 64
 const batch_room = 256
 
 // How many objects are on their way into the cache.
-const loading_size = 32
+const loading_size = 64
 
 type Batch { cells: [u32; batch_room] = [no_cell; batch_room], size: Size = 0 }
   where size <= batch_room
@@ -53,11 +53,14 @@ pub fn Trace.restart(edit self, roots: u32) {
 
 // Sees to it that this cycle keeps both objects. Either may be no_cell.
 pub inline fn Trace.record(edit self, first: u32, second: u32) {
+  if @recorded.size >= batch_size { @recorded.shade(edit @marks, edit @gray) }
+
   at = @recorded.size
   @recorded.cells[at] = first
   @recorded.cells[at + 1] = second
   @recorded.size = at + 2
-  if at + 2 >= batch_size { @recorded.shade(edit @marks, edit @gray) }
+  @marks.prefetch(or_roots(first))
+  @marks.prefetch(or_roots(second))
 }
 
 pub fn Trace.is_complete(self) -> Bool {
@@ -75,6 +78,9 @@ pub fn Trace.scan(edit self, edit objects: Store, budget: Size) -> Size {
 
   var left: Size = budget
   while left > 0 and not @is_complete() {
+    if @found.size >= batch_size { @found.shade(edit @marks, edit @gray) }
+
+    first_found = @found.size
     done = @scan_loaded(edit objects, left)
     left -= done
 
@@ -83,6 +89,7 @@ pub fn Trace.scan(edit self, edit objects: Store, budget: Size) -> Size {
       left -= @scan_part(edit objects, left)
     }
 
+    for cell in @found.cells[first_found..@found.size] { @marks.prefetch(or_roots(cell)) }
     @load_more(objects)
   }
 
@@ -92,7 +99,7 @@ pub fn Trace.scan(edit self, edit objects: Store, budget: Size) -> Size {
 // Scans whole objects, until one doesn't fit the budget or the batch.
 inline fn Trace.scan_loaded(edit self, edit objects: Store, budget: Size) -> Size {
   var left: Size = budget, size = @found.size, at = @scanned, kept = @kept
-  end = min(@loaded, at + loading_size / 2)
+  end = min(@loaded, at + loading_size / 4)
   while at < end {
     cell = @loading[at % loading_size]
     if objects.is_boxed(cell) {
@@ -144,7 +151,7 @@ inline fn Trace.scan_part(edit self, edit objects: Store, budget: Size) -> Size 
 }
 
 inline fn Trace.load_more(edit self, objects: Store) {
-  if @found.size >= batch_size or @gray.is_empty() { @found.shade(edit @marks, edit @gray) }
+  if @gray.is_empty() and @scanned >= @loaded { @found.shade(edit @marks, edit @gray) }
 
   // A cycle has to end on its last unit of work, so this can't be left for the next slice.
   if not @has_objects_to_scan() { @recorded.shade(edit @marks, edit @gray) }
@@ -164,10 +171,7 @@ fn Batch.shade(edit self, edit marks: CellSet, edit gray: List<u32>) {
   for cells in @cells[..@size].chunks(64) {
     var unmarked: u64 = 0
     for cell in reverse cells {
-      // An empty slot is looked up as cell 0, the roots, which are always marked. That needs no
-      // branch.
-      is_marked = marks.has(cell * u32(cell != no_cell))
-      unmarked = (unmarked << 1) | u64(not is_marked)
+      unmarked = (unmarked << 1) | u64(not marks.has(or_roots(cell)))
     }
 
     while unmarked != 0 {
@@ -179,3 +183,6 @@ fn Batch.shade(edit self, edit marks: CellSet, edit gray: List<u32>) {
 
   @size = 0
 }
+
+// An empty slot is looked up as cell 0, the roots, which are always marked. That needs no branch.
+inline fn or_roots(cell: u32) -> u32 { cell * u32(cell != no_cell) }
