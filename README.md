@@ -72,12 +72,20 @@ never calls `pay` can take the heap far beyond it.
 - Everything that's reachable when a cycle starts, or allocated during it, survives that cycle. No
   slot is left dangling, garbage is freed, and a freed object is refused. Random programs are compared
   with a plain stop-the-world trace, which has to keep exactly the same objects.
+- That each call gives the same answer, and each cycle the same report, as the plain heap in
+  tests/plain.tests.
 - That a slice counts every object and slot that it visits.
 - That the heap really keeps to its goal, how the pacer adapts, and that reports are accurate.
 
 ## Speed
-With 10 million live objects, marking takes about 6 ns a unit in a giant array, and 13 ns in a random
-graph. An allocation and a store take about 60 ns, including their share of the marking. The longest
-single slice or small allocation took 1 to 3 ms. Each object takes about 36 bytes of real memory, and 4
-more for each slot if it has over six. To time it, run `stet build bench/main.stet -o tmp/bench` and
-then tmp/bench.
+bench/frames.stet plays 20,000 frames of an interactive program with about 4 million live objects.
+On a busy virtual machine, a frame of 2,000 allocations, 4,000 reads and 4,000 writes takes about 1.8
+ms, much of it waiting for the objects that the program itself reads. The peak is 272 MB. With
+`--each-call` it times every call: the longest in a frame took 1.1 ms, and fewer than one in a million
+took over 0.1 ms.
+
+An object takes about 33 bytes of real memory. One with over six slots, or with a payload of 16 KiB or
+more, takes another 40, and 4 for each slot.
+
+To time it, run `stet build bench/frames.stet -o tmp/frames` and then tmp/frames. bench/main.stet
+times marking and allocating by themselves.
