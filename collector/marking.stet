@@ -80,6 +80,7 @@ pub fn Trace.scan(edit self, edit objects: Store, budget: Size) -> Size {
   while left > 0 and not @is_complete() {
     if @found.size >= batch_size { @found.shade(edit @marks, edit @gray) }
 
+    left -= @follow_chain(edit objects, left)
     first_found = @found.size
     done = @scan_loaded(edit objects, left)
     left -= done
@@ -91,6 +92,29 @@ pub fn Trace.scan(edit self, edit objects: Store, budget: Size) -> Size {
 
     for cell in @found.cells[first_found..@found.size] { @marks.prefetch(or_roots(cell)) }
     @load_more(objects)
+  }
+
+  budget - left
+}
+
+// While there's just one object to scan, as along a chain, a batch would only add steps.
+inline fn Trace.follow_chain(edit self, edit objects: Store, budget: Size) -> Size {
+  var left: Size = budget
+  while @loaded - @scanned == 1 and @gray.is_empty() {
+    cell = @loading[@scanned % loading_size]
+    targets = objects.targets(cell)
+    if objects.is_boxed(cell) or targets.size >= left { break }
+
+    @scanned += 1
+    for target in targets {
+      if target == no_cell or not @marks.add(target) { continue }
+      @loading[@loaded % loading_size] = target
+      @loaded += 1
+    }
+
+    left -= 1 + targets.size
+    @kept.add_object(targets.size, objects.payload(cell))
+    objects.keep(cell)
   }
 
   budget - left

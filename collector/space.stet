@@ -56,9 +56,9 @@ pub fn Space.allocate(edit self, slots: Count, payload: Count) -> Ref fails Prob
   lowest_free = @in_use.first_absent()
   if lowest_free == no_cell { fail :full }
 
-  if slots > inline_slots { @release_dead_arrays(slots) }
-
   cell = u32(lowest_free)
+  if slots > inline_slots and slots > @cells.boxed_slots(cell) { @release_dead_arrays(slots) }
+
   @in_use.make_room(cell)
   @trace.marks.make_room(cell)
   _ = @in_use.add(cell)

@@ -78,26 +78,44 @@ pub inline fn Store.is_known_to_outlive(self, object: Ref, cycle: Size) -> Bool 
 // Puts an object with empty slots in a cell that has been used before, or in the next new one.
 pub inline fn Store.put(edit self, cell: u32, slots: Count, payload: Count) -> Ref {
   if cell >= @cells.size { @cells.push(Cell {}) }
-  if @is_boxed(cell) { _ = @release(cell) }
+  had_box = @is_boxed(cell)
 
   @cells.prefetch(Int(cell) + 16)
   reuses = min(((@cells[cell].header & stamp_mask) | (one_reuse - 1)) + 1, worn_out)
   if slots > inline_slots or payload >= payload_limit or reuses == worn_out {
     @cells[cell].header = (reuses + boxed) | @cycle_bits
-    return @add_box(cell, slots, payload)
+    if not had_box { @add_box(cell) }
+    return @fill_box(cell, slots, payload)
   }
 
+  if had_box { _ = @release(cell) }
   header = reuses + payload * 8 + slots
   @cells[cell] = Cell { header: header | @cycle_bits }
   Ref { cell, stamp: header }
 }
 
-fn Store.add_box(edit self, cell: u32, slots: Count, payload: Count) -> Ref {
+fn Store.add_box(edit self, cell: u32) {
+  @cells[cell].slots[0] = u32(@boxes.size)
+  @boxes.push(Boxed { stamp: 0, cell, payload: 0, slots: [] })
+}
+
+fn Store.fill_box(edit self, cell: u32, slots: Count, payload: Count) -> Ref {
   @last_stamp -= 1
   stamp = @last_stamp
-  @cells[cell].slots[0] = u32(@boxes.size)
-  @boxes.push(Boxed { stamp, cell, payload: u32(payload), slots: List.filled(slots, no_cell) })
+  edit box = @box(cell)
+  (box.stamp, box.payload) = (stamp, u32(payload))
+  if box.slots.size == slots {
+    box.slots.fill(no_cell)
+  } else {
+    box.slots = List.filled(slots, no_cell)
+  }
+
   Ref { cell, stamp }
+}
+
+// How many slots would be given back by putting another object in this cell.
+pub fn Store.boxed_slots(self, cell: u32) -> Size {
+  if cell < @cells.size and @is_boxed(cell) { @box(cell).slots.size } else { 0 }
 }
 
 // Gives back a freed object's box, and returns how many slots it had. The last box takes its
