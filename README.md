@@ -79,13 +79,16 @@ never calls `pay` can take the heap far beyond it.
 
 ## Speed
 bench/frames.stet plays 20,000 frames of an interactive program with about 4 million live objects.
-On a busy virtual machine, a frame of 2,000 allocations, 4,000 reads and 4,000 writes takes about 1.8
-ms, much of it waiting for the objects that the program itself reads. The peak is 272 MB. With
+On a busy virtual machine, a frame of 2,000 allocations, 4,000 reads and 4,000 writes takes about 1.7
+ms, much of it waiting for the objects that the program itself reads. The peak is 274 MB. With
 `--each-call` it times every call: the longest in a frame took 1.1 ms, and fewer than one in a million
 took over 0.1 ms.
 
 An object takes about 33 bytes of real memory. One with over six slots, or with a payload of 16 KiB or
-more, takes another 40, and 4 for each slot.
+more, takes another 40, and 4 for each slot. It's also several times slower to allocate and mark.
 
 To time it, run `stet build bench/frames.stet -o tmp/frames` and then tmp/frames. bench/main.stet
 times marking and allocating by themselves.
+
+package.counts is a profile of bench/frames.stet, which only affects speed. After rewriting busy code,
+take it again with `stet build bench/frames.stet --profile --for-package -o tmp/frames -- tmp/frames`.
