@@ -24,7 +24,7 @@ pub type CellSet {
   wiped_in: List<Int> = [],
   // Each level has a bit for each full word of the one below. The lowest is about `words`.
   levels: [List<Summary>; level_count],
-} where current_words <= words.size
+} where current_words <= words.size and words.size == wiped_in.size * words_per_block
 
 pub fn CellSet.new() -> CellSet { CellSet { levels: [List<Summary>(); level_count] } }
 
@@ -67,7 +67,7 @@ pub inline fn CellSet.first_absent(edit self) -> Size {
 inline fn CellSet.word(self, at: Size) -> u64 {
   if at < @current_words { return @words[at] }
 
-  if @wiped_in.get(at / words_per_block) == @epoch { @words[at] } else { 0 }
+  if at < @words.size and @wiped_in[at / words_per_block] == @epoch { @words[at] } else { 0 }
 }
 
 fn CellSet.grow(edit self, last_word: Size) {

@@ -192,6 +192,8 @@ inline fn Trace.load_more(edit self, objects: Store) {
 
 // Empties the batch, and marks and pushes each of its objects that wasn't marked already.
 fn Batch.shade(edit self, edit marks: CellSet, edit gray: List<u32>) {
+  claim @size == 0
+
   for cells in @cells[..@size].chunks(64) {
     var unmarked: u64 = 0
     for cell in reverse cells {

@@ -4,7 +4,7 @@ fn array_of_leaves(count: Size) -> (Store, Trace) {
   _ = objects.put(0, count, 0)
   for leaf in 1..=count {
     _ = objects.put(u32(leaf), 0, 0)
-    objects.targets(0)[leaf - 1] = u32(leaf)
+    _ = objects.replace_target(0, leaf - 1, u32(leaf))
   }
 
   marking.marks.make_room(u32(count))

@@ -108,7 +108,7 @@ pub inline fn Space.set(edit self, object: Ref, slot: Int, value: Ref?) fails Pr
   if value is some(target) and not @has(target) { fail :freed }
 
   stored = value.map(cell_of) else no_cell
-  overwritten = replace(edit @cells.targets(cell_of(object))[slot], stored)
+  overwritten = @cells.replace_target(cell_of(object), slot, stored)
 
   // Keeping the old object keeps the snapshot, as the slot may have been marking's only way to it.
   // The snapshot alone would miss a stored object that only the caller's own variables led to when

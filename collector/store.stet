@@ -48,7 +48,7 @@ pub inline fn cell_of(object: Ref) -> u32 { object.cell }
 
 // A boxed object's first slot holds the number of its box.
 type Cell { header: Int = 0, slots: [u32; inline_slots] = [no_cell; inline_slots] }
-type Boxed { stamp: Int, cell: u32, payload: u32, slots: List<u32> }
+type Boxed { stamp: Int, cell: u32, payload: u32, slots: List<u32> } where slots.size <= 0xffff_ffff
 
 pub type Store {
   cells: List<Cell> = [],
@@ -140,10 +140,15 @@ pub inline fn Store.ref_to(self, cell: u32) -> Ref {
 }
 
 // The cells that the object's slots point to.
-pub inline fn Store.targets(self, cell: u32) -> edit [u32] {
-  count = @cells[cell].header & boxed
-  if count == boxed { return @box(cell).slots[..] }
-  @cells[cell].slots[..count]
+pub inline fn Store.targets(self, cell: u32) -> [u32] {
+  if @is_boxed(cell) { return @box(cell).slots }
+  @cells[cell].slots[..@header(cell) & boxed]
+}
+
+// Returns what the slot held.
+pub inline fn Store.replace_target(edit self, cell: u32, slot: Size, target: u32) -> u32 {
+  if @is_boxed(cell) { return replace(edit @box(cell).slots[slot], target) }
+  replace(edit @cells[cell].slots[slot], target)
 }
 
 pub inline fn Store.payload(self, cell: u32) -> Count {
@@ -161,9 +166,15 @@ pub inline fn Store.prefetch_box(self, cell: u32) { @boxes.prefetch(@cells[cell]
 // The slots of an object that isn't boxed, padded with empty ones.
 pub inline fn Store.padded_targets(self, cell: u32) -> [u32; inline_slots] { @cells[cell].slots }
 
-pub inline fn Store.is_boxed(self, cell: u32) -> Bool { (@cells[cell].header & boxed) == boxed }
+pub inline fn Store.is_boxed(self, cell: u32) -> Bool { (@header(cell) & boxed) == boxed }
+
+inline fn Store.header(self, cell: u32) -> Int {
+  if cell >= @cells.size { panic("only a cell that has held an object is read") }
+  @cells[cell].header
+}
 
 inline fn Store.box(self, cell: u32) -> edit Boxed {
   number = @cells[cell].slots[0]
+  if number >= @boxes.size { panic("a boxed object has a box") }
   @boxes[number]
 }

@@ -8,7 +8,7 @@ test "a cell never gives the same reference twice, even once its count has run o
     object = store.put(0, slots, payload)
     expect store.targets(0) == List.filled(slots, no_cell) and store.payload(0) == payload
     expect store.ref_to(0) == object and not earlier.has(object)
-    store.targets(0).fill(77)
+    for slot in 0..slots { expect store.replace_target(0, slot, 77) == no_cell }
     earlier.push(object)
   }
 
