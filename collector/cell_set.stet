@@ -4,117 +4,127 @@
 // It takes one bit for each cell, so that it mostly stays in the processor's cache. Clearing
 // only starts a new epoch, and the words are wiped later, a block at a time.
 
+import ./full_words { FullWords, all_ones, first_zero, is_bit_set, with_bit }
+
 const words_per_block = 8
-const all_ones: u64 = 0xffff_ffff_ffff_ffff
-
-// Five levels above the words are enough for every u32.
-const level_count = 5
-
-// The bits only count if they were written in the set's current epoch.
-type Summary { bits: u64 = 0, epoch: Int = 0 }
 
 pub type CellSet {
   words: List<u64> = [],
   // This many of the first words are known to be current, so most calls needn't look at an epoch.
   current_words: Size = 0,
-  // Every word before this one is full.
   first_open: Size = 0,
   epoch: Int = 0,
   // For each block, the epoch in which it was last wiped.
   wiped_in: List<Int> = [],
-  // Each level has a bit for each full word of the one below. The lowest is about `words`.
-  levels: [List<Summary>; level_count],
+  full: FullWords,
 } where current_words <= words.size and words.size == wiped_in.size * words_per_block
+  claim @words.size <= 1 << 26 and @current_words % words_per_block == 0
+  claim every epoch in @wiped_in { epoch <= @epoch }
+  claim every block in 0..@current_words / words_per_block { @wiped_in[block] == @epoch }
+  claim every at: Size { @full.holds(at) == (@word_at(at) == all_ones) }
+  claim every at in 0..@first_open { @full.holds(at) }
 
-pub fn CellSet.new() -> CellSet { CellSet { levels: [List<Summary>(); level_count] } }
+// What the set means. Each call's claims are in these terms.
+pub spec fn CellSet.holds(self, cell: Int) -> Bool {
+  opaque
+  has_bit(@word_at(cell / 64), cell % 64)
+}
+
+// The words that are stale or past the end are empty.
+spec fn CellSet.word_at(self, at: Int) -> u64 {
+  if 0 <= at < @words.size and @wiped_in[at / words_per_block] == @epoch { @words[at] } else { 0 }
+}
+
+pub fn CellSet.new() -> CellSet {
+  claim every cell: u32 { not result.holds(cell) }
+
+  CellSet { full: FullWords.new() }
+}
 
 // This has to be called for a cell, or a later one, before it's added.
 pub inline fn CellSet.make_room(edit self, cell: u32) {
+  claim every other: u32 { @holds(other) == (old self).holds(other) }
+
   if cell >> 6 >= @words.size { @grow(cell >> 6) }
 }
 
 pub fn CellSet.clear(edit self) {
+  claim every cell: u32 { not @holds(cell) }
+
+  @full.clear()
   @epoch += 1
   @current_words = 0
   @first_open = 0
 }
 
-pub inline fn CellSet.has(self, cell: u32) -> Bool { (@word(cell >> 6) & bit(cell)) != 0 }
+pub inline fn CellSet.has(self, cell: u32) -> Bool {
+  claim result == @holds(cell)
+
+  is_bit_set(@word(cell >> 6), cell)
+}
 
 pub inline fn CellSet.prefetch(self, cell: u32) { @words.prefetch(cell >> 6) }
 
 // Returns false if the cell was there already.
 pub inline fn CellSet.add(edit self, cell: u32) -> Bool {
+  claim result == not (old self).holds(cell)
+  claim every other: u32 { @holds(other) == (other == cell or (old self).holds(other)) }
+
   at = cell >> 6
   if at >= @current_words { @catch_up(at / words_per_block) }
 
   before = @words[at]
-  if (before & bit(cell)) != 0 { return false }
+  if is_bit_set(before, cell) { return false }
 
-  bits = before | bit(cell)
+  bits = with_bit(before, cell)
   @words[at] = bits
-  if bits == all_ones { @note_full_word(at) }
+  if bits == all_ones { @full.add(at) }
   true
 }
 
 // Returns the lowest number that isn't in the set. It may be one that there's no room for yet.
 pub inline fn CellSet.first_absent(edit self) -> Size {
-  if @word(@first_open) == all_ones { @find_open_word() }
+  claim not @holds(result) and every cell in 0..result { @holds(cell) }
+  claim every cell: u32 { @holds(cell) == (old self).holds(cell) }
+
+  if @word(@first_open) == all_ones { @first_open = @full.first_open() }
+  prove not @full.holds(1 << 26)
   first_zero(@first_open, @word(@first_open))
 }
 
-// The words past the end are empty.
 inline fn CellSet.word(self, at: Size) -> u64 {
+  claim result == @word_at(at)
+
   if at < @current_words { return @words[at] }
 
   if at < @words.size and @wiped_in[at / words_per_block] == @epoch { @words[at] } else { 0 }
 }
 
 fn CellSet.grow(edit self, last_word: Size) {
+  require last_word < 1 << 26
+  claim every at: Size { @word_at(at) == (old self).word_at(at) }
+
   blocks = last_word / words_per_block + 1
   @wiped_in.grow_to(blocks, @epoch)
   @words.grow_to(blocks * words_per_block, 0)
-
-  // A level gets its last word when that's first written, so a small set allocates none.
-  for level in 0..level_count {
-    @levels[level].grow_to(last_word >> (6 * level + 6), Summary {})
-  }
+  @full.make_room(last_word)
 }
 
 // Wipes this block, and the first that may be stale, so that all of them are soon current.
 fn CellSet.catch_up(edit self, block: Size) {
+  claim @wiped_in.get(block) == @epoch
+  claim every at: Size { @word_at(at) == (old self).word_at(at) }
+
   @wipe_if_stale(block)
   @wipe_if_stale(@current_words / words_per_block)
   @current_words += words_per_block
 }
 
 fn CellSet.wipe_if_stale(edit self, block: Size) {
+  claim block < @wiped_in.size and @wiped_in == (old @wiped_in).with_item_at(block, @epoch)
+  claim every at: Size { @word_at(at) == (old self).word_at(at) }
+
   if @wiped_in[block] == @epoch { return }
   @wiped_in[block] = @epoch
   @words.chunk(block, words_per_block).fill(0)
 }
-
-fn CellSet.note_full_word(edit self, word: Size) {
-  var below: Size = word
-  for level in 0..level_count {
-    bits = @summary(level, below >> 6) | bit(below)
-    @levels[level].grow_to((below >> 6) + 1, Summary {})
-    @levels[level][below >> 6] = Summary { bits, epoch: @epoch }
-    if bits != all_ones { return }
-    below >>= 6
-  }
-}
-
-fn CellSet.find_open_word(edit self) {
-  var at: Size = 0
-  for level in reverse 0..level_count { at = first_zero(at, @summary(level, at)) }
-  @first_open = at
-}
-
-fn CellSet.summary(self, level: Int, at: Size) -> u64 {
-  if @levels[level].get(at) is some(found) and found.epoch == @epoch { found.bits } else { 0 }
-}
-
-fn first_zero(at: Size, bits: u64) -> Size { at * 64 + (~bits).trailing_zeros() }
-
-fn bit(position: Size) -> u64 { u64(1) << (position & 63) }
