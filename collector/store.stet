@@ -19,7 +19,7 @@ const worn_out = 1 << 42
 // cache miss in the set of cells in use. Once cycles outnumber these bits, that set is asked.
 const stamp_bits = 43
 const stamp_mask = (1 << stamp_bits) - 1
-const last_noted_cycle = (1 << 20) - 1
+pub const last_noted_cycle = (1 << 20) - 1
 
 pub type Count = Int where 0 <= it <= 0xffff_ffff
 
@@ -56,20 +56,129 @@ pub type Store {
   last_stamp: Int = 0,
   cycle_bits: Int = 0,
 }
+  claim @cells.size <= no_cell and @last_stamp <= 0
+  claim @cycle_bits >= 0 and @cycle_bits % (1 << stamp_bits) == 0
+  claim every cell in @cells {
+    cell.header >= 0 and stamp_in(cell.header) <= worn_out + boxed
+  }
 
-pub fn Store.new() -> Store { Store {} }
+  // Each boxed object has a box of its own, and each box has an object.
+  claim every number, cell in @cells {
+    if cell.header % 8 == boxed {
+      @boxes.get(cell.slots[0]) is some(box) and box.cell == number
+    }
+  }
+  claim every number, box in @boxes {
+    @cells.get(box.cell) is some(cell) and cell.header % 8 == boxed and cell.slots[0] == number
+  }
+  claim every box in @boxes { @last_stamp <= box.stamp <= 0 }
+
+  claim every method except [box] {
+    every object: Ref {
+      if (old self).has_issued(object) { @has_issued(object) }
+    }
+  }
+  claim every pub method except [put] { @size() == (old self).size() }
+  claim every method except [box, start_cycle] { @cycle() == (old self).cycle() }
+
+// What a cell means, however it's laid out. Each call's claims are in these terms.
+pub spec data Object { stamp: Int, payload: Int, targets: List<u32> }
+
+pub spec fn Store.object(self, cell: Int) -> Object {
+  opaque
+  found = @cells.get(cell) else return Object { stamp: 0, payload: 0, targets: [] }
+  if found.header % 8 == boxed and @boxes.get(found.slots[0]) is some(box) {
+    return Object { stamp: box.stamp, payload: box.payload, targets: box.slots }
+  }
+
+  Object {
+    stamp: stamp_in(found.header),
+    payload: found.header / 8 % payload_limit,
+    targets: found.slots[..min(found.header % 8, inline_slots)],
+  }
+}
+
+// The latest cycle that the cell's header says keeps its object.
+pub spec fn Store.kept_by(self, cell: Int) -> Int {
+  opaque
+  if @cells.get(cell) is some(found) { found.header / (1 << stamp_bits) } else { 0 }
+}
+
+// The cycle that `put` and `keep` note in a header.
+pub spec fn Store.cycle(self) -> Int { @cycle_bits / (1 << stamp_bits) }
+
+pub spec fn Store.has_box(self, cell: Int) -> Bool {
+  @cells.get(cell) is some(found) and found.header % 8 == boxed
+}
+
+pub spec fn Store.size(self) -> Int { @cells.size }
+
+// True if the object is still in its cell, though it may have been freed.
+pub spec fn Store.holds(self, object: Ref) -> Bool { @object(object.cell).stamp == object.stamp }
+
+// True of every reference that has been given out, and of none that `put` will give.
+pub spec fn Store.has_issued(self, object: Ref) -> Bool {
+  opaque
+  if object.stamp < 0 { return object.stamp >= @last_stamp }
+  @cells.get(object.cell) is some(found)
+    and object.stamp / one_reuse <= stamp_in(found.header) / one_reuse
+}
+
+pub spec fn Store.differs_only_at(self, before: Store, cell: u32) -> Bool {
+  every other: u32 {
+    other == cell
+      or (@object(other) == before.object(other) and @kept_by(other) == before.kept_by(other))
+  }
+}
+
+spec fn stamp_in(header: Int) -> Int { header % (1 << stamp_bits) }
+
+pub fn Store.new() -> Store {
+  claim result.size() == 0 and result.cycle() == 0
+
+  Store {}
+}
 
 // From now on, an object that's put or kept is noted as outliving this cycle.
 pub fn Store.start_cycle(edit self, number: Size) {
+  claim @cycle() == min(number, last_noted_cycle)
+  claim every cell: u32 { @object(cell) == (old self).object(cell) }
+  claim every cell: u32 { @kept_by(cell) == (old self).kept_by(cell) }
+
   @cycle_bits = min(number, last_noted_cycle) << stamp_bits
 }
 
 pub inline fn Store.keep(edit self, cell: u32) {
-  @cells[cell].header = (@cells[cell].header & stamp_mask) | @cycle_bits
+  claim every other: u32 { @object(other) == (old self).object(other) }
+  claim every other: u32 {
+    @kept_by(other) == if other == cell { @cycle() } else { (old self).kept_by(other) }
+  }
+
+  @cells[cell].header = header_of(@cells[cell].header & stamp_mask, @cycle_bits)
+}
+
+inline fn header_of(stamp: Int, cycle_bits: Int) -> Int {
+  proved require 0 <= stamp <= stamp_mask
+    and cycle_bits >= 0
+    and cycle_bits % (1 << stamp_bits) == 0
+  claim result == stamp + cycle_bits
+
+  stamp | cycle_bits
+}
+
+// The count of reuses for the cell's next object, in its place in a header.
+inline fn next_reuses(header: Int) -> Int {
+  claim if header >= 0 {
+    result == min((stamp_in(header) / one_reuse + 1) * one_reuse, worn_out)
+  }
+
+  min(((header & stamp_mask) | (one_reuse - 1)) + 1, worn_out)
 }
 
 // Returns true if the header alone shows that the object is in its cell and outlives the cycle.
 pub inline fn Store.is_known_to_outlive(self, object: Ref, cycle: Size) -> Bool {
+  claim result == (object.cell < @size() and @kept_by(object.cell) >= cycle and @holds(object))
+
   @cells.get(object.cell) is some(found)
     and found.header >> stamp_bits >= cycle
     and @ref_to(object.cell) == object
@@ -77,29 +186,50 @@ pub inline fn Store.is_known_to_outlive(self, object: Ref, cycle: Size) -> Bool 
 
 // Puts an object with empty slots in a cell that has been used before, or in the next new one.
 pub inline fn Store.put(edit self, cell: u32, slots: Count, payload: Count) -> Ref {
+  require cell != no_cell
+  claim cell < @size() and @size() == max((old self).size(), cell + 1)
+  claim @differs_only_at(old self, cell) and @kept_by(cell) == @cycle()
+
+  // Whether it's packed or boxed, the object reads back as it was put.
+  claim @object(cell).targets.size == slots and @object(cell).payload == payload
+  claim every target in @object(cell).targets { target == no_cell }
+
+  // No reference is given twice.
+  claim cell_of(result) == cell and @holds(result) and not (old self).has_issued(result)
+
   if cell >= @cells.size { @cells.push(Cell {}) }
   had_box = @is_boxed(cell)
 
   @cells.prefetch(Int(cell) + 16)
-  reuses = min(((@cells[cell].header & stamp_mask) | (one_reuse - 1)) + 1, worn_out)
+  reuses = next_reuses(@cells[cell].header)
   if slots > inline_slots or payload >= payload_limit or reuses == worn_out {
-    @cells[cell].header = (reuses + boxed) | @cycle_bits
     if not had_box { @add_box(cell) }
+    @cells[cell].header = header_of(reuses + boxed, @cycle_bits)
     return @fill_box(cell, slots, payload)
   }
 
   if had_box { _ = @release(cell) }
-  header = reuses + payload * 8 + slots
-  @cells[cell] = Cell { header: header | @cycle_bits }
-  Ref { cell, stamp: header }
+  stamp = reuses + payload * 8 + slots
+  @cells[cell] = Cell { header: header_of(stamp, @cycle_bits) }
+  Ref { cell, stamp }
 }
 
 fn Store.add_box(edit self, cell: u32) {
+  proved require cell < @size() and not @has_box(cell)
+  claim @has_box(cell) and @size() == (old self).size() and @differs_only_at(old self, cell)
+
+  @cells[cell].header |= boxed
   @cells[cell].slots[0] = u32(@boxes.size)
   @boxes.push(Boxed { stamp: 0, cell, payload: 0, slots: [] })
 }
 
 fn Store.fill_box(edit self, cell: u32, slots: Count, payload: Count) -> Ref {
+  proved require @has_box(cell)
+  claim @cells == old @cells and @differs_only_at(old self, cell)
+  claim @object(cell).targets.size == slots and @object(cell).payload == payload
+  claim every target in @object(cell).targets { target == no_cell }
+  claim cell_of(result) == cell and @holds(result) and result.stamp < old @last_stamp
+
   @last_stamp -= 1
   stamp = @last_stamp
   edit box = @box(cell)
@@ -121,6 +251,10 @@ pub fn Store.boxed_slots(self, cell: u32) -> Size {
 // Gives back a freed object's box, and returns how many slots it had. The last box takes its
 // number.
 pub fn Store.release(edit self, cell: u32) -> Size {
+  proved require @has_box(cell)
+  claim @differs_only_at(old self, cell) and @kept_by(cell) == (old self).kept_by(cell)
+  claim not @has_box(cell)
+
   number = @cells[cell].slots[0]
   @cells[cell].header -= boxed
   moved = @boxes[@boxes.size - 1].cell
@@ -129,10 +263,17 @@ pub fn Store.release(edit self, cell: u32) -> Size {
 }
 
 pub fn Store.box_count(self) -> Size { @boxes.size }
-pub fn Store.owner_of_box(self, number: Size) -> u32 { @boxes[number].cell }
+
+pub fn Store.owner_of_box(self, number: Size) -> u32 {
+  claim @has_box(result)
+
+  @boxes[number].cell
+}
 
 // Refers to the object that the cell holds now.
 pub inline fn Store.ref_to(self, cell: u32) -> Ref {
+  claim cell_of(result) == cell and @holds(result) and @has_issued(result)
+
   Ref {
     cell,
     stamp: if @is_boxed(cell) { @box(cell).stamp } else { @cells[cell].header & stamp_mask },
@@ -141,17 +282,28 @@ pub inline fn Store.ref_to(self, cell: u32) -> Ref {
 
 // The cells that the object's slots point to.
 pub inline fn Store.targets(self, cell: u32) -> [u32] {
+  claim result == @object(cell).targets
+
   if @is_boxed(cell) { return @box(cell).slots }
   @cells[cell].slots[..@header(cell) & boxed]
 }
 
 // Returns what the slot held.
 pub inline fn Store.replace_target(edit self, cell: u32, slot: Size, target: u32) -> u32 {
+  spec before = (old self).object(cell)
+
+  proved require slot < before.targets.size
+  claim result == before.targets[slot]
+  claim @object(cell) == Object { ..before, targets: before.targets.with_item_at(slot, target) }
+  claim @differs_only_at(old self, cell) and @kept_by(cell) == (old self).kept_by(cell)
+
   if @is_boxed(cell) { return replace(edit @box(cell).slots[slot], target) }
   replace(edit @cells[cell].slots[slot], target)
 }
 
 pub inline fn Store.payload(self, cell: u32) -> Count {
+  claim result == @object(cell).payload
+
   if @is_boxed(cell) {
     @box(cell).payload
   } else {
@@ -164,9 +316,17 @@ pub inline fn Store.prefetch(self, cell: u32) { @cells.prefetch(cell) }
 pub inline fn Store.prefetch_box(self, cell: u32) { @boxes.prefetch(@cells[cell].slots[0]) }
 
 // The slots of an object that isn't boxed, padded with empty ones.
-pub inline fn Store.padded_targets(self, cell: u32) -> [u32; inline_slots] { @cells[cell].slots }
+pub inline fn Store.padded_targets(self, cell: u32) -> [u32; inline_slots] {
+  claim @has_box(cell) or @object(cell).targets.is_prefix_of(result)
 
-pub inline fn Store.is_boxed(self, cell: u32) -> Bool { (@header(cell) & boxed) == boxed }
+  @cells[cell].slots
+}
+
+pub inline fn Store.is_boxed(self, cell: u32) -> Bool {
+  claim result == @has_box(cell)
+
+  (@header(cell) & boxed) == boxed
+}
 
 inline fn Store.header(self, cell: u32) -> Int {
   if cell >= @cells.size { panic("only a cell that has held an object is read") }
