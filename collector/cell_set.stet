@@ -30,6 +30,14 @@ pub spec fn CellSet.holds(self, cell: Int) -> Bool {
   has_bit(@word_at(cell / 64), cell % 64)
 }
 
+pub spec fn CellSet.members(self) -> SpecSet<Int> {
+  opaque
+
+  claim every cell: u32 { result.has(cell) == @holds(cell) }
+
+  SpecSet.of(range_list(0, 1 << 32)).filter(cell => @holds(cell))
+}
+
 // The words that are stale or past the end are empty.
 spec fn CellSet.word_at(self, at: Int) -> u64 {
   if 0 <= at < @words.size and @wiped_in[at / words_per_block] == @epoch { @words[at] } else { 0 }

@@ -7,8 +7,11 @@
 //
 //   found or recorded -> marked, and pushed on `gray` -> prefetched, in `loading` -> scanned
 
+import masks
 import ./cell_set { CellSet }
-import ./store { Store, Totals, inline_slots, no_cell }
+import ./store { Ref, Store, Totals, inline_slots, no_cell }
+
+pub const roots_cell: u32 = 0
 
 // References wait until there are this many before their marks are looked up.
 const batch_size = 64
@@ -19,6 +22,8 @@ const loading_size = 64
 
 type Batch { cells: [u32; batch_room] = [no_cell; batch_room], size: Size = 0 }
   where size <= batch_room
+
+spec fn Batch.holds(self, cell: u32) -> Bool { @cells[..@size].has(cell) }
 
 // An object whose scan goes on from this slot.
 type Unfinished { cell: u32, next_slot: u32 = 0 }
@@ -40,19 +45,109 @@ pub type Trace {
   unfinished: List<Unfinished> = [],
 }
 
-pub fn Trace.new() -> Trace { Trace { marks: CellSet.new() } }
+// The object is marked, or will be once its batch is looked up. So this cycle will keep it.
+pub spec fn Trace.has_reached(self, cell: u32) -> Bool {
+  cell == no_cell or @marks.holds(cell) or @found.holds(cell) or @recorded.holds(cell)
+}
 
-// The last cycle has to be complete.
-pub fn Trace.restart(edit self, roots: u32) {
+pub spec fn Trace.is_queued(self, cell: u32) -> Bool {
+  @gray.has(cell)
+    or (any at in @scanned..@loaded { @loading[at % loading_size] == cell })
+    or any part in @unfinished { part.cell == cell }
+}
+
+// Marking has reached whatever is in each slot that it won't look at again.
+pub spec fn Trace.is_sound(self, objects: Store) -> Bool {
+  @marks.holds(roots_cell)
+    and @scanned <= @loaded <= @scanned + loading_size
+    and (every cell: u32 {
+      if @is_queued(cell) { @marks.holds(cell) }
+    })
+    and (every cell: u32 {
+      if @marks.holds(cell) and not @is_queued(cell) { @has_scanned(objects, cell) }
+    })
+    and every part in @unfinished {
+      @has_passed(objects.object(part.cell).targets, part.next_slot)
+    }
+}
+
+spec fn Trace.has_scanned(self, objects: Store, cell: u32) -> Bool {
+  targets = objects.object(cell).targets
+  @has_passed(targets, targets.size) and objects.kept_by(cell) == objects.cycle()
+}
+
+spec fn Trace.has_passed(self, targets: [u32], count: Int) -> Bool {
+  count <= targets.size and every slot in 0..count { @has_reached(targets[slot]) }
+}
+
+pub spec fn Trace.is_within(self, region: SpecSet<Int>) -> Bool {
+  every cell: u32 {
+    if cell != no_cell and @has_reached(cell) { region.has(cell) }
+  }
+}
+
+// Marking has forgotten nothing, and has only reached more by following slots.
+pub spec fn Trace.follows(self, before: Trace, objects: Store) -> Bool {
+  (every cell: u32 {
+    if before.has_reached(cell) { @has_reached(cell) }
+  })
+    and (every cell: u32 {
+      if before.marks.holds(cell) { @marks.holds(cell) }
+    })
+    and every region: SpecSet<Int> {
+      if objects.is_closed(region) and before.is_within(region) { @is_within(region) }
+    }
+}
+
+// No object has changed, except that some marked ones are noted as kept.
+pub spec fn Trace.only_kept_marked(self, objects: Store, before: Store) -> Bool {
+  objects.size() == before.size()
+    and objects.cycle() == before.cycle()
+    and (every object: Ref {
+      if before.has_issued(object) { objects.has_issued(object) }
+    })
+    and (every cell: u32 { objects.object(cell) == before.object(cell) })
+    and every cell: u32 {
+      objects.kept_by(cell) == before.kept_by(cell)
+        or (@marks.holds(cell) and objects.kept_by(cell) == objects.cycle())
+    }
+}
+
+pub fn Trace.new() -> Trace {
+  claim result.is_complete()
+
+  Trace { marks: CellSet.new() }
+}
+
+pub fn Trace.restart(edit self) {
+  proved require @is_complete()
+  claim every objects: Store { @is_sound(objects) }
+  claim every cell: u32 {
+    @has_reached(cell) == (cell == no_cell or cell == roots_cell)
+  }
+
   @marks.clear()
   @kept = Totals {}
   (@loaded, @scanned) = (0, 0)
-  _ = @marks.add(roots)
-  @unfinished.push(Unfinished { cell: roots })
+  _ = @marks.add(roots_cell)
+  @unfinished.push(Unfinished { cell: roots_cell })
 }
 
 // Sees to it that this cycle keeps both objects. Either may be no_cell.
 pub inline fn Trace.record(edit self, first: u32, second: u32) {
+  proved require @marks.holds(roots_cell)
+  claim every cell: u32 {
+    @has_reached(cell) == (cell == first or cell == second or (old self).has_reached(cell))
+  }
+
+  claim every cell: u32 {
+    if (old @marks).holds(cell) { @marks.holds(cell) }
+  }
+
+  claim every objects: Store {
+    if (old self).is_sound(objects) { @is_sound(objects) }
+  }
+
   if @recorded.size >= batch_size { @recorded.shade(edit @marks, edit @gray) }
 
   at = @recorded.size
@@ -73,11 +168,17 @@ fn Trace.has_objects_to_scan(self) -> Bool {
 
 // Scans for at most `budget` units, and returns how many it used.
 pub fn Trace.scan(edit self, edit objects: Store, budget: Size) -> Size {
+  proved require @is_sound(objects)
+  claim @is_sound(objects) and @follows(old self, old objects)
+  claim @only_kept_marked(objects, old objects)
   claim result <= budget
   claim result == budget or @is_complete()
 
   var left: Size = budget
   while left > 0 and not @is_complete() {
+    invariant @is_sound(objects) and @follows(old self, old objects)
+    invariant @only_kept_marked(objects, old objects)
+
     if @found.size >= batch_size { @found.shade(edit @marks, edit @gray) }
 
     left -= @follow_chain(edit objects, left)
@@ -99,32 +200,64 @@ pub fn Trace.scan(edit self, edit objects: Store, budget: Size) -> Size {
 
 // While there's just one object to scan, as along a chain, a batch would only add steps.
 inline fn Trace.follow_chain(edit self, edit objects: Store, budget: Size) -> Size {
+  proved require @is_sound(objects)
+  claim @is_sound(objects) and @follows(old self, old objects)
+  claim @only_kept_marked(objects, old objects)
+
   var left: Size = budget
   while @loaded - @scanned == 1 and @gray.is_empty() {
+    invariant @is_sound(objects) and @follows(old self, old objects)
+    invariant @only_kept_marked(objects, old objects)
+
     cell = @loading[@scanned % loading_size]
-    targets = objects.targets(cell)
-    if objects.is_boxed(cell) or targets.size >= left { break }
-
-    @scanned += 1
-    for target in targets {
-      if target == no_cell or not @marks.add(target) { continue }
-      @loading[@loaded % loading_size] = target
-      @loaded += 1
-    }
-
-    left -= 1 + targets.size
-    @kept.add_object(targets.size, objects.payload(cell))
-    objects.keep(cell)
+    if objects.is_boxed(cell) or objects.targets(cell).size >= left { break }
+    left -= @scan_link(edit objects, cell)
   }
 
   budget - left
 }
 
+// Scans the only loaded object, and loads what it finds at once.
+inline fn Trace.scan_link(edit self, edit objects: Store, cell: u32) -> Size {
+  proved require @loaded - @scanned == 1 and cell == @loading[@scanned % loading_size]
+  proved require not objects.has_box(cell)
+  proved require @is_sound(objects)
+  claim @is_sound(objects) and @follows(old self, old objects)
+  claim @only_kept_marked(objects, old objects)
+
+  targets = objects.targets(cell)
+  for slot, target in targets {
+    invariant @is_sound(objects) and @follows(old self, objects) and @has_passed(targets, slot)
+    invariant old @loaded <= @loaded <= old @loaded + slot
+      and cell == @loading[@scanned % loading_size]
+
+    if target == no_cell or not @marks.add(target) { continue }
+    @loading[@loaded % loading_size] = target
+    @loaded += 1
+  }
+
+  slots = targets.size
+  @scanned += 1
+  @kept.add_object(slots, objects.payload(cell))
+  objects.keep(cell)
+  1 + slots
+}
+
 // Scans whole objects, until one doesn't fit the budget or the batch.
 inline fn Trace.scan_loaded(edit self, edit objects: Store, budget: Size) -> Size {
+  proved require @is_sound(objects)
+  claim @is_sound(objects) and @follows(old self, old objects)
+  claim @only_kept_marked(objects, old objects)
+
   var left: Size = budget, size = @found.size, at = @scanned, kept = @kept
   end = min(@loaded, at + loading_size / 4)
   while at < end {
+    spec now = Trace { ..self, found: Batch { ..@found, size }, scanned: at, kept }
+
+    invariant size <= batch_room
+    invariant now.is_sound(objects) and now.follows(old self, old objects)
+    invariant @only_kept_marked(objects, old objects)
+
     cell = @loading[at % loading_size]
     if objects.is_boxed(cell) {
       objects.prefetch_box(cell)
@@ -132,9 +265,11 @@ inline fn Trace.scan_loaded(edit self, edit objects: Store, budget: Size) -> Siz
     } else {
       slots = objects.targets(cell).size
       if slots >= left { break }
+      spec earlier = @found.cells[..size]
       @found.cells[size..size + inline_slots].copy_from(objects.padded_targets(cell))
       kept.add_object(slots, objects.payload(cell))
       objects.keep(cell)
+      prove @found.cells[..size + slots] == earlier + objects.object(cell).targets
       size += slots
       left -= 1 + slots
     }
@@ -148,67 +283,213 @@ inline fn Trace.scan_loaded(edit self, edit objects: Store, budget: Size) -> Siz
 
 // Scans as much of one object as fits the budget and the batch.
 inline fn Trace.scan_part(edit self, edit objects: Store, budget: Size) -> Size {
+  proved require @is_sound(objects)
+  claim @is_sound(objects) and @follows(old self, old objects)
+  claim @only_kept_marked(objects, old objects)
+
   if budget == 0 { return 0 }
   if @unfinished.is_empty() {
     if @scanned >= @loaded { return 0 }
-    @unfinished.push(Unfinished { cell: @loading[@scanned % loading_size] })
-    @scanned += 1
+    @begin_part(objects)
   }
 
-  edit part = @unfinished[@unfinished.size - 1]
-  slots = objects.targets(part.cell)
-  rest = slots[part.next_slot..]
-  count = min(rest.size, min(budget, batch_room - @found.size))
-  @found.cells[@found.size..@found.size + count].copy_from(rest[..count])
-  @found.size += count
-  if count < rest.size or count == budget {
-    part.next_slot += u32(count)
-    return count
-  }
+  count = @scan_slots(objects, budget)
+  part = @unfinished[@unfinished.size - 1]
+  if part.next_slot < objects.targets(part.cell).size or count == budget { return count }
 
   // An object's own unit comes after its slots.
-  @kept.add_object(slots.size, objects.payload(part.cell))
-  objects.keep(part.cell)
-  @unfinished.pop()
-  if @unfinished.last() is some(next) { objects.targets(next.cell).prefetch(next.next_slot) }
+  @finish_part(edit objects)
   count + 1
 }
 
+inline fn Trace.begin_part(edit self, objects: Store) {
+  proved require @scanned < @loaded
+  proved require @is_sound(objects)
+  claim @is_sound(objects) and @follows(old self, objects)
+
+  @unfinished.push(Unfinished { cell: @loading[@scanned % loading_size] })
+  @scanned += 1
+}
+
+// Goes on with the last unfinished object's slots, and returns how many it scanned.
+inline fn Trace.scan_slots(edit self, objects: Store, budget: Size) -> Size {
+  proved require @is_sound(objects)
+  claim @is_sound(objects) and @follows(old self, objects)
+
+  edit part = @unfinished[@unfinished.size - 1]
+  rest = objects.targets(part.cell)[part.next_slot..]
+  count = min(rest.size, min(budget, batch_room - @found.size))
+  @found.extend(rest[..count])
+  part.next_slot += u32(count)
+  prove every cell: u32 {
+    @has_reached(cell) == ((old self).has_reached(cell) or rest[..count].has(cell))
+  }
+
+  count
+}
+
+inline fn Trace.finish_part(edit self, edit objects: Store) {
+  proved require @unfinished.last() is some(part)
+    and part.next_slot >= objects.object(part.cell).targets.size
+  proved require @is_sound(objects)
+  claim @is_sound(objects) and @follows(old self, old objects)
+  claim @only_kept_marked(objects, old objects)
+
+  cell = @unfinished[@unfinished.size - 1].cell
+  @kept.add_object(objects.targets(cell).size, objects.payload(cell))
+  objects.keep(cell)
+  @unfinished.pop()
+  if @unfinished.last() is some(next) { objects.targets(next.cell).prefetch(next.next_slot) }
+}
+
 inline fn Trace.load_more(edit self, objects: Store) {
+  proved require @is_sound(objects)
+  claim @is_sound(objects) and @follows(old self, objects)
+
   if @gray.is_empty() and @scanned >= @loaded { @found.shade(edit @marks, edit @gray) }
 
   // A cycle has to end on its last unit of work, so this can't be left for the next slice.
   if not @has_objects_to_scan() { @recorded.shade(edit @marks, edit @gray) }
 
+  @load_gray(objects)
+}
+
+inline fn Trace.load_gray(edit self, objects: Store) {
+  proved require @is_sound(objects)
+  claim @is_sound(objects) and @follows(old self, objects)
+
   count = min(loading_size - (@loaded - @scanned), @gray.size)
   for offset, cell in @gray.last_items(count) {
+    invariant every at in @scanned..@loaded {
+      @loading[at % loading_size] == (old @loading)[at % loading_size]
+    }
+
+    invariant every at in @loaded..@loaded + offset {
+      @loading[at % loading_size] == @gray[@gray.size - count + at - @loaded]
+    }
+
     objects.prefetch(cell)
     @loading[(@loaded + offset) % loading_size] = cell
   }
 
+  prove every at in @gray.size - count..@gray.size {
+    @gray[at] == @loading[(@loaded + at - (@gray.size - count)) % loading_size]
+  }
+
   @loaded += count
   @gray.truncate(@gray.size - count)
+  prove every cell: u32 { @is_queued(cell) == (old self).is_queued(cell) }
+}
+
+inline fn Batch.extend(edit self, cells: [u32]) {
+  claim @size == old @size + cells.size
+  claim every cell: u32 { @holds(cell) == ((old self).holds(cell) or cells.has(cell)) }
+
+  @cells[@size..@size + cells.size].copy_from(cells)
+  @size += cells.size
+  prove @cells[..@size] == (old @cells)[..old @size] + cells
 }
 
 // Empties the batch, and marks and pushes each of its objects that wasn't marked already.
 fn Batch.shade(edit self, edit marks: CellSet, edit gray: List<u32>) {
+  proved require marks.holds(roots_cell)
   claim @size == 0
+  claim every cell: u32 {
+    marks.holds(cell) == ((old marks).holds(cell) or (cell != no_cell and (old self).holds(cell)))
+  }
 
-  for cells in @cells[..@size].chunks(64) {
-    var unmarked: u64 = 0
-    for cell in reverse cells {
-      unmarked = (unmarked << 1) | u64(not marks.has(or_roots(cell)))
+  claim has_pushed_new_marks(marks, gray, old marks, old gray)
+
+  var done: Size = 0
+  while done < @size {
+    invariant done <= @size and has_pushed_new_marks(marks, gray, old marks, old gray)
+    invariant every cell: u32 {
+      marks.holds(cell)
+        == ((old marks).holds(cell) or (cell != no_cell and @cells[..done].has(cell)))
     }
 
-    while unmarked != 0 {
-      cell = cells[unmarked.trailing_zeros()]
-      unmarked &= unmarked - 1
-      if marks.add(cell) { gray.push(cell) }
-    }
+    end = min(done + 64, @size)
+    shade_chunk(@cells[done..end], edit marks, edit gray)
+    done = end
   }
 
   @size = 0
 }
 
+spec fn has_pushed_new_marks(
+  marks: CellSet,
+  gray: [u32],
+  old_marks: CellSet,
+  old_gray: [u32],
+) -> Bool {
+  every cell: u32 {
+    gray.has(cell) == (old_gray.has(cell) or (marks.holds(cell) and not old_marks.holds(cell)))
+  }
+}
+
+inline fn shade_chunk(cells: [u32], edit marks: CellSet, edit gray: List<u32>) {
+  proved require marks.holds(roots_cell) and cells.size <= 64
+  claim every cell: u32 {
+    marks.holds(cell) == ((old marks).holds(cell) or (cell != no_cell and cells.has(cell)))
+  }
+
+  claim has_pushed_new_marks(marks, gray, old marks, old gray)
+
+  var unmarked = find_unmarked(cells, marks)
+  while unmarked != 0 {
+    invariant has_pushed_new_marks(marks, gray, old marks, old gray)
+    invariant every at, cell in cells {
+      if has_bit(unmarked, at) { cell != no_cell } else { cell == no_cell or marks.holds(cell) }
+    }
+
+    invariant every cell: u32 {
+      if (old marks).holds(cell) { marks.holds(cell) }
+    }
+
+    invariant every cell: u32 {
+      if marks.holds(cell) {
+        (old marks).holds(cell) or (cell != no_cell and cells.has(cell))
+      }
+    }
+
+    cell = cells[masks.first_set_bit(unmarked)]
+    unmarked = masks.clear_first_set_bit(unmarked)
+    if marks.add(cell) { gray.push(cell) }
+  }
+}
+
+// Returns a bit for each of the cells, without a branch on any of them.
+inline fn find_unmarked(cells: [u32], marks: CellSet) -> u64 {
+  proved require marks.holds(roots_cell) and cells.size <= 64
+  claim every at in 0..64 { has_bit(result, at) == is_unmarked(cells, at, marks) }
+
+  var unmarked: u64 = 0
+  for from, cell in reverse cells {
+    invariant every at in 0..64 {
+      has_bit(unmarked, at) == is_unmarked(cells, from + at, marks)
+    }
+
+    unmarked = shifted_in(unmarked, not marks.has(or_roots(cell)))
+  }
+
+  unmarked
+}
+
+spec fn is_unmarked(cells: [u32], at: Int, marks: CellSet) -> Bool {
+  cells.get(at) is some(cell) and cell != no_cell and not marks.holds(cell)
+}
+
+inline fn shifted_in(bits: u64, lowest: Bool) -> u64 {
+  claim every at in 0..64 {
+    has_bit(result, at) == if at == 0 { lowest } else { has_bit(bits, at - 1) }
+  }
+
+  (bits <<% 1) | u64(lowest)
+}
+
 // An empty slot is looked up as cell 0, the roots, which are always marked. That needs no branch.
-inline fn or_roots(cell: u32) -> u32 { cell * u32(cell != no_cell) }
+inline fn or_roots(cell: u32) -> u32 {
+  claim result == if cell == no_cell { roots_cell } else { cell }
+
+  cell * u32(cell != no_cell)
+}

@@ -8,7 +8,7 @@ fn array_of_leaves(count: Size) -> (Store, Trace) {
   }
 
   marking.marks.make_room(u32(count))
-  marking.restart(0)
+  marking.restart()
   (objects, marking)
 }
 

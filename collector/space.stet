@@ -5,10 +5,8 @@
 // when marking ends, the marks become the set of cells in use, and any other cell can be reused.
 
 import ./cell_set { CellSet }
-import ./marking { Trace }
-import ./store { Count, Ref, Store, Totals, cell_of, inline_slots, no_cell }
-
-const roots_cell: u32 = 0
+import ./marking { Trace, roots_cell }
+import ./store { Count, Ref, Store, Totals, cell_of, inline_slots, last_noted_cycle, no_cell }
 
 // At this rate, the arrays that are allocated during one pass over the boxes take less real memory
 // than the boxes do.
@@ -38,13 +36,64 @@ pub type Space {
   // The bytes in use just before the latest cycle freed its garbage.
   pub readonly last_peak: Int = 0,
 }
+  claim @in_use.holds(roots_cell)
+  claim every cell: u32 {
+    if @in_use.holds(cell) { cell < @cells.size() }
+  }
+
+  // No object in use points to one that was freed.
+  claim @cells.is_closed(@in_use.members())
+  claim if @is_marking {
+    @trace.is_sound(@cells) and @trace.is_within(@in_use.members())
+  } else {
+    @trace.is_complete()
+  }
+
+  // A header only says that its object is alive if it's in use. It always says so if it is, until
+  // the cycles outnumber its bits.
+  claim every cell: u32 {
+    if cell < @cells.size() and @cells.kept_by(cell) >= @finished_cycles { @in_use.holds(cell) }
+  }
+  claim every cell: u32 {
+    if @in_use.holds(cell) {
+      @cells.kept_by(cell) >= min(@finished_cycles, last_noted_cycle)
+    }
+  }
+  claim every cell: u32 {
+    if cell < @cells.size() and @cells.kept_by(cell) > @finished_cycles {
+      @is_marking and @trace.marks.holds(cell)
+    }
+  }
+  claim @cells.cycle() == min(@finished_cycles + Int(@is_marking), last_noted_cycle)
+
+// The object's cell is in use, and hasn't been given to another.
+pub spec fn Space.is_alive(self, object: Ref) -> Bool {
+  @in_use.holds(cell_of(object)) and @cells.holds(object)
+}
+
+pub spec fn Space.has_slot(self, object: Ref, slot: Int) -> Bool {
+  @is_alive(object) and 0 <= slot < @targets(object).size
+}
+
+// The slot holds this value, which is alive too.
+pub spec fn Space.slot_is(self, object: Ref, slot: Int, value: Ref?) -> Bool {
+  @has_slot(object, slot) and match value {
+    some(target) => @is_alive(target) and @targets(object)[slot] == cell_of(target)
+    none => @targets(object)[slot] == no_cell
+  }
+}
+
+spec fn Space.targets(self, object: Ref) -> [u32] { @cells.object(cell_of(object)).targets }
 
 // The space starts with one object, whose slots are the roots.
 pub fn Space.new(root_slots: Count) -> Space {
-  var space = Space { cells: Store.new(), in_use: CellSet.new(), trace: Trace.new() }
-
-  _ = space.allocate(root_slots, 0) catch _ { panic("an empty space has room") }
-  space
+  var cells = Store.new(), in_use = CellSet.new(), first_trace = Trace.new(), used = Totals {}
+  _ = cells.put(roots_cell, root_slots, 0)
+  in_use.make_room(roots_cell)
+  first_trace.marks.make_room(roots_cell)
+  _ = in_use.add(roots_cell)
+  used.add_object(root_slots, 0)
+  Space { cells, in_use, trace: first_trace, used }
 }
 
 pub fn Space.roots(self) -> Ref { @cells.ref_to(roots_cell) }
@@ -88,16 +137,23 @@ fn Space.release_dead_arrays(edit self, slots: Count) {
 }
 
 pub inline fn Space.has(self, object: Ref) -> Bool {
+  claim result == @is_alive(object)
+
   if @cells.is_known_to_outlive(object, @finished_cycles) { return true }
   @in_use.has(cell_of(object)) and @cells.ref_to(cell_of(object)) == object
 }
 
 pub inline fn Space.slot_count(self, object: Ref) -> Count fails Problem {
+  claim if @is_alive(object) { succeeds and result == @targets(object).size } else { fails :freed }
+
   if not @has(object) { fail :freed }
   @cells.targets(cell_of(object)).size
 }
 
 pub inline fn Space.get(self, object: Ref, slot: Int) -> Ref? fails Problem {
+  claim succeeds == @has_slot(object, slot)
+  claim if succeeds { @slot_is(object, slot, result) }
+
   if not 0 <= slot < @slot_count(object) { fail :no_such_slot }
   target = @cells.targets(cell_of(object))[slot]
   if target == no_cell { none } else { @cells.ref_to(target) }
@@ -121,7 +177,7 @@ pub fn Space.start_marking(edit self) {
 
   @is_marking = true
   @cells.start_cycle(@finished_cycles + 1)
-  @trace.restart(roots_cell)
+  @trace.restart()
 }
 
 // Marks for at most `budget` units, and returns how many it used. If that completes the marking, it

@@ -131,6 +131,15 @@ pub spec fn Store.differs_only_at(self, before: Store, cell: u32) -> Bool {
   }
 }
 
+// No slot of an object in the region leads out of it.
+pub spec fn Store.is_closed(self, region: SpecSet<Int>) -> Bool {
+  every cell: u32 {
+    if region.has(cell) {
+      every target in @object(cell).targets { target == no_cell or region.has(target) }
+    }
+  }
+}
+
 spec fn stamp_in(header: Int) -> Int { header % (1 << stamp_bits) }
 
 pub fn Store.new() -> Store {
