@@ -119,7 +119,7 @@ pub fn Trace.new() -> Trace {
   Trace { marks: CellSet.new() }
 }
 
-pub fn Trace.restart(edit self) {
+internal fn Trace.restart(edit self) {
   proved require @is_complete()
   claim every objects: Store { @is_sound(objects) }
   claim every cell: u32 {
@@ -134,7 +134,7 @@ pub fn Trace.restart(edit self) {
 }
 
 // Sees to it that this cycle keeps both objects. Either may be no_cell.
-pub inline fn Trace.record(edit self, first: u32, second: u32) {
+internal inline fn Trace.record(edit self, first: u32, second: u32) {
   proved require @marks.holds(roots_cell)
   claim every cell: u32 {
     @has_reached(cell) == (cell == first or cell == second or (old self).has_reached(cell))
@@ -167,7 +167,7 @@ fn Trace.has_objects_to_scan(self) -> Bool {
 }
 
 // Scans for at most `budget` units, and returns how many it used.
-pub fn Trace.scan(edit self, edit objects: Store, budget: Size) -> Size {
+internal fn Trace.scan(edit self, edit objects: Store, budget: Size) -> Size {
   proved require @is_sound(objects)
   claim @is_sound(objects) and @follows(old self, old objects)
   claim @only_kept_marked(objects, old objects)

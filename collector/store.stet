@@ -259,7 +259,7 @@ pub fn Store.boxed_slots(self, cell: u32) -> Size {
 
 // Gives back a freed object's box, and returns how many slots it had. The last box takes its
 // number.
-pub fn Store.release(edit self, cell: u32) -> Size {
+internal fn Store.release(edit self, cell: u32) -> Size {
   proved require @has_box(cell)
   claim @differs_only_at(old self, cell) and @kept_by(cell) == (old self).kept_by(cell)
   claim not @has_box(cell)
@@ -298,7 +298,7 @@ pub inline fn Store.targets(self, cell: u32) -> [u32] {
 }
 
 // Returns what the slot held.
-pub inline fn Store.replace_target(edit self, cell: u32, slot: Size, target: u32) -> u32 {
+internal inline fn Store.replace_target(edit self, cell: u32, slot: Size, target: u32) -> u32 {
   spec before = (old self).object(cell)
 
   proved require slot < before.targets.size

@@ -15,5 +15,9 @@ sed -n '/^```stet$/,/^```$/p' "$package/README.md" | grep -v '^```' > src/main.s
 stet check -v src/main.stet > checked.txt 2>&1 || { cat checked.txt; exit 1; }
 if grep unproved checked.txt; then exit 1; fi
 
+# A `proved require` on any `pub` function would have every user prove the package again.
+stet prove > proved.txt 2>&1 || { cat proved.txt; exit 1; }
+if grep '^Proved' proved.txt; then exit 1; fi
+
 stet run src/main.stet > printed.txt
 grep -q '^peak [0-9]*, largest slice 200$' printed.txt
