@@ -65,17 +65,24 @@ type Cycle {
 pub type Heap {
   pub readonly slice_budget: Budget,
   pub readonly finished_cycles: Int = 0,
-  objects: Space,
+  internal readonly objects: Space,
   pace: Pacer,
   cycle: Cycle? = none,
   reports: List<Report> = [],
 }
+  claim (@cycle is not none) == @objects.is_marking and @finished_cycles == @objects.finished_cycles
+
+  // proved.stet builds the rules about survival from these.
+  claim every method { @objects.keeps_protected(old @objects) }
+  claim every method { @objects.frees_for_good(old @objects) }
+  claim every method except [set] { @objects.keeps_slots(old @objects) }
+
   claim every pub method { @slice_budget == old @slice_budget }
   claim every pub method except [allocate, pay, idle] { Space.mark never called }
   claim every pub method except [idle] { Ledger.earn never called }
 
   // Nothing but a task's own allocation puts it in debt.
-  claim every pub method except [allocate] {
+  claim every method except [allocate] {
     every task: Task { @debt(task) <= (old self).debt(task) }
   }
 
@@ -88,7 +95,11 @@ pub fn Heap.new(goal: Size, root_slots: Count, slice_budget: Budget = 1000) -> H
 }
 
 // The one object that's never freed. Whatever can be reached from its slots is kept too.
-pub fn Heap.roots(self) -> Ref { @objects.roots() }
+pub fn Heap.roots(self) -> Ref {
+  claim never panics
+
+  @objects.roots()
+}
 
 // Returns a new object whose slots are empty. `payload` is bytes that are counted but not stored.
 //
@@ -97,6 +108,10 @@ pub fn Heap.roots(self) -> Ref { @objects.roots() }
 pub fn Heap.allocate(edit self, task: Task, slots: Count, payload: Count = 0) -> Ref fails Problem {
   claim Space.mark.calls.size <= 1
   claim before Space.mark(_, budget) { budget <= old @slice_budget }
+  claim if succeeds {
+    @has(result) and if @is_marking() { @objects.protects([result]) }
+  }
+
   claim if succeeds and (old self).is_marking() { Ledger.charge(task: task) called }
   claim every other: Task { other == task or @debt(other) <= (old self).debt(other) }
 
@@ -116,6 +131,8 @@ pub fn Heap.allocate(edit self, task: Task, slots: Count, payload: Count = 0) ->
 
 // Returns what's in one of the object's slots, or none if it's empty.
 pub inline fn Heap.get(self, object: Ref, slot: Int) -> Ref? fails Problem {
+  claim never panics
+
   @objects.get(object, slot)
 }
 
@@ -125,9 +142,15 @@ pub inline fn Heap.set(edit self, object: Ref, slot: Int, value: Ref?) fails Pro
 }
 
 // Returns false once the object has been freed.
-pub inline fn Heap.has(self, object: Ref) -> Bool { @objects.has(object) }
+pub inline fn Heap.has(self, object: Ref) -> Bool {
+  claim never panics
+
+  @objects.has(object)
+}
 
 pub inline fn Heap.slot_count(self, object: Ref) -> Count fails Problem {
+  claim never panics
+
   @objects.slot_count(object)
 }
 
@@ -171,11 +194,7 @@ pub fn Heap.idle(edit self) -> ignorable Size {
   @pace.note_spare_time()
   if @pace.is_due_in_spare_time(@size()) { @start_cycle() }
 
-  edit cycle = @cycle else return 0
-  work = cycle.run_slice(edit @objects, @slice_budget)
-  cycle.books.earn(work)
-  @end_cycle_if_marked()
-  work
+  if @is_marking() { @run_slice(@slice_budget, none) } else { 0 }
 }
 
 // The work that the task still owes in this cycle.
@@ -197,45 +216,49 @@ pub fn Heap.pay(edit self, task: Task) -> ignorable Size {
   owed = cycle.books.spend_credit(task)
   if owed == 0 { return 0 }
 
-  work = cycle.run_slice(edit @objects, min(owed, @slice_budget))
-  cycle.books.repay(task, work)
-  @end_cycle_if_marked()
-  work
+  @run_slice(min(owed, @slice_budget), task)
 }
 
 // Returns the reports of the cycles that have ended since the last call, oldest first.
 pub fn Heap.take_reports(edit self) -> List<Report> { replace(edit @reports, []) }
 
-fn Cycle.run_slice(edit self, edit objects: Space, budget: Size) -> Size {
-  work = objects.mark(budget)
-  @work += work
-  @slice_sizes.increment(work)
+// Runs one slice, and ends the cycle if that completes it. The payer is none in spare time.
+fn Heap.run_slice(edit self, budget: Size, payer: Task?) -> Size {
+  edit cycle = @cycle else panic("only a cycle runs slices")
+  work = @objects.mark(budget)
+  cycle.work += work
+  cycle.slice_sizes.increment(work)
+  if payer is some(task) { cycle.books.repay(task, work) } else { cycle.books.earn(work) }
+
+  if not @objects.is_marking and @cycle.take() is some(ended) {
+    @finished_cycles += 1
+    @pace.learn(ended.outcome(@objects))
+    @reports.push(ended.report(@finished_cycles, @objects))
+  }
+
   work
 }
 
-fn Heap.end_cycle_if_marked(edit self) {
-  if @objects.is_marking { return }
+fn Cycle.outcome(self, objects: Space) -> Outcome {
+  Outcome {
+    work: @work,
+    spare_work: @books.earned,
+    allocated: @allocated,
+    survived: objects.used.bytes,
+  }
+}
 
-  cycle = @cycle.take() else panic("only a cycle runs slices")
-  spare_work = cycle.books.earned
-  @pace.learn(Outcome {
-    work: cycle.work,
-    spare_work,
-    allocated: cycle.allocated,
-    survived: @size(),
-  })
-
-  @finished_cycles += 1
-  @reports.push(Report {
-    number: @finished_cycles,
-    goal: cycle.goal,
-    start_bytes: cycle.start_bytes,
-    peak_bytes: @objects.last_peak,
-    survived_bytes: @size(),
-    work: cycle.work,
-    spare_work,
-    unspent_credit: cycle.books.credit,
-    slice_sizes: cycle.slice_sizes,
-    accounts: cycle.books.accounts,
-  })
+fn Cycle.report(take self, number: Int, objects: Space) -> Report {
+  Report {
+    number,
+    goal: @goal,
+    start_bytes: @start_bytes,
+    peak_bytes: objects.last_peak,
+    survived_bytes: objects.used.bytes,
+    work: @work,
+    spare_work: @books.earned,
+    unspent_credit: @books.credit,
+    slice_sizes: @slice_sizes,
+    accounts: @books.accounts,
+  }
 }

@@ -80,6 +80,10 @@ spec fn Trace.has_passed(self, targets: [u32], count: Int) -> Bool {
   count <= targets.size and every slot in 0..count { @has_reached(targets[slot]) }
 }
 
+pub spec fn Trace.is_drained(self) -> Bool {
+  @scanned >= @loaded and @gray.size + @unfinished.size + @found.size + @recorded.size == 0
+}
+
 pub spec fn Trace.is_within(self, region: SpecSet<Int>) -> Bool {
   every cell: u32 {
     if cell != no_cell and @has_reached(cell) { region.has(cell) }
@@ -114,13 +118,13 @@ pub spec fn Trace.only_kept_marked(self, objects: Store, before: Store) -> Bool 
 }
 
 pub fn Trace.new() -> Trace {
-  claim result.is_complete()
+  claim result.is_drained()
 
   Trace { marks: CellSet.new() }
 }
 
 internal fn Trace.restart(edit self) {
-  proved require @is_complete()
+  proved require @is_drained()
   claim every objects: Store { @is_sound(objects) }
   claim every cell: u32 {
     @has_reached(cell) == (cell == no_cell or cell == roots_cell)
@@ -159,6 +163,8 @@ internal inline fn Trace.record(edit self, first: u32, second: u32) {
 }
 
 pub fn Trace.is_complete(self) -> Bool {
+  claim result == @is_drained()
+
   not @has_objects_to_scan() and @found.size == 0 and @recorded.size == 0
 }
 
@@ -172,7 +178,7 @@ internal fn Trace.scan(edit self, edit objects: Store, budget: Size) -> Size {
   claim @is_sound(objects) and @follows(old self, old objects)
   claim @only_kept_marked(objects, old objects)
   claim result <= budget
-  claim result == budget or @is_complete()
+  claim result == budget or @is_drained()
 
   var left: Size = budget
   while left > 0 and not @is_complete() {

@@ -6,7 +6,7 @@
 
 import ./cell_set { CellSet }
 import ./marking { Trace, roots_cell }
-import ./store { Count, Ref, Store, Totals, cell_of, inline_slots, last_noted_cycle, no_cell }
+import ./store { Count, Ref, Store, Totals, inline_slots, last_noted_cycle, no_cell }
 
 // At this rate, the arrays that are allocated during one pass over the boxes take less real memory
 // than the boxes do.
@@ -29,7 +29,7 @@ pub type Space {
   in_use: CellSet,
   next_to_tidy: Size = 0,
   trace: Trace,
-  finished_cycles: Size = 0,
+  pub readonly finished_cycles: Size = 0,
   pub readonly is_marking: Bool = false,
   // All the objects in use, whether or not they're reachable.
   pub readonly used: Totals = Totals {},
@@ -46,7 +46,7 @@ pub type Space {
   claim if @is_marking {
     @trace.is_sound(@cells) and @trace.is_within(@in_use.members())
   } else {
-    @trace.is_complete()
+    @trace.is_drained()
   }
 
   // A header only says that its object is alive if it's in use. It always says so if it is, until
@@ -65,10 +65,16 @@ pub type Space {
     }
   }
   claim @cells.cycle() == min(@finished_cycles + Int(@is_marking), last_noted_cycle)
+  claim every pub method { @keeps_protected(old self) and @frees_for_good(old self) }
+  claim every pub method except [set] { @keeps_slots(old self) }
 
 // The object's cell is in use, and hasn't been given to another.
 pub spec fn Space.is_alive(self, object: Ref) -> Bool {
-  @in_use.holds(cell_of(object)) and @cells.holds(object)
+  @in_use.holds(object.cell) and @cells.holds(object)
+}
+
+pub spec fn Space.has_freed(self, object: Ref) -> Bool {
+  @cells.has_issued(object) and not @is_alive(object)
 }
 
 pub spec fn Space.has_slot(self, object: Ref, slot: Int) -> Bool {
@@ -77,13 +83,82 @@ pub spec fn Space.has_slot(self, object: Ref, slot: Int) -> Bool {
 
 // The slot holds this value, which is alive too.
 pub spec fn Space.slot_is(self, object: Ref, slot: Int, value: Ref?) -> Bool {
+  opaque
   @has_slot(object, slot) and match value {
-    some(target) => @is_alive(target) and @targets(object)[slot] == cell_of(target)
+    some(target) => @is_alive(target) and @targets(object)[slot] == target.cell
     none => @targets(object)[slot] == no_cell
   }
 }
 
-spec fn Space.targets(self, object: Ref) -> [u32] { @cells.object(cell_of(object)).targets }
+spec fn Space.targets(self, object: Ref) -> [u32] { @cells.object(object.cell).targets }
+
+// Each object is alive, and is the roots, or has been reached by this cycle, or else the one before
+// it points to it. Marking can't miss such an object, since a write that cuts the path records it.
+pub spec fn Space.protects(self, path: [Ref]) -> Bool {
+  opaque
+
+  claim if result {
+    every object in path { @is_alive(object) }
+  }
+
+  every at, object in path {
+    @is_alive(object)
+      and (@is_anchor(object) or (at > 0 and @targets(path[at - 1]).has(object.cell)))
+  }
+}
+
+spec fn Space.is_anchor(self, object: Ref) -> Bool {
+  object.cell == roots_cell or (@is_marking and @trace.has_reached(object.cell))
+}
+
+// What was protected is still alive, and stays protected for as long as the cycle lasts.
+pub spec fn Space.keeps_protected(self, before: Space) -> Bool {
+  opaque
+  every path: List<Ref> {
+    if before.protects(path) {
+      if @is_marking {
+        @protects(path)
+      } else {
+        every object in path { @is_alive(object) }
+      }
+    }
+  }
+}
+
+// An object is only freed as a cycle ends, and then it stays freed.
+pub spec fn Space.frees_for_good(self, before: Space) -> Bool {
+  opaque
+  @finished_cycles >= before.finished_cycles
+    and (every object: Ref {
+      if before.has_freed(object) { @has_freed(object) }
+    })
+    and every object: Ref {
+      if before.is_alive(object) and not @is_alive(object) {
+        @has_freed(object) and @finished_cycles > before.finished_cycles
+      }
+    }
+}
+
+// Each object has what it had in its slots, unless it has been freed.
+pub spec fn Space.keeps_slots(self, before: Space) -> Bool {
+  opaque
+  every object: Ref {
+    every slot: Int {
+      every value: Ref? {
+        if before.slot_is(object, slot, value) {
+          @slot_is(object, slot, value) or @has_freed(object)
+        }
+      }
+    }
+  }
+}
+
+proof fn protected_path_is_marked(space: Space, path: [Ref], count: Int) {
+  require space.is_marking, space.trace.is_drained(), space.protects(path), 0 <= count <= path.size
+  claim every at in 0..count { space.trace.marks.holds(path[at].cell) }
+
+  if count > 0 { protected_path_is_marked(space, path, count - 1) }
+}
 
 // The space starts with one object, whose slots are the roots.
 pub fn Space.new(root_slots: Count) -> Space {
@@ -96,12 +171,25 @@ pub fn Space.new(root_slots: Count) -> Space {
   Space { cells, in_use, trace: first_trace, used }
 }
 
-pub fn Space.roots(self) -> Ref { @cells.ref_to(roots_cell) }
+pub fn Space.roots(self) -> Ref {
+  claim @is_alive(result) and result.cell == roots_cell
+
+  @cells.ref_to(roots_cell)
+}
 
 // Payloads take no real memory, so nothing else keeps the heap's size within a Size.
 pub fn Space.has_room_for(self, bytes: Size) -> Bool { Size.of(@used.bytes + bytes) is not none }
 
 pub fn Space.allocate(edit self, slots: Count, payload: Count) -> Ref fails Problem {
+  claim every object: Ref {
+    @is_alive(object) == ((old self).is_alive(object) or (succeeds and object == result))
+  }
+
+  claim if succeeds and @is_marking { @protects([result]) }
+  claim if succeeds {
+    @targets(result).size == slots and every slot in 0..slots { @slot_is(result, slot, none) }
+  }
+
   lowest_free = @in_use.first_absent()
   if lowest_free == no_cell { fail :full }
 
@@ -126,6 +214,14 @@ pub fn Space.allocate(edit self, slots: Count, payload: Count) -> Ref fails Prob
 // never. So allocating an array looks through the next few boxes, in proportion to its own size,
 // and stops sooner if they give back as much as it takes.
 fn Space.release_dead_arrays(edit self, slots: Count) {
+  claim every cell: u32 {
+    if @in_use.holds(cell) { @cells.object(cell) == (old @cells).object(cell) }
+  }
+
+  claim every object: Ref {
+    if (old @cells).has_issued(object) { @cells.has_issued(object) }
+  }
+
   var wanted: Int = slots
   for _ in 0..@cells.box_count() {
     if @next_to_tidy >= @cells.box_count() { @next_to_tidy = 0 }
@@ -140,31 +236,61 @@ pub inline fn Space.has(self, object: Ref) -> Bool {
   claim result == @is_alive(object)
 
   if @cells.is_known_to_outlive(object, @finished_cycles) { return true }
-  @in_use.has(cell_of(object)) and @cells.ref_to(cell_of(object)) == object
+  @in_use.has(object.cell) and @cells.ref_to(object.cell) == object
 }
 
 pub inline fn Space.slot_count(self, object: Ref) -> Count fails Problem {
   claim if @is_alive(object) { succeeds and result == @targets(object).size } else { fails :freed }
 
+  @live_targets(object).size
+}
+
+inline fn Space.live_targets(self, object: Ref) -> [u32] fails Problem {
+  claim never panics
+  claim if @is_alive(object) { succeeds and result == @targets(object) } else { fails :freed }
+
   if not @has(object) { fail :freed }
-  @cells.targets(cell_of(object)).size
+  @cells.targets(object.cell)
 }
 
 pub inline fn Space.get(self, object: Ref, slot: Int) -> Ref? fails Problem {
   claim succeeds == @has_slot(object, slot)
   claim if succeeds { @slot_is(object, slot, result) }
 
-  if not 0 <= slot < @slot_count(object) { fail :no_such_slot }
-  target = @cells.targets(cell_of(object))[slot]
+  if slot < 0 { fail :no_such_slot }
+  target = @live_targets(object).get(slot) else fail :no_such_slot
+  prove target == no_cell or @in_use.holds(target)
   if target == no_cell { none } else { @cells.ref_to(target) }
 }
 
 pub inline fn Space.set(edit self, object: Ref, slot: Int, value: Ref?) fails Problem {
+  claim succeeds
+    == ((old self).has_slot(object, slot)
+      and if value is some(target) { (old self).is_alive(target) })
+  claim if succeeds { @slot_is(object, slot, value) } else { identical(self, old self) }
+  claim every other: Ref { @is_alive(other) == (old self).is_alive(other) }
+  claim every other: Ref {
+    every at: Int {
+      every held: Ref? {
+        if (other != object or at != slot) and (old self).slot_is(other, at, held) {
+          @slot_is(other, at, held)
+        }
+      }
+    }
+  }
+
+  // During a cycle, it records both the overwritten reference and the stored one.
+  claim every target: Ref {
+    if succeeds and @is_marking and ((old self).slot_is(object, slot, target) or value == target) {
+      @protects([target])
+    }
+  }
+
   if not 0 <= slot < @slot_count(object) { fail :no_such_slot }
   if value is some(target) and not @has(target) { fail :freed }
 
-  stored = value.map(cell_of) else no_cell
-  overwritten = @cells.replace_target(cell_of(object), slot, stored)
+  stored = value?.cell else no_cell
+  overwritten = @cells.replace_target(object.cell, slot, stored)
 
   // Keeping the old object keeps the snapshot, as the slot may have been marking's only way to it.
   // The snapshot alone would miss a stored object that only the caller's own variables led to when
@@ -174,6 +300,7 @@ pub inline fn Space.set(edit self, object: Ref, slot: Int, value: Ref?) fails Pr
 
 pub fn Space.start_marking(edit self) {
   require not @is_marking
+  claim every object: Ref { @is_alive(object) == (old self).is_alive(object) }
 
   @is_marking = true
   @cells.start_cycle(@finished_cycles + 1)
@@ -186,9 +313,22 @@ pub fn Space.mark(edit self, budget: Size) -> Size {
   require @is_marking
   claim result <= budget
   claim if @is_marking { result == budget }
+  claim @finished_cycles == old @finished_cycles + Int(not @is_marking)
+  claim every object: Ref {
+    if @is_marking { @is_alive(object) == (old self).is_alive(object) }
+  }
 
   work = @trace.scan(edit @cells, budget)
+  prove @keeps_protected(old self)
   if @trace.is_complete() {
+    prove every path: List<Ref> {
+      if @protects(path) {
+        every object in path { @trace.marks.holds(object.cell) }
+      }
+    } by {
+      protected_path_is_marked(self, path, path.size)
+    }
+
     swap(edit @in_use, edit @trace.marks)
     @last_peak = @used.bytes
     @used = @trace.kept

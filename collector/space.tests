@@ -75,7 +75,7 @@ test "a freed object is refused, even once its cell has been reused" {
   var space = Space.new(1)
   freed = space.allocate(1, 0)
   space.collect()
-  if each(false, true) { expect cell_of(space.allocate(1, 0)) == cell_of(freed) }
+  if each(false, true) { expect space.allocate(1, 0).cell == freed.cell }
   expect space.get(freed, 0) fails :freed
   expect space.set(freed, 0, none) fails :freed
   expect space.set(space.roots(), 0, freed) fails :freed

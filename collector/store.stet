@@ -40,11 +40,9 @@ pub fn Totals.add_object(edit self, slots: Count, payload: Count) {
 
 // Refers to an object. No two objects of one cell have the same stamp, so an old reference can't
 // lead to whatever took its place. It's from the header, or a negative serial number if it's boxed.
-pub type Ref { cell: u32, stamp: Int }
+pub type Ref { internal readonly cell: u32, stamp: Int }
 
 pub Ref is Equal
-
-pub inline fn cell_of(object: Ref) -> u32 { object.cell }
 
 // A boxed object's first slot holds the number of its box.
 type Cell { header: Int = 0, slots: [u32; inline_slots] = [no_cell; inline_slots] }
@@ -119,6 +117,9 @@ pub spec fn Store.holds(self, object: Ref) -> Bool { @object(object.cell).stamp 
 // True of every reference that has been given out, and of none that `put` will give.
 pub spec fn Store.has_issued(self, object: Ref) -> Bool {
   opaque
+
+  claim if object.cell < @size() and @holds(object) { result }
+
   if object.stamp < 0 { return object.stamp >= @last_stamp }
   @cells.get(object.cell) is some(found)
     and object.stamp / one_reuse <= stamp_in(found.header) / one_reuse
@@ -204,7 +205,7 @@ pub inline fn Store.put(edit self, cell: u32, slots: Count, payload: Count) -> R
   claim every target in @object(cell).targets { target == no_cell }
 
   // No reference is given twice.
-  claim cell_of(result) == cell and @holds(result) and not (old self).has_issued(result)
+  claim result.cell == cell and @holds(result) and not (old self).has_issued(result)
 
   if cell >= @cells.size { @cells.push(Cell {}) }
   had_box = @is_boxed(cell)
@@ -237,7 +238,7 @@ fn Store.fill_box(edit self, cell: u32, slots: Count, payload: Count) -> Ref {
   claim @cells == old @cells and @differs_only_at(old self, cell)
   claim @object(cell).targets.size == slots and @object(cell).payload == payload
   claim every target in @object(cell).targets { target == no_cell }
-  claim cell_of(result) == cell and @holds(result) and result.stamp < old @last_stamp
+  claim result.cell == cell and @holds(result) and result.stamp < old @last_stamp
 
   @last_stamp -= 1
   stamp = @last_stamp
@@ -280,8 +281,10 @@ pub fn Store.owner_of_box(self, number: Size) -> u32 {
 }
 
 // Refers to the object that the cell holds now.
-pub inline fn Store.ref_to(self, cell: u32) -> Ref {
-  claim cell_of(result) == cell and @holds(result) and @has_issued(result)
+internal inline fn Store.ref_to(self, cell: u32) -> Ref {
+  proved require cell < @size()
+  claim never panics
+  claim result.cell == cell and @holds(result)
 
   Ref {
     cell,

@@ -1,0 +1,101 @@
+// The rules that span many calls. Each is a function that makes any calls at all on a real heap,
+// and whose claims only use what a caller can see. Nothing runs them, and users can't import them.
+
+import ./marker { Count, Heap, Ref, Task }
+
+// Every call that can change a heap.
+pub type Call =
+  | allocate(Task, Count, Count)
+  | set(Ref, Int, Ref?)
+  | pay(Task)
+  | idle
+  | start_cycle
+  | set_goal(Size)
+  | take_reports
+
+inline fn make(edit heap: Heap, call: Call) {
+  match call {
+    :allocate(task, slots, payload) => _ = heap.allocate(task, slots, payload) catch _ { return }
+    :set(object, slot, value) => heap.set(object, slot, value) catch _ { return }
+    :pay(task) => heap.pay(task)
+    :idle => heap.idle()
+    :start_cycle => heap.start_cycle()
+    :set_goal(goal) => heap.set_goal(goal)
+    :take_reports => _ = heap.take_reports()
+  }
+}
+
+spec fn points_to(heap: Heap, holder: Ref, target: Ref) -> Bool {
+  any slot: Int {
+    heap.get(holder, slot) returns some(found) and found == target
+  }
+}
+
+spec fn leads_from_roots(heap: Heap, path: [Ref]) -> Bool {
+  every at, object in path {
+    if at == 0 { object == heap.roots() } else { points_to(heap, path[at - 1], object) }
+  }
+}
+
+// The first call may start a cycle, and then the calls go on until that ends.
+pub fn reachable_objects_survive(edit heap: Heap, _path: List<Ref>, calls: [Call]) {
+  claim if leads_from_roots(old heap, _path) {
+    every object in _path { heap.has(object) }
+  }
+
+  for call in calls {
+    invariant if leads_from_roots(old heap, _path) { heap.objects.protects(_path) }
+
+    make(edit heap, call)
+    if not heap.is_marking() { return }
+  }
+}
+
+// The object needn't be stored anywhere.
+pub fn new_object_survives(
+  edit heap: Heap,
+  task: Task,
+  slots: Count,
+  payload: Count,
+  calls: [Call],
+) -> Ref {
+  claim if succeeds { heap.has(result) }
+
+  object = heap.allocate(task, slots, payload)
+  for call in calls {
+    invariant heap.has(object) and if heap.is_marking() { heap.objects.protects([object]) }
+
+    if not heap.is_marking() { break }
+    make(edit heap, call)
+  }
+
+  object
+}
+
+// Once the heap has refused an object, it always will, whatever comes to use its memory.
+pub fn freed_object_stays_freed(edit heap: Heap, object: Ref, calls: [Call]) -> Bool {
+  claim if (old heap).has(object) { result }
+
+  var was_refused = false
+  for call in calls {
+    invariant if (old heap).has(object) {
+      if was_refused { heap.objects.has_freed(object) } else { heap.has(object) }
+    }
+
+    make(edit heap, call)
+    if was_refused and heap.has(object) { return false }
+    was_refused = not heap.has(object)
+  }
+
+  true
+}
+
+pub proof fn no_slot_dangles(heap: Heap, object: Ref, slot: Int) {
+  claim heap.has(heap.roots())
+  claim if heap.get(object, slot) returns some(target) { heap.has(target) }
+
+  // A live object's slots can all be read.
+  claim if heap.has(object) and 0 <= slot < heap.slot_count(object) {
+    heap.get(object, slot) succeeds
+  }
+}
