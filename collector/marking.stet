@@ -44,6 +44,7 @@ pub type Trace {
   // Boxed objects, and any that a slice had too little budget left for.
   unfinished: List<Unfinished> = [],
 }
+  claim @recorded.size <= batch_size and @recorded.size % 2 == 0
 
 // The object is marked, or will be once its batch is looked up. So this cycle will keep it.
 pub spec fn Trace.has_reached(self, cell: u32) -> Bool {
@@ -117,6 +118,14 @@ pub spec fn Trace.only_kept_marked(self, objects: Store, before: Store) -> Bool 
     }
 }
 
+// How many references have yet to have their marks looked up.
+pub spec fn Trace.waiting(self) -> Int { @found.size + @recorded.size }
+
+// A mark is looked up by testing it, setting it, or both.
+pub spec fn looked_up_at_most(count: Int) -> Bool {
+  CellSet.has.calls.size <= count and CellSet.add.calls.size <= count
+}
+
 pub fn Trace.new() -> Trace {
   claim result.is_drained()
 
@@ -140,6 +149,7 @@ internal fn Trace.restart(edit self) {
 // Sees to it that this cycle keeps both objects. Either may be no_cell.
 internal inline fn Trace.record(edit self, first: u32, second: u32) {
   proved require @marks.holds(roots_cell)
+  claim looked_up_at_most(64)
   claim every cell: u32 {
     @has_reached(cell) == (cell == first or cell == second or (old self).has_reached(cell))
   }
@@ -177,6 +187,7 @@ internal fn Trace.scan(edit self, edit objects: Store, budget: Size) -> Size {
   proved require @is_sound(objects)
   claim @is_sound(objects) and @follows(old self, old objects)
   claim @only_kept_marked(objects, old objects)
+  claim looked_up_at_most(result + (old self).waiting() - @waiting())
   claim result <= budget
   claim result == budget or @is_drained()
 
@@ -184,6 +195,7 @@ internal fn Trace.scan(edit self, edit objects: Store, budget: Size) -> Size {
   while left > 0 and not @is_complete() {
     invariant @is_sound(objects) and @follows(old self, old objects)
     invariant @only_kept_marked(objects, old objects)
+    invariant looked_up_at_most(budget - left + (old self).waiting() - @waiting())
 
     if @found.size >= batch_size { @found.shade(edit @marks, edit @gray) }
 
@@ -209,11 +221,13 @@ inline fn Trace.follow_chain(edit self, edit objects: Store, budget: Size) -> Si
   proved require @is_sound(objects)
   claim @is_sound(objects) and @follows(old self, old objects)
   claim @only_kept_marked(objects, old objects)
+  claim looked_up_at_most(result + (old self).waiting() - @waiting())
 
   var left: Size = budget
   while @loaded - @scanned == 1 and @gray.is_empty() {
     invariant @is_sound(objects) and @follows(old self, old objects)
     invariant @only_kept_marked(objects, old objects)
+    invariant looked_up_at_most(budget - left + (old self).waiting() - @waiting())
 
     cell = @loading[@scanned % loading_size]
     if objects.is_boxed(cell) or objects.targets(cell).size >= left { break }
@@ -230,10 +244,12 @@ inline fn Trace.scan_link(edit self, edit objects: Store, cell: u32) -> Size {
   proved require @is_sound(objects)
   claim @is_sound(objects) and @follows(old self, old objects)
   claim @only_kept_marked(objects, old objects)
+  claim looked_up_at_most(result + (old self).waiting() - @waiting())
 
   targets = objects.targets(cell)
   for slot, target in targets {
     invariant @is_sound(objects) and @follows(old self, objects) and @has_passed(targets, slot)
+    invariant looked_up_at_most(slot)
     invariant old @loaded <= @loaded <= old @loaded + slot
       and cell == @loading[@scanned % loading_size]
 
@@ -254,6 +270,7 @@ inline fn Trace.scan_loaded(edit self, edit objects: Store, budget: Size) -> Siz
   proved require @is_sound(objects)
   claim @is_sound(objects) and @follows(old self, old objects)
   claim @only_kept_marked(objects, old objects)
+  claim @waiting() <= (old self).waiting() + result
 
   var left: Size = budget, size = @found.size, at = @scanned, kept = @kept
   end = min(@loaded, at + loading_size / 4)
@@ -261,6 +278,7 @@ inline fn Trace.scan_loaded(edit self, edit objects: Store, budget: Size) -> Siz
     spec now = Trace { ..self, found: Batch { ..@found, size }, scanned: at, kept }
 
     invariant size <= batch_room
+    invariant size <= @found.size + budget - left
     invariant now.is_sound(objects) and now.follows(old self, old objects)
     invariant @only_kept_marked(objects, old objects)
 
@@ -292,6 +310,7 @@ inline fn Trace.scan_part(edit self, edit objects: Store, budget: Size) -> Size 
   proved require @is_sound(objects)
   claim @is_sound(objects) and @follows(old self, old objects)
   claim @only_kept_marked(objects, old objects)
+  claim @waiting() <= (old self).waiting() + result
 
   if budget == 0 { return 0 }
   if @unfinished.is_empty() {
@@ -321,6 +340,7 @@ inline fn Trace.begin_part(edit self, objects: Store) {
 inline fn Trace.scan_slots(edit self, objects: Store, budget: Size) -> Size {
   proved require @is_sound(objects)
   claim @is_sound(objects) and @follows(old self, objects)
+  claim @waiting() == (old self).waiting() + result
 
   edit part = @unfinished[@unfinished.size - 1]
   rest = objects.targets(part.cell)[part.next_slot..]
@@ -351,6 +371,7 @@ inline fn Trace.finish_part(edit self, edit objects: Store) {
 inline fn Trace.load_more(edit self, objects: Store) {
   proved require @is_sound(objects)
   claim @is_sound(objects) and @follows(old self, objects)
+  claim looked_up_at_most((old self).waiting() - @waiting())
 
   if @gray.is_empty() and @scanned >= @loaded { @found.shade(edit @marks, edit @gray) }
 
@@ -400,6 +421,7 @@ inline fn Batch.extend(edit self, cells: [u32]) {
 fn Batch.shade(edit self, edit marks: CellSet, edit gray: List<u32>) {
   proved require marks.holds(roots_cell)
   claim @size == 0
+  claim looked_up_at_most(old @size)
   claim every cell: u32 {
     marks.holds(cell) == ((old marks).holds(cell) or (cell != no_cell and (old self).holds(cell)))
   }
@@ -409,6 +431,7 @@ fn Batch.shade(edit self, edit marks: CellSet, edit gray: List<u32>) {
   var done: Size = 0
   while done < @size {
     invariant done <= @size and has_pushed_new_marks(marks, gray, old marks, old gray)
+    invariant looked_up_at_most(done)
     invariant every cell: u32 {
       marks.holds(cell)
         == ((old marks).holds(cell) or (cell != no_cell and @cells[..done].has(cell)))
@@ -435,6 +458,7 @@ spec fn has_pushed_new_marks(
 
 inline fn shade_chunk(cells: [u32], edit marks: CellSet, edit gray: List<u32>) {
   proved require marks.holds(roots_cell) and cells.size <= 64
+  claim looked_up_at_most(cells.size)
   claim every cell: u32 {
     marks.holds(cell) == ((old marks).holds(cell) or (cell != no_cell and cells.has(cell)))
   }
@@ -442,7 +466,12 @@ inline fn shade_chunk(cells: [u32], edit marks: CellSet, edit gray: List<u32>) {
   claim has_pushed_new_marks(marks, gray, old marks, old gray)
 
   var unmarked = find_unmarked(cells, marks)
+  spec var passed = 0
   while unmarked != 0 {
+    invariant 0 <= passed <= cells.size
+      and looked_up_at_most(cells.size)
+      and CellSet.add.calls.size <= passed
+    invariant every at in 0..passed { not has_bit(unmarked, at) }
     invariant has_pushed_new_marks(marks, gray, old marks, old gray)
     invariant every at, cell in cells {
       if has_bit(unmarked, at) { cell != no_cell } else { cell == no_cell or marks.holds(cell) }
@@ -459,6 +488,7 @@ inline fn shade_chunk(cells: [u32], edit marks: CellSet, edit gray: List<u32>) {
     }
 
     cell = cells[masks.first_set_bit(unmarked)]
+    spec passed = masks.first_set_bit(unmarked) + 1
     unmarked = masks.clear_first_set_bit(unmarked)
     if marks.add(cell) { gray.push(cell) }
   }
@@ -467,6 +497,7 @@ inline fn shade_chunk(cells: [u32], edit marks: CellSet, edit gray: List<u32>) {
 // Returns a bit for each of the cells, without a branch on any of them.
 inline fn find_unmarked(cells: [u32], marks: CellSet) -> u64 {
   proved require marks.holds(roots_cell) and cells.size <= 64
+  claim looked_up_at_most(cells.size)
   claim every at in 0..64 { has_bit(result, at) == is_unmarked(cells, at, marks) }
 
   var unmarked: u64 = 0

@@ -68,6 +68,10 @@ pub type Space {
   claim every pub method { @keeps_protected(old self) and @frees_for_good(old self) }
   claim every pub method except [set] { @keeps_slots(old self) }
 
+  // Nothing is scanned outside a slice, and only a slice or a write looks up a batch.
+  claim every pub method except [mark] { Trace.scan never called }
+  claim every pub method except [mark, set] { marking.Batch.shade never called }
+
 // The object's cell is in use, and hasn't been given to another.
 pub spec fn Space.is_alive(self, object: Ref) -> Bool {
   @in_use.holds(object.cell) and @cells.holds(object)
@@ -286,6 +290,10 @@ pub inline fn Space.set(edit self, object: Ref, slot: Int, value: Ref?) fails Pr
     }
   }
 
+  // That looks up the marks of the last 32 writes at most. The other two lookups aren't of marks,
+  // but of whether its arguments are in use.
+  claim CellSet.add.calls.size <= 64 and CellSet.has.calls.size <= 64 + 2
+
   if not 0 <= slot < @slot_count(object) { fail :no_such_slot }
   if value is some(target) and not @has(target) { fail :freed }
 
@@ -317,6 +325,9 @@ pub fn Space.mark(edit self, budget: Size) -> Size {
   claim every object: Ref {
     if @is_marking { @is_alive(object) == (old self).is_alive(object) }
   }
+
+  // It looks up a mark for each unit of its work at most, and 320 that earlier calls left.
+  claim marking.looked_up_at_most(result + 320)
 
   work = @trace.scan(edit @cells, budget)
   prove @keeps_protected(old self)
