@@ -7,23 +7,16 @@
 //
 //   found or recorded -> marked, and pushed on `gray` -> prefetched, in `loading` -> scanned
 
+part marking_batch, marking_spec
+
 import masks
 import ./cell_set { CellSet }
 import ./store { Ref, Store, Totals, inline_slots, no_cell }
 
 pub const roots_cell: u32 = 0
 
-// References wait until there are this many before their marks are looked up.
-const batch_size = 64
-const batch_room = 256
-
 // How many objects are on their way into the cache.
 const loading_size = 64
-
-type Batch { cells: [u32; batch_room] = [no_cell; batch_room], size: Size = 0 }
-  where size <= batch_room
-
-spec fn Batch.holds(self, cell: u32) -> Bool { @cells[..@size].has(cell) }
 
 // An object whose scan goes on from this slot.
 type Unfinished { cell: u32, next_slot: u32 = 0 }
@@ -45,86 +38,6 @@ pub type Trace {
   unfinished: List<Unfinished> = [],
 }
   claim @recorded.size <= batch_size and @recorded.size % 2 == 0
-
-// The object is marked, or will be once its batch is looked up. So this cycle will keep it.
-pub spec fn Trace.has_reached(self, cell: u32) -> Bool {
-  cell == no_cell or @marks.holds(cell) or @found.holds(cell) or @recorded.holds(cell)
-}
-
-pub spec fn Trace.is_queued(self, cell: u32) -> Bool {
-  @gray.has(cell)
-    or (any at in @scanned..@loaded { @loading[at % loading_size] == cell })
-    or any part in @unfinished { part.cell == cell }
-}
-
-// Marking has reached whatever is in each slot that it won't look at again.
-pub spec fn Trace.is_sound(self, objects: Store) -> Bool {
-  @marks.holds(roots_cell)
-    and @scanned <= @loaded <= @scanned + loading_size
-    and (every cell: u32 {
-      if @is_queued(cell) { @marks.holds(cell) }
-    })
-    and (every cell: u32 {
-      if @marks.holds(cell) and not @is_queued(cell) { @has_scanned(objects, cell) }
-    })
-    and every part in @unfinished {
-      @has_passed(objects.object(part.cell).targets, part.next_slot)
-    }
-}
-
-spec fn Trace.has_scanned(self, objects: Store, cell: u32) -> Bool {
-  targets = objects.object(cell).targets
-  @has_passed(targets, targets.size) and objects.kept_by(cell) == objects.cycle()
-}
-
-spec fn Trace.has_passed(self, targets: [u32], count: Int) -> Bool {
-  count <= targets.size and every slot in 0..count { @has_reached(targets[slot]) }
-}
-
-pub spec fn Trace.is_drained(self) -> Bool {
-  @scanned >= @loaded and @gray.size + @unfinished.size + @found.size + @recorded.size == 0
-}
-
-pub spec fn Trace.is_within(self, region: SpecSet<Int>) -> Bool {
-  every cell: u32 {
-    if cell != no_cell and @has_reached(cell) { region.has(cell) }
-  }
-}
-
-// Marking has forgotten nothing, and has only reached more by following slots.
-pub spec fn Trace.follows(self, before: Trace, objects: Store) -> Bool {
-  (every cell: u32 {
-    if before.has_reached(cell) { @has_reached(cell) }
-  })
-    and (every cell: u32 {
-      if before.marks.holds(cell) { @marks.holds(cell) }
-    })
-    and every region: SpecSet<Int> {
-      if objects.is_closed(region) and before.is_within(region) { @is_within(region) }
-    }
-}
-
-// No object has changed, except that some marked ones are noted as kept.
-pub spec fn Trace.only_kept_marked(self, objects: Store, before: Store) -> Bool {
-  objects.size() == before.size()
-    and objects.cycle() == before.cycle()
-    and (every object: Ref {
-      if before.has_issued(object) { objects.has_issued(object) }
-    })
-    and (every cell: u32 { objects.object(cell) == before.object(cell) })
-    and every cell: u32 {
-      objects.kept_by(cell) == before.kept_by(cell)
-        or (@marks.holds(cell) and objects.kept_by(cell) == objects.cycle())
-    }
-}
-
-// How many references have yet to have their marks looked up.
-pub spec fn Trace.waiting(self) -> Int { @found.size + @recorded.size }
-
-// A mark is looked up by testing it, setting it, or both.
-pub spec fn looked_up_at_most(count: Int) -> Bool {
-  CellSet.has.calls.size <= count and CellSet.add.calls.size <= count
-}
 
 pub fn Trace.new() -> Trace {
   claim result.is_drained()
@@ -406,127 +319,4 @@ inline fn Trace.load_gray(edit self, objects: Store) {
   @loaded += count
   @gray.truncate(@gray.size - count)
   prove every cell: u32 { @is_queued(cell) == (old self).is_queued(cell) }
-}
-
-inline fn Batch.extend(edit self, cells: [u32]) {
-  claim @size == old @size + cells.size
-  claim every cell: u32 { @holds(cell) == ((old self).holds(cell) or cells.has(cell)) }
-
-  @cells[@size..@size + cells.size].copy_from(cells)
-  @size += cells.size
-  prove @cells[..@size] == (old @cells)[..old @size] + cells
-}
-
-// Empties the batch, and marks and pushes each of its objects that wasn't marked already.
-fn Batch.shade(edit self, edit marks: CellSet, edit gray: List<u32>) {
-  proved require marks.holds(roots_cell)
-  claim @size == 0
-  claim looked_up_at_most(old @size)
-  claim every cell: u32 {
-    marks.holds(cell) == ((old marks).holds(cell) or (cell != no_cell and (old self).holds(cell)))
-  }
-
-  claim has_pushed_new_marks(marks, gray, old marks, old gray)
-
-  var done: Size = 0
-  while done < @size {
-    invariant done <= @size and has_pushed_new_marks(marks, gray, old marks, old gray)
-    invariant looked_up_at_most(done)
-    invariant every cell: u32 {
-      marks.holds(cell)
-        == ((old marks).holds(cell) or (cell != no_cell and @cells[..done].has(cell)))
-    }
-
-    end = min(done + 64, @size)
-    shade_chunk(@cells[done..end], edit marks, edit gray)
-    done = end
-  }
-
-  @size = 0
-}
-
-spec fn has_pushed_new_marks(
-  marks: CellSet,
-  gray: [u32],
-  old_marks: CellSet,
-  old_gray: [u32],
-) -> Bool {
-  every cell: u32 {
-    gray.has(cell) == (old_gray.has(cell) or (marks.holds(cell) and not old_marks.holds(cell)))
-  }
-}
-
-inline fn shade_chunk(cells: [u32], edit marks: CellSet, edit gray: List<u32>) {
-  proved require marks.holds(roots_cell) and cells.size <= 64
-  claim looked_up_at_most(cells.size)
-  claim every cell: u32 {
-    marks.holds(cell) == ((old marks).holds(cell) or (cell != no_cell and cells.has(cell)))
-  }
-
-  claim has_pushed_new_marks(marks, gray, old marks, old gray)
-
-  var unmarked = find_unmarked(cells, marks)
-  spec var passed = 0
-  while unmarked != 0 {
-    invariant 0 <= passed <= cells.size
-      and looked_up_at_most(cells.size)
-      and CellSet.add.calls.size <= passed
-    invariant every at in 0..passed { not has_bit(unmarked, at) }
-    invariant has_pushed_new_marks(marks, gray, old marks, old gray)
-    invariant every at, cell in cells {
-      if has_bit(unmarked, at) { cell != no_cell } else { cell == no_cell or marks.holds(cell) }
-    }
-
-    invariant every cell: u32 {
-      if (old marks).holds(cell) { marks.holds(cell) }
-    }
-
-    invariant every cell: u32 {
-      if marks.holds(cell) {
-        (old marks).holds(cell) or (cell != no_cell and cells.has(cell))
-      }
-    }
-
-    cell = cells[masks.first_set_bit(unmarked)]
-    spec passed = masks.first_set_bit(unmarked) + 1
-    unmarked = masks.clear_first_set_bit(unmarked)
-    if marks.add(cell) { gray.push(cell) }
-  }
-}
-
-// Returns a bit for each of the cells, without a branch on any of them.
-inline fn find_unmarked(cells: [u32], marks: CellSet) -> u64 {
-  proved require marks.holds(roots_cell) and cells.size <= 64
-  claim looked_up_at_most(cells.size)
-  claim every at in 0..64 { has_bit(result, at) == is_unmarked(cells, at, marks) }
-
-  var unmarked: u64 = 0
-  for from, cell in reverse cells {
-    invariant every at in 0..64 {
-      has_bit(unmarked, at) == is_unmarked(cells, from + at, marks)
-    }
-
-    unmarked = shifted_in(unmarked, not marks.has(or_roots(cell)))
-  }
-
-  unmarked
-}
-
-spec fn is_unmarked(cells: [u32], at: Int, marks: CellSet) -> Bool {
-  cells.get(at) is some(cell) and cell != no_cell and not marks.holds(cell)
-}
-
-inline fn shifted_in(bits: u64, lowest: Bool) -> u64 {
-  claim every at in 0..64 {
-    has_bit(result, at) == if at == 0 { lowest } else { has_bit(bits, at - 1) }
-  }
-
-  (bits <<% 1) | u64(lowest)
-}
-
-// An empty slot is looked up as cell 0, the roots, which are always marked. That needs no branch.
-inline fn or_roots(cell: u32) -> u32 {
-  claim result == if cell == no_cell { roots_cell } else { cell }
-
-  cell * u32(cell != no_cell)
 }
