@@ -38,6 +38,32 @@ pub spec fn CellSet.members(self) -> SpecSet<Int> {
   SpecSet.of(range_list(0, 1 << 32)).filter(cell => @holds(cell))
 }
 
+// A number for each cell, such as the work of marking it.
+pub spec data Weights { by_cell: List<Int> }
+
+pub spec fn Weights.at(self, cell: Int) -> Int {
+  opaque
+
+  claim result >= 0
+
+  max(@by_cell.get(cell) else 0, 0)
+}
+
+pub spec fn Weights.sum(self, cells: [u32]) -> Int { cells.sum(cell => @at(cell)) }
+
+pub spec fn CellSet.weight(self, weights: Weights) -> Int {
+  opaque
+  @weight_below(weights, 1 << 32)
+}
+
+spec fn CellSet.weight_below(self, weights: Weights, end: Int) -> Int {
+  if end <= 0 { 0 } else { @weight_below(weights, end - 1) + @share(weights, end - 1) }
+}
+
+pub spec fn CellSet.share(self, weights: Weights, cell: Int) -> Int {
+  if @holds(cell) { weights.at(cell) } else { 0 }
+}
+
 // The words that are stale or past the end are empty.
 spec fn CellSet.word_at(self, at: Int) -> u64 {
   if 0 <= at < @words.size and @wiped_in[at / words_per_block] == @epoch { @words[at] } else { 0 }
@@ -45,6 +71,9 @@ spec fn CellSet.word_at(self, at: Int) -> u64 {
 
 pub fn CellSet.new() -> CellSet {
   claim every cell: u32 { not result.holds(cell) }
+  claim every weights: Weights { result.weight(weights) == 0 } by {
+    empty_set_weighs_nothing(result, weights)
+  }
 
   CellSet { full: FullWords.new() }
 }
@@ -52,12 +81,18 @@ pub fn CellSet.new() -> CellSet {
 // This has to be called for a cell, or a later one, before it's added.
 pub inline fn CellSet.make_room(edit self, cell: u32) {
   claim every other: u32 { @holds(other) == (old self).holds(other) }
+  claim every weights: Weights { @weight(weights) == (old self).weight(weights) } by {
+    one_share_changes(old self, weights, self, weights, 0)
+  }
 
   if cell >> 6 >= @words.size { @grow(cell >> 6) }
 }
 
 pub fn CellSet.clear(edit self) {
   claim every cell: u32 { not @holds(cell) }
+  claim every weights: Weights { @weight(weights) == 0 } by {
+    empty_set_weighs_nothing(self, weights)
+  }
 
   @full.clear()
   @epoch += 1
@@ -78,6 +113,12 @@ pub inline fn CellSet.add(edit self, cell: u32) -> Bool {
   claim result == not (old self).holds(cell)
   claim every other: u32 { @holds(other) == (other == cell or (old self).holds(other)) }
 
+  claim every weights: Weights {
+    @weight(weights) == (old self).weight(weights) + if result { weights.at(cell) } else { 0 }
+  } by {
+    one_share_changes(old self, weights, self, weights, cell)
+  }
+
   at = cell >> 6
   if at >= @current_words { @catch_up(at / words_per_block) }
 
@@ -94,6 +135,9 @@ pub inline fn CellSet.add(edit self, cell: u32) -> Bool {
 pub inline fn CellSet.first_absent(edit self) -> Size {
   claim not @holds(result) and every cell in 0..result { @holds(cell) }
   claim every cell: u32 { @holds(cell) == (old self).holds(cell) }
+  claim every weights: Weights { @weight(weights) == (old self).weight(weights) } by {
+    one_share_changes(old self, weights, self, weights, 0)
+  }
 
   if @word(@first_open) == all_ones { @first_open = @full.first_open() }
   prove not @full.holds(1 << 26)
@@ -135,4 +179,44 @@ fn CellSet.wipe_if_stale(edit self, block: Size) {
   if @wiped_in[block] == @epoch { return }
   @wiped_in[block] = @epoch
   @words.chunk(block, words_per_block).fill(0)
+}
+
+pub proof fn empty_set_weighs_nothing(set: CellSet, weights: Weights) {
+  require every cell: u32 { not set.holds(cell) }
+  claim set.weight(weights) == 0
+
+  prove every end in 0..=1 << 32 { set.weight_below(weights, end) == 0 }
+}
+
+pub proof fn subset_weighs_no_more(part: CellSet, whole: CellSet, weights: Weights) {
+  require every cell: u32 {
+    if part.holds(cell) { whole.holds(cell) }
+  }
+
+  claim part.weight(weights) <= whole.weight(weights)
+
+  prove every end in 0..=1 << 32 {
+    part.weight_below(weights, end) <= whole.weight_below(weights, end)
+  }
+}
+
+pub proof fn one_share_changes(
+  before: CellSet,
+  old_weights: Weights,
+  set: CellSet,
+  weights: Weights,
+  cell: u32,
+) {
+  spec change = set.share(weights, cell) - before.share(old_weights, cell)
+
+  require every other: u32 {
+    other == cell or set.share(weights, other) == before.share(old_weights, other)
+  }
+
+  claim set.weight(weights) == before.weight(old_weights) + change
+
+  prove every end in 0..=1 << 32 {
+    set.weight_below(weights, end)
+      == before.weight_below(old_weights, end) + if cell < end { change } else { 0 }
+  }
 }

@@ -10,7 +10,7 @@
 part marking_batch, marking_spec
 
 import masks
-import ./cell_set { CellSet }
+import ./cell_set { CellSet, Weights }
 import ./store { Ref, Store, Totals, inline_slots, no_cell }
 
 pub const roots_cell: u32 = 0
@@ -48,6 +48,8 @@ pub fn Trace.new() -> Trace {
 internal fn Trace.restart(edit self) {
   proved require @is_drained()
   claim every objects: Store { @is_sound(objects) }
+  claim @kept.work == 0
+    and every work: Weights { @finished_work(work) == 0 and @progress(work) == 0 }
   claim every cell: u32 {
     @has_reached(cell) == (cell == no_cell or cell == roots_cell)
   }
@@ -75,6 +77,8 @@ internal inline fn Trace.record(edit self, first: u32, second: u32) {
     if (old self).is_sound(objects) { @is_sound(objects) }
   }
 
+  claim every work: Weights { @has_advanced(old self, 0, work) }
+
   if @recorded.size >= batch_size { @recorded.shade(edit @marks, edit @gray) }
 
   at = @recorded.size
@@ -100,6 +104,7 @@ internal fn Trace.scan(edit self, edit objects: Store, budget: Size) -> Size {
   proved require @is_sound(objects)
   claim @is_sound(objects) and @follows(old self, old objects)
   claim @only_kept_marked(objects, old objects)
+  claim @has_advanced(old self, result, (old objects).work())
   claim looked_up_at_most(result + (old self).waiting() - @waiting())
   claim result <= budget
   claim result == budget or @is_drained()
@@ -108,6 +113,7 @@ internal fn Trace.scan(edit self, edit objects: Store, budget: Size) -> Size {
   while left > 0 and not @is_complete() {
     invariant @is_sound(objects) and @follows(old self, old objects)
     invariant @only_kept_marked(objects, old objects)
+    invariant @has_advanced(old self, budget - left, (old objects).work())
     invariant looked_up_at_most(budget - left + (old self).waiting() - @waiting())
 
     if @found.size >= batch_size { @found.shade(edit @marks, edit @gray) }
@@ -134,12 +140,14 @@ inline fn Trace.follow_chain(edit self, edit objects: Store, budget: Size) -> Si
   proved require @is_sound(objects)
   claim @is_sound(objects) and @follows(old self, old objects)
   claim @only_kept_marked(objects, old objects)
+  claim @has_advanced(old self, result, (old objects).work())
   claim looked_up_at_most(result + (old self).waiting() - @waiting())
 
   var left: Size = budget
   while @loaded - @scanned == 1 and @gray.is_empty() {
     invariant @is_sound(objects) and @follows(old self, old objects)
     invariant @only_kept_marked(objects, old objects)
+    invariant @has_advanced(old self, budget - left, (old objects).work())
     invariant looked_up_at_most(budget - left + (old self).waiting() - @waiting())
 
     cell = @loading[@scanned % loading_size]
@@ -157,21 +165,26 @@ inline fn Trace.scan_link(edit self, edit objects: Store, cell: u32) -> Size {
   proved require @is_sound(objects)
   claim @is_sound(objects) and @follows(old self, old objects)
   claim @only_kept_marked(objects, old objects)
+  claim @has_advanced(old self, result, (old objects).work())
   claim looked_up_at_most(result + (old self).waiting() - @waiting())
 
   targets = objects.targets(cell)
   for slot, target in targets {
     invariant @is_sound(objects) and @follows(old self, objects) and @has_passed(targets, slot)
+    invariant @has_advanced(old self, 0, objects.work())
     invariant looked_up_at_most(slot)
     invariant old @loaded <= @loaded <= old @loaded + slot
       and cell == @loading[@scanned % loading_size]
 
     if target == no_cell or not @marks.add(target) { continue }
+    spec ring = @loading
     @loading[@loaded % loading_size] = target
+    proof rings_agree(ring, @loading, @scanned, @loaded, objects.work())
     @loaded += 1
   }
 
   slots = targets.size
+  proof ring_loses_first(@loading, @scanned, @loaded, objects.work())
   @scanned += 1
   @kept.add_object(slots, objects.payload(cell))
   objects.keep(cell)
@@ -183,6 +196,7 @@ inline fn Trace.scan_loaded(edit self, edit objects: Store, budget: Size) -> Siz
   proved require @is_sound(objects)
   claim @is_sound(objects) and @follows(old self, old objects)
   claim @only_kept_marked(objects, old objects)
+  claim @has_advanced(old self, result, (old objects).work())
   claim @waiting() <= (old self).waiting() + result
 
   var left: Size = budget, size = @found.size, at = @scanned, kept = @kept
@@ -194,7 +208,9 @@ inline fn Trace.scan_loaded(edit self, edit objects: Store, budget: Size) -> Siz
     invariant size <= @found.size + budget - left
     invariant now.is_sound(objects) and now.follows(old self, old objects)
     invariant @only_kept_marked(objects, old objects)
+    invariant now.has_advanced(old self, budget - left, (old objects).work())
 
+    proof ring_loses_first(@loading, at, @loaded, objects.work())
     cell = @loading[at % loading_size]
     if objects.is_boxed(cell) {
       objects.prefetch_box(cell)
@@ -223,6 +239,7 @@ inline fn Trace.scan_part(edit self, edit objects: Store, budget: Size) -> Size 
   proved require @is_sound(objects)
   claim @is_sound(objects) and @follows(old self, old objects)
   claim @only_kept_marked(objects, old objects)
+  claim @has_advanced(old self, result, (old objects).work())
   claim @waiting() <= (old self).waiting() + result
 
   if budget == 0 { return 0 }
@@ -244,8 +261,10 @@ inline fn Trace.begin_part(edit self, objects: Store) {
   proved require @scanned < @loaded
   proved require @is_sound(objects)
   claim @is_sound(objects) and @follows(old self, objects)
+  claim @has_advanced(old self, 0, objects.work())
 
   @unfinished.push(Unfinished { cell: @loading[@scanned % loading_size] })
+  proof ring_loses_first(@loading, @scanned, @loaded, objects.work())
   @scanned += 1
 }
 
@@ -253,6 +272,7 @@ inline fn Trace.begin_part(edit self, objects: Store) {
 inline fn Trace.scan_slots(edit self, objects: Store, budget: Size) -> Size {
   proved require @is_sound(objects)
   claim @is_sound(objects) and @follows(old self, objects)
+  claim @has_advanced(old self, result, objects.work())
   claim @waiting() == (old self).waiting() + result
 
   edit part = @unfinished[@unfinished.size - 1]
@@ -273,6 +293,7 @@ inline fn Trace.finish_part(edit self, edit objects: Store) {
   proved require @is_sound(objects)
   claim @is_sound(objects) and @follows(old self, old objects)
   claim @only_kept_marked(objects, old objects)
+  claim @has_advanced(old self, 1, (old objects).work())
 
   cell = @unfinished[@unfinished.size - 1].cell
   @kept.add_object(objects.targets(cell).size, objects.payload(cell))
@@ -284,6 +305,7 @@ inline fn Trace.finish_part(edit self, edit objects: Store) {
 inline fn Trace.load_more(edit self, objects: Store) {
   proved require @is_sound(objects)
   claim @is_sound(objects) and @follows(old self, objects)
+  claim @has_advanced(old self, 0, objects.work())
   claim looked_up_at_most((old self).waiting() - @waiting())
 
   if @gray.is_empty() and @scanned >= @loaded { @found.shade(edit @marks, edit @gray) }
@@ -297,7 +319,9 @@ inline fn Trace.load_more(edit self, objects: Store) {
 inline fn Trace.load_gray(edit self, objects: Store) {
   proved require @is_sound(objects)
   claim @is_sound(objects) and @follows(old self, objects)
+  claim @has_advanced(old self, 0, objects.work())
 
+  spec work = objects.work()
   count = min(loading_size - (@loaded - @scanned), @gray.size)
   for offset, cell in @gray.last_items(count) {
     invariant every at in @scanned..@loaded {
@@ -308,8 +332,14 @@ inline fn Trace.load_gray(edit self, objects: Store) {
       @loading[at % loading_size] == @gray[@gray.size - count + at - @loaded]
     }
 
+    invariant ring_sum(@loading, @scanned, @loaded + offset, work)
+      == ring_sum(old @loading, @scanned, @loaded, work)
+        + work.sum(@gray[@gray.size - count..][..offset])
+
     objects.prefetch(cell)
+    spec ring = @loading
     @loading[(@loaded + offset) % loading_size] = cell
+    proof rings_agree(ring, @loading, @scanned, @loaded + offset, work)
   }
 
   prove every at in @gray.size - count..@gray.size {

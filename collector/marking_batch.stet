@@ -48,15 +48,19 @@ fn Batch.shade(edit self, edit marks: CellSet, edit gray: List<u32>) {
   @size = 0
 }
 
+// Each newly marked cell has been pushed, and just once.
 spec fn has_pushed_new_marks(
   marks: CellSet,
   gray: [u32],
   old_marks: CellSet,
   old_gray: [u32],
 ) -> Bool {
-  every cell: u32 {
+  (every cell: u32 {
     gray.has(cell) == (old_gray.has(cell) or (marks.holds(cell) and not old_marks.holds(cell)))
-  }
+  })
+    and every work: Weights {
+      work.sum(gray) - work.sum(old_gray) == marks.weight(work) - old_marks.weight(work)
+    }
 }
 
 inline fn shade_chunk(cells: [u32], edit marks: CellSet, edit gray: List<u32>) {

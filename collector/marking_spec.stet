@@ -16,6 +16,7 @@ pub spec fn Trace.is_queued(self, cell: u32) -> Bool {
 // Marking has reached whatever is in each slot that it won't look at again.
 pub spec fn Trace.is_sound(self, objects: Store) -> Bool {
   @marks.holds(roots_cell)
+    and not @marks.holds(no_cell)
     and @scanned <= @loaded <= @scanned + loading_size
     and (every cell: u32 {
       if @is_queued(cell) { @marks.holds(cell) }
@@ -64,6 +65,7 @@ pub spec fn Trace.follows(self, before: Trace, objects: Store) -> Bool {
 pub spec fn Trace.only_kept_marked(self, objects: Store, before: Store) -> Bool {
   objects.size() == before.size()
     and objects.cycle() == before.cycle()
+    and objects.work() == before.work()
     and (every object: Ref {
       if before.has_issued(object) { objects.has_issued(object) }
     })
@@ -72,6 +74,93 @@ pub spec fn Trace.only_kept_marked(self, objects: Store, before: Store) -> Bool 
       objects.kept_by(cell) == before.kept_by(cell)
         or (@marks.holds(cell) and objects.kept_by(cell) == objects.cycle())
     }
+}
+
+// The work of the objects that are marked, and are in no queue any more.
+pub spec fn Trace.finished_work(self, work: Weights) -> Int {
+  @marks.weight(work)
+    - work.sum(@gray)
+    - ring_sum(@loading, @scanned, @loaded, work)
+    - @unfinished.sum(part => work.at(part.cell))
+}
+
+// How many objects and slots marking has got past. This only reads the marks and the queues, and
+// none of the code's own counts.
+pub spec fn Trace.progress(self, work: Weights) -> Int {
+  @finished_work(work) + @unfinished.sum(part => Int(part.next_slot))
+}
+
+// Marking has got past exactly this many more, and `kept` has counted the objects among them.
+pub spec fn Trace.has_advanced(self, before: Trace, units: Int, work: Weights) -> Bool {
+  @progress(work) == before.progress(work) + units
+    and @kept.work - before.kept.work == @finished_work(work) - before.finished_work(work)
+}
+
+pub proof fn only_marked_work_is_done(marking: Trace, objects: Store) {
+  require marking.is_sound(objects)
+  claim marking.progress(objects.work()) <= marking.marks.weight(objects.work())
+}
+
+pub proof fn unmarked_cell_weighs_nothing(
+  marking: Trace,
+  before: Store,
+  objects: Store,
+  cell: u32,
+) {
+  require marking.is_sound(before),
+    not marking.marks.holds(cell),
+    objects.differs_only_at(before, cell)
+  claim marking.finished_work(objects.work()) == marking.finished_work(before.work())
+
+  (work, old_work) = (objects.work(), before.work())
+  cell_set.one_share_changes(marking.marks, old_work, marking.marks, work, cell)
+  prove every other: u32 {
+    if marking.is_queued(other) { work.at(other) == old_work.at(other) }
+  }
+
+  prove every other in marking.gray { marking.is_queued(other) }
+  prove work.sum(marking.gray) == old_work.sum(marking.gray)
+  prove every part in marking.unfinished { marking.is_queued(part.cell) }
+  prove marking.unfinished.sum(part => work.at(part.cell))
+    == marking.unfinished.sum(part => old_work.at(part.cell))
+  prove every at in marking.scanned..marking.loaded {
+    marking.is_queued(marking.loading[at % loading_size])
+  }
+
+  prove every to in marking.scanned..=marking.loaded {
+    ring_sum(marking.loading, marking.scanned, to, work)
+      == ring_sum(marking.loading, marking.scanned, to, old_work)
+  }
+}
+
+spec fn ring_sum(ring: [u32; loading_size], from: Int, to: Int, work: Weights) -> Int {
+  decreases max(to - from, 0)
+  claim result >= 0
+
+  if to <= max(from, 0) { return 0 }
+  ring_sum(ring, from, to - 1, work) + work.at(ring[(to - 1) % loading_size])
+}
+
+proof fn ring_loses_first(ring: [u32; loading_size], from: Int, to: Int, work: Weights) {
+  require 0 <= from < to
+  claim ring_sum(ring, from, to, work)
+    == work.at(ring[from % loading_size]) + ring_sum(ring, from + 1, to, work)
+
+  if from + 1 < to { ring_loses_first(ring, from, to - 1, work) }
+}
+
+proof fn rings_agree(
+  one: [u32; loading_size],
+  other: [u32; loading_size],
+  from: Int,
+  to: Int,
+  work: Weights,
+) {
+  require 0 <= from <= to,
+    every at in from..to { one[at % loading_size] == other[at % loading_size] }
+  claim ring_sum(one, from, to, work) == ring_sum(other, from, to, work)
+
+  if from < to { rings_agree(one, other, from, to - 1, work) }
 }
 
 // How many references have yet to have their marks looked up.

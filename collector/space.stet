@@ -67,6 +67,11 @@ pub type Space {
     }
   }
   claim @cells.cycle() == min(@finished_cycles + Int(@is_marking), last_noted_cycle)
+  claim @used.work == @in_use.weight(@cells.work())
+  claim if @is_marking { @trace.kept.work == @trace.finished_work(@cells.work()) }
+  claim every pub method except [mark] {
+    if old @is_marking { @work_left() == (old self).work_left() }
+  }
   claim every pub method { @keeps_protected(old self) and @frees_for_good(old self) }
   claim every pub method except [set] { @keeps_slots(old self) }
 
@@ -110,6 +115,9 @@ pub fn Space.allocate(edit self, slots: Count, payload: Count) -> Ref fails Prob
   cell = u32(lowest_free)
   if slots > inline_slots and slots > @cells.boxed_slots(cell) { @release_dead_arrays(slots) }
 
+  spec before = @cells
+  object = @cells.put(cell, slots, payload)
+  proof freed_cell_weighs_nothing(@in_use, @trace, before, @cells, cell)
   @in_use.make_room(cell)
   @trace.marks.make_room(cell)
   _ = @in_use.add(cell)
@@ -121,13 +129,14 @@ pub fn Space.allocate(edit self, slots: Count, payload: Count) -> Ref fails Prob
     @trace.kept.add_object(slots, payload)
   }
 
-  @cells.put(cell, slots, payload)
+  object
 }
 
 // With no sweep, a freed array would keep its real memory until its cell was reused, which might be
 // never. So allocating an array looks through the next few boxes, in proportion to its own size,
 // and stops sooner if they give back as much as it takes.
 fn Space.release_dead_arrays(edit self, slots: Count) {
+  claim if @is_marking { @work_left() == (old self).work_left() }
   claim every cell: u32 {
     if @in_use.holds(cell) { @cells.object(cell) == (old @cells).object(cell) }
   }
@@ -138,9 +147,18 @@ fn Space.release_dead_arrays(edit self, slots: Count) {
 
   var wanted: Int = slots
   for _ in 0..@cells.box_count() {
+    invariant if @is_marking { @work_left() == (old self).work_left() }
+
     if @next_to_tidy >= @cells.box_count() { @next_to_tidy = 0 }
     cell = @cells.owner_of_box(@next_to_tidy)
-    if @in_use.has(cell) { @next_to_tidy += 1 } else { wanted -= @cells.release(cell) }
+    if @in_use.has(cell) {
+      @next_to_tidy += 1
+    } else {
+      spec before = @cells
+      wanted -= @cells.release(cell)
+      proof freed_cell_weighs_nothing(@in_use, @trace, before, @cells, cell)
+    }
+
     wanted -= slots_per_tidied_box
     if wanted <= 0 { return }
   }
@@ -231,6 +249,7 @@ pub fn Space.mark(edit self, budget: Size) -> Size {
   require @is_marking
   claim result <= budget
   claim if @is_marking { result == budget }
+  claim if @is_marking { @work_left() == (old self).work_left() - result }
   claim @finished_cycles == old @finished_cycles + Int(not @is_marking)
   claim every object: Ref {
     if @is_marking { @is_alive(object) == (old self).is_alive(object) }

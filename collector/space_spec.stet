@@ -87,9 +87,47 @@ pub spec fn Space.keeps_slots(self, before: Space) -> Bool {
   }
 }
 
+// The most work that this cycle could still take, if every object in use turned out to be
+// reachable.
+pub spec fn Space.work_left(self) -> Int {
+  opaque
+  @used.work - @trace.progress(@cells.work())
+}
+
+pub proof fn work_left_is_not_negative(space: Space) {
+  require space.is_marking
+  claim space.work_left() >= 0
+
+  prove every cell: u32 {
+    if space.trace.marks.holds(cell) { space.trace.has_reached(cell) and cell != no_cell }
+  }
+
+  cell_set.subset_weighs_no_more(space.trace.marks, space.in_use, space.cells.work())
+  marking.only_marked_work_is_done(space.trace, space.cells)
+}
+
 proof fn protected_path_is_marked(space: Space, path: [Ref], count: Int) {
   require space.is_marking, space.trace.is_drained(), space.protects(path), 0 <= count <= path.size
   claim every at in 0..count { space.trace.marks.holds(path[at].cell) }
 
   if count > 0 { protected_path_is_marked(space, path, count - 1) }
+}
+
+// What's done to a cell that isn't in use changes no total of work.
+proof fn freed_cell_weighs_nothing(
+  in_use: CellSet,
+  cycle: Trace,
+  before: Store,
+  cells: Store,
+  cell: u32,
+) {
+  require not in_use.holds(cell), cells.differs_only_at(before, cell)
+  claim in_use.weight(cells.work()) == in_use.weight(before.work())
+  claim if cycle.is_sound(before) and not cycle.marks.holds(cell) {
+    cycle.finished_work(cells.work()) == cycle.finished_work(before.work())
+  } by {
+    marking.unmarked_cell_weighs_nothing(cycle, before, cells, cell)
+  }
+
+  cell_set.one_share_changes(in_use, before.work(), in_use, cells.work(), cell)
 }

@@ -3,6 +3,8 @@
 // A cell is 32 bytes, so it never spans two cache lines. An object that doesn't fit in one is
 // *boxed*, which means that it has a record of its own.
 
+import ./cell_set { Weights }
+
 // What an empty slot holds. No cell has this number.
 pub const no_cell: u32 = 0xffff_ffff
 
@@ -132,6 +134,23 @@ pub spec fn Store.differs_only_at(self, before: Store, cell: u32) -> Bool {
   }
 }
 
+// Marking takes one unit of work for each object, and one for each of its slots.
+pub spec fn Store.work(self) -> Weights {
+  opaque
+
+  claim every cell: u32 { result.at(cell) == 1 + @object(cell).targets.size }
+
+  Weights { by_cell: range_list(0, 1 << 32).map(cell => 1 + @object(cell).targets.size) }
+}
+
+pub proof fn same_sizes_take_same_work(one: Store, other: Store) {
+  require every cell: u32 {
+    one.object(cell).targets.size == other.object(cell).targets.size
+  }
+
+  claim one.work() == other.work()
+}
+
 // No slot of an object in the region leads out of it.
 pub spec fn Store.is_closed(self, region: SpecSet<Int>) -> Bool {
   every cell: u32 {
@@ -155,6 +174,8 @@ pub fn Store.start_cycle(edit self, number: Size) {
   claim every cell: u32 { @object(cell) == (old self).object(cell) }
   claim every cell: u32 { @kept_by(cell) == (old self).kept_by(cell) }
 
+  claim @work() == (old self).work() by { same_sizes_take_same_work(self, old self) }
+
   @cycle_bits = min(number, last_noted_cycle) << stamp_bits
 }
 
@@ -163,6 +184,8 @@ pub inline fn Store.keep(edit self, cell: u32) {
   claim every other: u32 {
     @kept_by(other) == if other == cell { @cycle() } else { (old self).kept_by(other) }
   }
+
+  claim @work() == (old self).work() by { same_sizes_take_same_work(self, old self) }
 
   @cells[cell].header = header_of(@cells[cell].header & stamp_mask, @cycle_bits)
 }
@@ -308,6 +331,8 @@ internal inline fn Store.replace_target(edit self, cell: u32, slot: Size, target
   claim result == before.targets[slot]
   claim @object(cell) == Object { ..before, targets: before.targets.with_item_at(slot, target) }
   claim @differs_only_at(old self, cell) and @kept_by(cell) == (old self).kept_by(cell)
+
+  claim @work() == (old self).work() by { same_sizes_take_same_work(self, old self) }
 
   if @is_boxed(cell) { return replace(edit @box(cell).slots[slot], target) }
   replace(edit @cells[cell].slots[slot], target)
