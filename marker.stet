@@ -61,6 +61,15 @@ type Cycle {
   work: Size = 0,
   slice_sizes: Map<Int, Int> = Map(),
 }
+  claim @books.billed() == @prices.total(@allocated) and @books.work() == @work
+
+// Passing the goal would cost more than all the work that the cycle could take.
+spec fn Cycle.is_on_pace(self, objects: Space) -> Bool {
+  objects.used.bytes <= @start_bytes + @allocated
+    and if 16 * @start_bytes < 15 * @goal {
+      @prices.pay_for(@work + objects.work_left(), @goal - @start_bytes)
+    }
+}
 
 pub type Heap {
   pub readonly slice_budget: Budget,
@@ -71,6 +80,7 @@ pub type Heap {
   reports: List<Report> = [],
 }
   claim (@cycle is not none) == @objects.is_marking and @finished_cycles == @objects.finished_cycles
+  claim if @cycle is some(cycle) { cycle.is_on_pace(@objects) }
 
   // proved.stet builds the rules about survival from these.
   claim every method { @objects.keeps_protected(old @objects) }
@@ -81,10 +91,36 @@ pub type Heap {
   claim every pub method except [allocate, pay, idle] { Space.mark never called }
   claim every pub method except [idle] { Ledger.earn never called }
 
+  // A cycle keeps the goal and the size that it started with.
+  claim every method {
+    if @cycle is some(cycle) {
+      match old @cycle {
+        some(same) => cycle.goal == same.goal and cycle.start_bytes == same.start_bytes
+        none => cycle.goal == old @pace.goal and cycle.start_bytes == old @objects.used.bytes
+      }
+    }
+  }
+
   // Nothing but a task's own allocation puts it in debt.
   claim every method except [allocate] {
     every task: Task { @debt(task) <= (old self).debt(task) }
   }
+
+// A cycle is under way that started below 15/16 of this goal.
+internal spec fn Heap.is_paced_for(self, goal: Int) -> Bool {
+  @cycle is some(cycle) and cycle.goal == goal and 16 * cycle.start_bytes < 15 * goal
+}
+
+internal proof fn paid_up_heap_is_within_goal(heap: Heap, goal: Int) {
+  require heap.is_paced_for(goal), every task: Task { heap.debt(task) == 0 }
+  claim heap.size() <= goal
+
+  if heap.cycle is some(cycle) {
+    prove every task: Task { cycle.books.debt(task) == heap.debt(task) }
+    space.work_left_is_not_negative(heap.objects)
+    ledger.work_covers_paid_bills(cycle.books)
+  }
+}
 
 // `goal` is the size in bytes that the heap should stay within.
 pub fn Heap.new(goal: Size, root_slots: Count, slice_budget: Budget = 1000) -> Heap {
@@ -112,8 +148,20 @@ pub fn Heap.allocate(edit self, task: Task, slots: Count, payload: Count = 0) ->
     @has(result) and if @is_marking() { @objects.protects([result]) }
   }
 
-  claim if succeeds and (old self).is_marking() { Ledger.charge(task: task) called }
+  claim if succeeds and ((old self).is_marking() or @is_marking()) {
+    Ledger.charge(task: task) called
+  }
+
   claim every other: Task { other == task or @debt(other) <= (old self).debt(other) }
+
+  // The task is charged once, and at the cycle's price for the object's bytes.
+  claim Ledger.charge.calls.size <= 1
+  claim before Ledger.charge(_, payer, size, cost) {
+    payer == task
+      and size == 16 + 8 * slots + payload
+      and last Prices.cost(bytes: size) returned price
+      and cost == price
+  }
 
   bytes = store.object_bytes(slots, payload)
   if not @objects.has_room_for(bytes) { fail :full }

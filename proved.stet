@@ -90,6 +90,29 @@ pub fn freed_object_stays_freed(edit heap: Heap, object: Ref, calls: [Call]) -> 
   true
 }
 
+// A cycle that starts below 15/16 of the goal is within it whenever no task is in debt.
+pub fn cycle_keeps_to_goal(edit heap: Heap, calls: [Call]) {
+  spec goal = (old heap).goal()
+  spec starts_with_room = not (old heap).is_marking() and 16 * (old heap).size() < 15 * goal
+
+  claim if starts_with_room and heap.is_marking() and (every task: Task { heap.debt(task) == 0 }) {
+    heap.size() <= goal
+  } by {
+    marker.paid_up_heap_is_within_goal(heap, goal)
+  }
+
+  for made, call in calls {
+    invariant if made == 0 {
+      identical(heap, old heap)
+    } else {
+      if starts_with_room { heap.is_paced_for(goal) }
+    }
+
+    make(edit heap, call)
+    if not heap.is_marking() { return }
+  }
+}
+
 pub proof fn no_slot_dangles(heap: Heap, object: Ref, slot: Int) {
   claim heap.has(heap.roots())
   claim if heap.get(object, slot) returns some(target) { heap.has(target) }

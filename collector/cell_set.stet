@@ -188,6 +188,15 @@ pub proof fn empty_set_weighs_nothing(set: CellSet, weights: Weights) {
   prove every end in 0..=1 << 32 { set.weight_below(weights, end) == 0 }
 }
 
+pub proof fn member_weighs_no_more(set: CellSet, weights: Weights, cell: u32) {
+  require set.holds(cell)
+  claim weights.at(cell) <= set.weight(weights)
+
+  prove every end in 0..=1 << 32 {
+    set.weight_below(weights, end) >= if cell < end { weights.at(cell) } else { 0 }
+  }
+}
+
 pub proof fn subset_weighs_no_more(part: CellSet, whole: CellSet, weights: Weights) {
   require every cell: u32 {
     if part.holds(cell) { whole.holds(cell) }

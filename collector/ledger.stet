@@ -29,6 +29,24 @@ pub type Ledger {
   // Credit is never spent twice: each unit that was earned is still here, or went to one task.
   claim @credit >= 0
   claim @earned == @credit + @accounts.values().sum(account => account.from_credit)
+  claim every method except [charge] { @billed() == (old self).billed() }
+  claim every method except [earn, repay] { @work() == (old self).work() }
+
+// All the costs that tasks were charged, before rounding, in fractions of a unit.
+pub spec fn Ledger.billed(self) -> Int {
+  @accounts.values().sum(account => account.charged * fractions_per_unit - account.change)
+}
+
+// All the work that was done, in spare time or by tasks.
+pub spec fn Ledger.work(self) -> Int { @earned + @accounts.values().sum(account => account.worked) }
+
+pub proof fn work_covers_paid_bills(books: Ledger) {
+  require every task: Task { books.debt(task) == 0 }
+  claim books.billed() <= books.work() * fractions_per_unit
+
+  prove every task, account in books.accounts { account.debt == books.debt(task) }
+  prove every account in books.accounts.values() { account.debt == 0 }
+}
 
 pub fn Ledger.new() -> Ledger { Ledger {} }
 
@@ -45,6 +63,7 @@ pub fn Ledger.earn(edit self, work: Size) {
 // Adds an allocation's cost, in fractions of a unit, to the task's debt.
 pub fn Ledger.charge(edit self, task: Task, bytes: Size, cost: Size) {
   claim 0 <= @debt(task) - (old self).debt(task) - cost / fractions_per_unit <= 1
+  claim @billed() == (old self).billed() + cost
   claim @earned == old @earned and @credit == old @credit
   claim every other: Task { other == task or @debt(other) == (old self).debt(other) }
 
@@ -81,6 +100,7 @@ pub fn Ledger.spend_credit(edit self, task: Task) -> Int {
 pub fn Ledger.repay(edit self, task: Task, work: Size) {
   require work <= @debt(task)
   claim @debt(task) == (old self).debt(task) - work
+  claim @work() == (old self).work() + work
   claim @earned == old @earned and @credit == old @credit
   claim every other: Task { other == task or @debt(other) == (old self).debt(other) }
 

@@ -16,8 +16,25 @@ const shortest_runway_divisor = 16
 // that there could be, so the cycle ends in time however wrong the estimate was.
 pub data Prices { runway: Size, early_bytes: Size, early: Size, late: Size }
 
+// The cost of a cycle's first `bytes`, all together.
+pub spec fn Prices.total(self, bytes: Int) -> Int {
+  opaque
+  if bytes <= @early_bytes { return bytes * @early }
+  @early_bytes * @early + (bytes - @early_bytes) * @late
+}
+
+// Allocating more than `room` bytes costs more than this much work.
+pub spec fn Prices.pay_for(self, work: Int, room: Int) -> Bool {
+  every bytes: Size {
+    if bytes > room { @total(bytes) > work * fractions_per_unit }
+  }
+}
+
 // The cost of allocating `bytes` more, when the cycle has already charged for `so_far`.
 pub fn Prices.cost(self, so_far: Size, bytes: Size) -> Int {
+  // So a cycle's costs add up to the same, however its bytes are split among objects and tasks.
+  claim result == @total(so_far + bytes) - @total(so_far)
+
   early_part = min(bytes, max(@early_bytes - so_far, 0))
   early_part * @early + (bytes - early_part) * @late
 }
@@ -81,6 +98,10 @@ pub fn Pacer.prices(self, used: Totals) -> Prices {
   // Using up the runway costs enough to mark every object, reachable or not.
   claim result.early_bytes * result.early + (result.runway - result.early_bytes) * result.late
     >= used.work * fractions_per_unit
+
+  claim if used.work > 0 and 16 * used.bytes < 15 * @goal {
+    result.pay_for(used.work, @goal - used.bytes)
+  }
 
   room = min(@goal - used.bytes, @longest_runway())
   runway = max(room, max(used.bytes / shortest_runway_divisor, 1))

@@ -72,6 +72,9 @@ pub type Space {
   claim every pub method except [mark] {
     if old @is_marking { @work_left() == (old self).work_left() }
   }
+  claim every pub method except [allocate] {
+    @finished_cycles > old @finished_cycles or @used == old @used
+  }
   claim every pub method { @keeps_protected(old self) and @frees_for_good(old self) }
   claim every pub method except [set] { @keeps_slots(old self) }
 
@@ -105,6 +108,7 @@ pub fn Space.allocate(edit self, slots: Count, payload: Count) -> Ref fails Prob
   }
 
   claim if succeeds and @is_marking { @protects([result]) }
+  claim @used.bytes == old @used.bytes + if succeeds { 16 + 8 * slots + payload } else { 0 }
   claim if succeeds {
     @targets(result).size == slots and every slot in 0..slots { @slot_is(result, slot, none) }
   }
@@ -236,8 +240,10 @@ pub inline fn Space.set(edit self, object: Ref, slot: Int, value: Ref?) fails Pr
 
 pub fn Space.start_marking(edit self) {
   require not @is_marking
+  claim @is_marking and @work_left() == @used.work and @used.work > 0
   claim every object: Ref { @is_alive(object) == (old self).is_alive(object) }
 
+  proof cell_set.member_weighs_no_more(@in_use, @cells.work(), roots_cell)
   @is_marking = true
   @cells.start_cycle(@finished_cycles + 1)
   @trace.restart()
