@@ -86,6 +86,7 @@ pub type Heap {
   claim every method { @objects.keeps_protected(old @objects) }
   claim every method { @objects.frees_for_good(old @objects) }
   claim every method except [set] { @objects.keeps_slots(old @objects) }
+  claim every method except [set] { @objects.frees_garbage(old @objects) }
 
   claim every pub method { @slice_budget == old @slice_budget }
   claim every pub method except [allocate, pay, idle] { Space.mark never called }

@@ -1,6 +1,7 @@
 // The rules that span many calls. Each is a function that makes any calls at all on a real heap,
 // and whose claims only use what a caller can see. Nothing runs them, and users can't import them.
 
+import ./collector/space
 import ./marker { Count, Heap, Ref, Task }
 
 // Every call that can change a heap.
@@ -88,6 +89,55 @@ pub fn freed_object_stays_freed(edit heap: Heap, object: Ref, calls: [Call]) -> 
   }
 
   true
+}
+
+// They're alive, but the roots aren't among them, and no other object points to one.
+spec fn is_garbage(heap: Heap, objects: [Ref]) -> Bool {
+  every object in objects {
+    heap.has(object) and object != heap.roots() and every holder: Ref {
+      if points_to(heap, holder, object) { objects.has(holder) }
+    }
+  }
+}
+
+spec fn leaves_alone(call: Call, objects: [Ref]) -> Bool {
+  if call is :set(holder, _, value) {
+    every object in objects { object != holder and value != object }
+  }
+}
+
+// Garbage is freed by the first cycle that starts after it became unreachable, if it's left alone.
+pub fn garbage_is_freed(edit heap: Heap, _garbage: List<Ref>, calls: [Call]) {
+  spec is_doomed = not (old heap).is_marking()
+    and is_garbage(old heap, _garbage)
+    and every call in calls { leaves_alone(call, _garbage) }
+
+  claim if is_doomed and heap.finished_cycles > old heap.finished_cycles {
+    every object in _garbage { not heap.has(object) }
+  }
+
+  prove if is_doomed { heap.objects.has_cut_off(_garbage) } by {
+    prove every holder: Ref {
+      every slot: Int {
+        every object in _garbage {
+          if heap.objects.slot_is(holder, slot, object) {
+            heap.get(holder, slot) == object and points_to(heap, holder, object)
+          }
+        }
+      }
+    }
+
+    space.unreferenced_is_cut_off(heap.objects, _garbage)
+  }
+
+  for call in calls {
+    invariant heap.finished_cycles == old heap.finished_cycles
+    invariant if is_doomed { heap.objects.has_cut_off(_garbage) }
+
+    cycles = heap.finished_cycles
+    make(edit heap, call)
+    if heap.finished_cycles != cycles { return }
+  }
 }
 
 // A cycle that starts below 15/16 of the goal is within it whenever no task is in debt.

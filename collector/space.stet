@@ -76,7 +76,7 @@ pub type Space {
     @finished_cycles > old @finished_cycles or @used == old @used
   }
   claim every pub method { @keeps_protected(old self) and @frees_for_good(old self) }
-  claim every pub method except [set] { @keeps_slots(old self) }
+  claim every pub method except [set] { @keeps_slots(old self) and @frees_garbage(old self) }
 
   // Nothing is scanned outside a slice, and only a slice or a write looks up a batch.
   claim every pub method except [mark] { Trace.scan never called }
@@ -219,6 +219,14 @@ pub inline fn Space.set(edit self, object: Ref, slot: Int, value: Ref?) fails Pr
   claim every target: Ref {
     if succeeds and @is_marking and ((old self).slot_is(object, slot, target) or value == target) {
       @protects([target])
+    }
+  }
+
+  // It keeps no garbage that it isn't given.
+  claim every garbage: List<Ref> {
+    if (old self).has_cut_off(garbage)
+        and every other in garbage { other != object and value != other } {
+      @has_cut_off(garbage)
     }
   }
 

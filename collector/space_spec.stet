@@ -87,6 +87,75 @@ pub spec fn Space.keeps_slots(self, before: Space) -> Bool {
   }
 }
 
+// The cells of all the objects in use, except for these.
+spec fn Space.all_but(self, garbage: [Ref]) -> SpecSet<Int> {
+  opaque
+
+  claim every cell: u32 {
+    result.has(cell) == (@in_use.holds(cell) and not @is_among(garbage, cell))
+  }
+
+  @in_use.members().filter(cell => not @is_among(garbage, cell))
+}
+
+spec fn Space.is_among(self, objects: [Ref], cell: Int) -> Bool {
+  any object in objects { object.cell == cell and @is_alive(object) }
+}
+
+// Nothing else points to any of these objects, and marking hasn't reached them.
+pub spec fn Space.has_cut_off(self, garbage: [Ref]) -> Bool {
+  opaque
+  rest = @all_but(garbage)
+  (every object in garbage { @is_alive(object) })
+    and rest.has(roots_cell)
+    and @cells.is_closed(rest)
+    and if @is_marking { @trace.is_within(rest) }
+}
+
+// What was cut off stays so, until the end of a cycle frees it.
+pub spec fn Space.frees_garbage(self, before: Space) -> Bool {
+  opaque
+  every garbage: List<Ref> {
+    if before.has_cut_off(garbage) {
+      if @finished_cycles == before.finished_cycles {
+        @has_cut_off(garbage)
+      } else {
+        every object in garbage { @has_freed(object) }
+      }
+    }
+  }
+}
+
+// This says the same in terms of slots, when no cycle is under way.
+pub proof fn unreferenced_is_cut_off(space: Space, garbage: [Ref]) {
+  require not space.is_marking
+  require every object in garbage { space.is_alive(object) and object != space.roots() }
+  require every holder: Ref {
+    every slot: Int {
+      every object in garbage {
+        if space.slot_is(holder, slot, object) { garbage.has(holder) }
+      }
+    }
+  }
+
+  claim space.has_cut_off(garbage)
+
+  rest = space.all_but(garbage)
+  prove every cell: u32 {
+    if rest.has(cell) {
+      every target in space.cells.object(cell).targets { target == no_cell or rest.has(target) }
+    }
+  } by {
+    holder = space.cells.ref_to(cell)
+    prove space.is_alive(holder) and not garbage.has(holder)
+    prove every slot, target in space.cells.object(cell).targets {
+      every object in garbage {
+        not space.slot_is(holder, slot, object) and object.cell != target
+      }
+    }
+  }
+}
+
 // The most work that this cycle could still take, if every object in use turned out to be
 // reachable.
 pub spec fn Space.work_left(self) -> Int {
