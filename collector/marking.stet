@@ -9,6 +9,7 @@
 
 part marking_batch, marking_spec
 
+import cost
 import masks
 import ./cell_set { CellSet, Weights }
 import ./store { Ref, Store, Totals, inline_slots, no_cell }
@@ -106,15 +107,21 @@ internal fn Trace.scan(edit self, edit objects: Store, budget: Size) -> Size {
   claim @only_kept_marked(objects, old objects)
   claim @has_advanced(old self, result, (old objects).work())
   claim looked_up_at_most(result + (old self).waiting() - @waiting())
+  claim cost.steps()
+    <= steps_per_lookup * (result + (old self).waiting()) + steps_per_round * (result + 1)
   claim result <= budget
   claim result == budget or @is_drained()
 
   var left: Size = budget
   while left > 0 and not @is_complete() {
+    decreases 2 * left + Int(not @is_ready())
     invariant @is_sound(objects) and @follows(old self, old objects)
     invariant @only_kept_marked(objects, old objects)
     invariant @has_advanced(old self, budget - left, (old objects).work())
     invariant looked_up_at_most(budget - left + (old self).waiting() - @waiting())
+    invariant cost.steps()
+      <= steps_per_lookup * (budget - left + (old self).waiting() - @waiting())
+        + steps_per_round * (budget - left + Int(@is_ready()))
 
     if @found.size >= batch_size { @found.shade(edit @marks, edit @gray) }
 
@@ -142,13 +149,18 @@ inline fn Trace.follow_chain(edit self, edit objects: Store, budget: Size) -> Si
   claim @only_kept_marked(objects, old objects)
   claim @has_advanced(old self, result, (old objects).work())
   claim looked_up_at_most(result + (old self).waiting() - @waiting())
+  claim cost.steps() <= steps_per_lookup * result + 1
+  claim if result == 0 { identical(self, old self) }
 
   var left: Size = budget
   while @loaded - @scanned == 1 and @gray.is_empty() {
+    decreases left
     invariant @is_sound(objects) and @follows(old self, old objects)
     invariant @only_kept_marked(objects, old objects)
     invariant @has_advanced(old self, budget - left, (old objects).work())
     invariant looked_up_at_most(budget - left + (old self).waiting() - @waiting())
+    invariant cost.steps() <= steps_per_lookup * (budget - left)
+    invariant if left == budget { identical(self, old self) }
 
     cell = @loading[@scanned % loading_size]
     if objects.is_boxed(cell) or objects.targets(cell).size >= left { break }
@@ -167,6 +179,8 @@ inline fn Trace.scan_link(edit self, edit objects: Store, cell: u32) -> Size {
   claim @only_kept_marked(objects, old objects)
   claim @has_advanced(old self, result, (old objects).work())
   claim looked_up_at_most(result + (old self).waiting() - @waiting())
+  claim result > 0
+  claim cost.steps() <= steps_per_lookup * (result - 1)
 
   targets = objects.targets(cell)
   for slot, target in targets {
@@ -198,6 +212,10 @@ inline fn Trace.scan_loaded(edit self, edit objects: Store, budget: Size) -> Siz
   claim @only_kept_marked(objects, old objects)
   claim @has_advanced(old self, result, (old objects).work())
   claim @waiting() <= (old self).waiting() + result
+  claim cost.steps() <= 64
+  claim if result == 0 and (old @scanned < @loaded or old @unfinished.size > 0) {
+    @scanned < @loaded or @unfinished.size > 0
+  }
 
   var left: Size = budget, size = @found.size, at = @scanned, kept = @kept
   end = min(@loaded, at + loading_size / 4)
@@ -205,6 +223,8 @@ inline fn Trace.scan_loaded(edit self, edit objects: Store, budget: Size) -> Siz
     spec now = Trace { ..self, found: Batch { ..@found, size }, scanned: at, kept }
 
     invariant size <= batch_room
+    invariant @unfinished.size >= old @unfinished.size
+      and (left < budget or at == @scanned or @unfinished.size > 0)
     invariant size <= @found.size + budget - left
     invariant now.is_sound(objects) and now.follows(old self, old objects)
     invariant @only_kept_marked(objects, old objects)
@@ -241,6 +261,12 @@ inline fn Trace.scan_part(edit self, edit objects: Store, budget: Size) -> Size 
   claim @only_kept_marked(objects, old objects)
   claim @has_advanced(old self, result, (old objects).work())
   claim @waiting() <= (old self).waiting() + result
+  claim cost.steps() <= result
+  claim if budget > 0
+      and old @found.size < batch_room
+      and (old @scanned < @loaded or old @unfinished.size > 0) {
+    result > 0
+  }
 
   if budget == 0 { return 0 }
   if @unfinished.is_empty() {
@@ -307,6 +333,8 @@ inline fn Trace.load_more(edit self, objects: Store) {
   claim @is_sound(objects) and @follows(old self, objects)
   claim @has_advanced(old self, 0, objects.work())
   claim looked_up_at_most((old self).waiting() - @waiting())
+  claim cost.steps() <= steps_per_lookup * ((old self).waiting() - @waiting()) + loading_size
+  claim @is_ready()
 
   if @gray.is_empty() and @scanned >= @loaded { @found.shade(edit @marks, edit @gray) }
 
