@@ -163,6 +163,22 @@ pub fn cycle_keeps_to_goal(edit heap: Heap, calls: [Call]) {
   }
 }
 
+// A slot keeps what was stored in it, until it's written again or its object is freed.
+pub fn write_lasts(edit heap: Heap, object: Ref, slot: Int, value: Ref?, calls: [Call]) {
+  claim succeeds
+    == ((old heap).get(object, slot) succeeds
+      and if value is some(target) { (old heap).has(target) })
+  claim if succeeds and heap.has(object) { heap.get(object, slot) == value }
+
+  heap.set(object, slot, value)
+  for call in calls {
+    invariant heap.objects.slot_is(object, slot, value) or heap.objects.has_freed(object)
+
+    if call is :set(holder, at, _) and holder == object and at == slot { return }
+    make(edit heap, call)
+  }
+}
+
 pub proof fn no_slot_dangles(heap: Heap, object: Ref, slot: Int) {
   claim heap.has(heap.roots())
   claim if heap.get(object, slot) returns some(target) { heap.has(target) }
