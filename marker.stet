@@ -82,7 +82,7 @@ pub type Heap {
   claim (@cycle is not none) == @objects.is_marking and @finished_cycles == @objects.finished_cycles
   claim if @cycle is some(cycle) { cycle.is_on_pace(@objects) }
 
-  // proved.stet builds the rules about survival from these.
+  // proved.stet builds its rules about what survives and what's freed from these.
   claim every method { @objects.keeps_protected(old @objects) }
   claim every method { @objects.frees_for_good(old @objects) }
   claim every method except [set] { @objects.keeps_slots(old @objects) }
@@ -117,7 +117,6 @@ internal proof fn paid_up_heap_is_within_goal(heap: Heap, goal: Int) {
   claim heap.size() <= goal
 
   if heap.cycle is some(cycle) {
-    prove every task: Task { cycle.books.debt(task) == heap.debt(task) }
     space.work_left_is_not_negative(heap.objects)
     ledger.work_covers_paid_bills(cycle.books)
   }

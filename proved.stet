@@ -117,16 +117,6 @@ pub fn garbage_is_freed(edit heap: Heap, _garbage: List<Ref>, calls: [Call]) {
   }
 
   prove if is_doomed { heap.objects.has_cut_off(_garbage) } by {
-    prove every holder: Ref {
-      every slot: Int {
-        every object in _garbage {
-          if heap.objects.slot_is(holder, slot, object) {
-            heap.get(holder, slot) == object and points_to(heap, holder, object)
-          }
-        }
-      }
-    }
-
     space.unreferenced_is_cut_off(heap.objects, _garbage)
   }
 

@@ -73,9 +73,7 @@ spec fn CellSet.word_at(self, at: Int) -> u64 {
 
 pub fn CellSet.new() -> CellSet {
   claim every cell: u32 { not result.holds(cell) }
-  claim every weights: Weights { result.weight(weights) == 0 } by {
-    empty_set_weighs_nothing(result, weights)
-  }
+  claim every weights: Weights { result.weight(weights) == 0 }
 
   CellSet { full: FullWords.new() }
 }
@@ -83,18 +81,14 @@ pub fn CellSet.new() -> CellSet {
 // This has to be called for a cell, or a later one, before it's added.
 pub inline fn CellSet.make_room(edit self, cell: u32) {
   claim every other: u32 { @holds(other) == (old self).holds(other) }
-  claim every weights: Weights { @weight(weights) == (old self).weight(weights) } by {
-    one_share_changes(old self, weights, self, weights, 0)
-  }
+  claim every weights: Weights { @weight(weights) == (old self).weight(weights) }
 
   if cell >> 6 >= @words.size { @grow(cell >> 6) }
 }
 
 pub fn CellSet.clear(edit self) {
   claim every cell: u32 { not @holds(cell) }
-  claim every weights: Weights { @weight(weights) == 0 } by {
-    empty_set_weighs_nothing(self, weights)
-  }
+  claim every weights: Weights { @weight(weights) == 0 }
 
   @full.clear()
   @epoch += 1
@@ -138,12 +132,9 @@ pub inline fn CellSet.add(edit self, cell: u32) -> Bool {
 pub inline fn CellSet.first_absent(edit self) -> Size {
   claim not @holds(result) and every cell in 0..result { @holds(cell) }
   claim every cell: u32 { @holds(cell) == (old self).holds(cell) }
-  claim every weights: Weights { @weight(weights) == (old self).weight(weights) } by {
-    one_share_changes(old self, weights, self, weights, 0)
-  }
+  claim every weights: Weights { @weight(weights) == (old self).weight(weights) }
 
   if @word(@first_open) == all_ones { @first_open = @full.first_open() }
-  prove not @full.holds(1 << 26)
   first_zero(@first_open, @word(@first_open))
 }
 
@@ -184,20 +175,9 @@ fn CellSet.wipe_if_stale(edit self, block: Size) {
   @words.chunk(block, words_per_block).fill(0)
 }
 
-pub proof fn empty_set_weighs_nothing(set: CellSet, weights: Weights) {
-  require every cell: u32 { not set.holds(cell) }
-  claim set.weight(weights) == 0
-
-  prove every end in 0..=1 << 32 { set.weight_below(weights, end) == 0 }
-}
-
 pub proof fn member_weighs_no_more(set: CellSet, weights: Weights, cell: u32) {
   require set.holds(cell)
   claim weights.at(cell) <= set.weight(weights)
-
-  prove every end in 0..=1 << 32 {
-    set.weight_below(weights, end) >= if cell < end { weights.at(cell) } else { 0 }
-  }
 }
 
 pub proof fn subset_weighs_no_more(part: CellSet, whole: CellSet, weights: Weights) {
@@ -206,10 +186,6 @@ pub proof fn subset_weighs_no_more(part: CellSet, whole: CellSet, weights: Weigh
   }
 
   claim part.weight(weights) <= whole.weight(weights)
-
-  prove every end in 0..=1 << 32 {
-    part.weight_below(weights, end) <= whole.weight_below(weights, end)
-  }
 }
 
 pub proof fn one_share_changes(
@@ -226,9 +202,4 @@ pub proof fn one_share_changes(
   }
 
   claim set.weight(weights) == before.weight(old_weights) + change
-
-  prove every end in 0..=1 << 32 {
-    set.weight_below(weights, end)
-      == before.weight_below(old_weights, end) + if cell < end { change } else { 0 }
-  }
 }

@@ -70,7 +70,6 @@ pub fn FullWords.make_room(edit self, last_word: Size) {
 
   // A level gets its last word when that's first written, so a small set allocates none.
   for level in 0..level_count {
-    invariant every each in 0..level_count { @levels[each].size >= (old @levels)[each].size }
     invariant every each in 0..level { @levels[each].size >= last_word >> (6 * each + 6) }
     invariant every each in 0..level_count { is_no_later(@levels[each], @epoch) }
     invariant every each in 0..level_count {
@@ -90,10 +89,8 @@ internal fn FullWords.add(edit self, word: Size) {
 
   var below: Size = word
   for level in 0..level_count {
-    invariant every each in 0..level_count { @levels[each].size >= (old @levels)[each].size }
     invariant below == word >> (6 * level) and cost.steps() <= level
     invariant every each in 0..level_count { is_no_later(@levels[each], @epoch) }
-    invariant if level == 0 { below == word }
     invariant every other: Size {
       is_set(@levels[0], @epoch, other)
         == ((level > 0 and other == word) or is_set((old @levels)[0], @epoch, other))

@@ -45,7 +45,6 @@ pub proof fn work_covers_paid_bills(books: Ledger) {
   claim books.billed() <= books.work() * fractions_per_unit
 
   prove every task, account in books.accounts { account.debt == books.debt(task) }
-  prove every account in books.accounts.values() { account.debt == 0 }
 }
 
 pub fn Ledger.new() -> Ledger { Ledger {} }

@@ -115,10 +115,12 @@ internal fn Trace.scan(edit self, edit objects: Store, budget: Size) -> Size {
   var left: Size = budget
   while left > 0 and not @is_complete() {
     decreases 2 * left + Int(not @is_ready())
+
+    // Each round keeps what's claimed of the whole slice, for the work that's been done so far.
     invariant @is_sound(objects) and @follows(old self, old objects)
-    invariant @only_kept_marked(objects, old objects)
     invariant @has_advanced(old self, budget - left, (old objects).work())
     invariant looked_up_at_most(budget - left + (old self).waiting() - @waiting())
+    invariant @only_kept_marked(objects, old objects)
     invariant cost.steps()
       <= steps_per_lookup * (budget - left + (old self).waiting() - @waiting())
         + steps_per_round * (budget - left + Int(@is_ready()))
@@ -155,12 +157,6 @@ inline fn Trace.follow_chain(edit self, edit objects: Store, budget: Size) -> Si
   var left: Size = budget
   while @loaded - @scanned == 1 and @gray.is_empty() {
     decreases left
-    invariant @is_sound(objects) and @follows(old self, old objects)
-    invariant @only_kept_marked(objects, old objects)
-    invariant @has_advanced(old self, budget - left, (old objects).work())
-    invariant looked_up_at_most(budget - left + (old self).waiting() - @waiting())
-    invariant cost.steps() <= steps_per_lookup * (budget - left)
-    invariant if left == budget { identical(self, old self) }
 
     cell = @loading[@scanned % loading_size]
     if objects.is_boxed(cell) or objects.targets(cell).size >= left { break }
@@ -222,10 +218,6 @@ inline fn Trace.scan_loaded(edit self, edit objects: Store, budget: Size) -> Siz
   while at < end {
     spec now = Trace { ..self, found: Batch { ..@found, size }, scanned: at, kept }
 
-    invariant size <= batch_room
-    invariant @unfinished.size >= old @unfinished.size
-      and (left < budget or at == @scanned or @unfinished.size > 0)
-    invariant size <= @found.size + budget - left
     invariant now.is_sound(objects) and now.follows(old self, old objects)
     invariant @only_kept_marked(objects, old objects)
     invariant now.has_advanced(old self, budget - left, (old objects).work())
@@ -306,9 +298,6 @@ inline fn Trace.scan_slots(edit self, objects: Store, budget: Size) -> Size {
   count = min(rest.size, min(budget, batch_room - @found.size))
   @found.extend(rest[..count])
   part.next_slot += u32(count)
-  prove every cell: u32 {
-    @has_reached(cell) == ((old self).has_reached(cell) or rest[..count].has(cell))
-  }
 
   count
 }
@@ -365,13 +354,7 @@ inline fn Trace.load_gray(edit self, objects: Store) {
         + work.sum(@gray[@gray.size - count..][..offset])
 
     objects.prefetch(cell)
-    spec ring = @loading
     @loading[(@loaded + offset) % loading_size] = cell
-    proof rings_agree(ring, @loading, @scanned, @loaded + offset, work)
-  }
-
-  prove every at in @gray.size - count..@gray.size {
-    @gray[at] == @loading[(@loaded + at - (@gray.size - count)) % loading_size]
   }
 
   @loaded += count

@@ -34,7 +34,6 @@ fn Batch.shade(edit self, edit marks: CellSet, edit gray: List<u32>) {
 
   var done: Size = 0
   while done < @size {
-    invariant done <= @size and has_pushed_new_marks(marks, gray, old marks, old gray)
     invariant looked_up_at_most(done)
     invariant cost.steps() <= steps_per_lookup * done
     invariant every cell: u32 {

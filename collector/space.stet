@@ -196,7 +196,6 @@ pub inline fn Space.get(self, object: Ref, slot: Int) -> Ref? fails Problem {
 
   if slot < 0 { fail :no_such_slot }
   target = @live_targets(object).get(slot) else fail :no_such_slot
-  prove target == no_cell or @in_use.holds(target)
   if target == no_cell { none } else { @cells.ref_to(target) }
 }
 

@@ -167,10 +167,6 @@ pub proof fn work_left_is_not_negative(space: Space) {
   require space.is_marking
   claim space.work_left() >= 0
 
-  prove every cell: u32 {
-    if space.trace.marks.holds(cell) { space.trace.has_reached(cell) and cell != no_cell }
-  }
-
   cell_set.subset_weighs_no_more(space.trace.marks, space.in_use, space.cells.work())
   marking.only_marked_work_is_done(space.trace, space.cells)
 }

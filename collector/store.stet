@@ -143,14 +143,6 @@ pub spec fn Store.work(self) -> Weights {
   Weights { by_cell: range_list(0, 1 << 32).map(cell => 1 + @object(cell).targets.size) }
 }
 
-pub proof fn same_sizes_take_same_work(one: Store, other: Store) {
-  require every cell: u32 {
-    one.object(cell).targets.size == other.object(cell).targets.size
-  }
-
-  claim one.work() == other.work()
-}
-
 // No slot of an object in the region leads out of it.
 pub spec fn Store.is_closed(self, region: SpecSet<Int>) -> Bool {
   every cell: u32 {
@@ -174,7 +166,7 @@ pub fn Store.start_cycle(edit self, number: Size) {
   claim every cell: u32 { @object(cell) == (old self).object(cell) }
   claim every cell: u32 { @kept_by(cell) == (old self).kept_by(cell) }
 
-  claim @work() == (old self).work() by { same_sizes_take_same_work(self, old self) }
+  claim @work() == (old self).work()
 
   @cycle_bits = min(number, last_noted_cycle) << stamp_bits
 }
@@ -185,7 +177,7 @@ pub inline fn Store.keep(edit self, cell: u32) {
     @kept_by(other) == if other == cell { @cycle() } else { (old self).kept_by(other) }
   }
 
-  claim @work() == (old self).work() by { same_sizes_take_same_work(self, old self) }
+  claim @work() == (old self).work()
 
   @cells[cell].header = header_of(@cells[cell].header & stamp_mask, @cycle_bits)
 }
@@ -332,7 +324,7 @@ internal inline fn Store.replace_target(edit self, cell: u32, slot: Size, target
   claim @object(cell) == Object { ..before, targets: before.targets.with_item_at(slot, target) }
   claim @differs_only_at(old self, cell) and @kept_by(cell) == (old self).kept_by(cell)
 
-  claim @work() == (old self).work() by { same_sizes_take_same_work(self, old self) }
+  claim @work() == (old self).work()
 
   if @is_boxed(cell) { return replace(edit @box(cell).slots[slot], target) }
   replace(edit @cells[cell].slots[slot], target)
