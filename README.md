@@ -58,24 +58,52 @@ again, it can pass the goal by one object for each task. A task that allocates l
 never calls `pay` can take the heap far beyond it.
 
 ## What's proved
-- The work that a slice counts never exceeds its budget, even within a giant array. `allocate`, `pay`
-  and `idle` run at most one slice each, and no other call that changes the heap runs any.
+These are proved of the real, tuned code, down to its headers and bitmaps. proved.stet states the ones
+that span many calls, for any calls in any order.
+
+**Objects**
+- Everything that's reachable when a cycle starts, or allocated during it, survives that cycle.
+- No live object points to a freed one. A freed object is refused for good, even once its memory has
+  been reused, and nothing is freed except as a cycle ends.
+- Garbage that's left alone is freed when the next cycle to start has ended.
+- A slot keeps what was stored in it, until it's written again or its object is freed. `get` and `set`
+  accept every slot of a live object, and `set` accepts any live value.
+- An object's header gives back the slot count and payload that were packed into it, and only says that
+  it's alive if the set of cells in use does. The two agree exactly for the first 2^20 - 1 cycles, and
+  after that only the set is believed.
+- `get`, `has`, `slot_count` and `roots` never panic.
+
+**Slices**
+- A slice never exceeds its budget, even within a giant array, and the work that it counts is exactly
+  the objects and slots that marking gets past. `allocate`, `pay` and `idle` run at most one slice each,
+  and no other call that changes the heap runs any.
+- A write looks up at most 64 marks. A slice looks up at most one for each unit of its work, and 320
+  that earlier calls left.
+- A slice's marking takes at most 200 steps for each unit, and 8,000 more, however large the heap is. A
+  step is roughly one turn of a loop, in Stet's model. That limit is loose, and says nothing of time.
+
+**Tasks and the goal**
 - Only a task's own allocation puts it in debt, and `pay` never marks more than the task owes. So a
   task that allocates nothing is never made to help.
 - Credit is never spent twice: what a cycle earned equals what's left plus what tasks drew, and what's
   left is never negative. Only work that `idle` has just done earns any.
-- A task's charges equal the credit that it drew, plus the work that it did, plus its debt.
-- The pacer's prices add up to enough work to mark the whole heap, by the end of a runway that lies
-  within the goal, if the cycle starts below 15/16 of it.
+- During a cycle, `allocate` charges its own task once, at the pacer's price for the object's bytes. A
+  task's charges equal the credit that it drew, plus the work that it did, plus its debt.
+- While a cycle that started below 15/16 of the goal is under way, `size()` is within that goal
+  whenever no task is in debt.
+
+**Where the proofs stop.** Apart from the four calls that never panic, they're about calls that return
+or fail. The others still have indexes and sums that are checked at run time, and would panic if one
+were out of range. A proof about the goal takes `size()` at the cycle's start as given.
 
 ## What's only tested
-- Everything that's reachable when a cycle starts, or allocated during it, survives that cycle. No
-  slot is left dangling, garbage is freed, and a freed object is refused. Random programs are compared
-  with a plain stop-the-world trace, which has to keep exactly the same objects.
+- That `size()` is right after a cycle has freed its garbage, and that reports are accurate.
+- When cycles start, how the pacer adapts, and how far a task in debt can take the heap past its goal.
+- That `allocate` succeeds while there's room, and which problem `get` or `set` fails with.
 - That each call gives the same answer, and each cycle the same report, as the plain heap in
   tests/plain.tests.
-- That a slice counts every object and slot that it visits.
-- That the heap really keeps to its goal, how the pacer adapts, and that reports are accurate.
+- That a program which is just the example above is warned of no unproved guard, and has none of this
+  package's proofs to repeat (test/readme_example.sh).
 
 ## Speed
 bench/frames.stet plays 20,000 frames of an interactive program with about 4 million live objects.
