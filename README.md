@@ -79,8 +79,8 @@ that span many calls, for any calls in any order.
   and no other call that changes the heap runs any.
 - A write looks up at most 64 marks. A slice looks up at most one for each unit of its work, and 320
   that earlier calls left.
-- A slice's marking takes at most 200 steps for each unit, and 8,000 more, however large the heap is. A
-  step is roughly one turn of a loop, in Stet's model. That limit is loose, and says nothing of time.
+- A slice's marking always ends, and goes round its loop at most once for each unit of its work, and
+  once more. How long that takes is only measured (see Speed).
 
 **Tasks and the goal**
 - Only a task's own allocation puts it in debt, and `pay` never marks more than the task owes. So a

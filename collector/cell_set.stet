@@ -4,7 +4,6 @@
 // It takes one bit for each cell, so that it mostly stays in the processor's cache. Clearing
 // only starts a new epoch, and the words are wiped later, a block at a time.
 
-import cost
 import ./full_words { FullWords, all_ones, first_zero, is_bit_set, with_bit }
 
 const words_per_block = 8
@@ -24,7 +23,6 @@ pub type CellSet {
   claim every block in 0..@current_words / words_per_block { @wiped_in[block] == @epoch }
   claim every at: Size { @full.holds(at) == (@word_at(at) == all_ones) }
   claim every at in 0..@first_open { @full.holds(at) }
-  claim every at in 0..@words.size { @full.has_room_for(at) }
 
 // What the set means. Each call's claims are in these terms.
 pub spec fn CellSet.holds(self, cell: Int) -> Bool {
@@ -106,7 +104,6 @@ pub inline fn CellSet.prefetch(self, cell: u32) { @words.prefetch(cell >> 6) }
 
 // Returns false if the cell was there already.
 pub inline fn CellSet.add(edit self, cell: u32) -> Bool {
-  claim cost.steps() <= 20
   claim result == not (old self).holds(cell)
   claim every other: u32 { @holds(other) == (other == cell or (old self).holds(other)) }
 

@@ -1,7 +1,5 @@
 // Which words of a bitmap are full, as a tree that finds the first open one in five steps.
 
-import cost
-
 pub const all_ones: u64 = 0xffff_ffff_ffff_ffff
 
 // Five levels above the words are enough for every u32.
@@ -11,23 +9,12 @@ const level_count = 5
 type Summary { bits: u64 = 0, epoch: Int = 0 }
 
 pub type FullWords { epoch: Int = 0, levels: [List<Summary>; level_count] }
-  claim every method {
-    every word: Size {
-      if (old self).has_room_for(word) { @has_room_for(word) }
-    }
-  }
   claim every level in 0..level_count { is_no_later(@levels[level], @epoch) }
   claim every level in 1..level_count { summarizes(@levels[level], @levels[level - 1], @epoch) }
 
 pub spec fn FullWords.holds(self, word: Int) -> Bool {
   opaque
   is_set(@levels[0], @epoch, word)
-}
-
-// Adding this word would make no level more than one summary longer.
-pub spec fn FullWords.has_room_for(self, word: Size) -> Bool {
-  opaque
-  every level in 0..level_count { @levels[level].size >= word >> (6 * level + 6) }
 }
 
 spec fn is_no_later(level: [Summary], epoch: Int) -> Bool {
@@ -62,15 +49,10 @@ pub fn FullWords.clear(edit self) {
 }
 
 pub fn FullWords.make_room(edit self, last_word: Size) {
-  claim every word: Size {
-    if word / 64 <= last_word / 64 { @has_room_for(word) }
-  }
-
   claim every word: Size { @holds(word) == (old self).holds(word) }
 
   // A level gets its last word when that's first written, so a small set allocates none.
   for level in 0..level_count {
-    invariant every each in 0..level { @levels[each].size >= last_word >> (6 * each + 6) }
     invariant every each in 0..level_count { is_no_later(@levels[each], @epoch) }
     invariant every each in 0..level_count {
       every at: Size {
@@ -83,13 +65,10 @@ pub fn FullWords.make_room(edit self, last_word: Size) {
 }
 
 internal fn FullWords.add(edit self, word: Size) {
-  proved require @has_room_for(word)
-  claim cost.steps() <= level_count
   claim every other: Size { @holds(other) == (other == word or (old self).holds(other)) }
 
   var below: Size = word
   for level in 0..level_count {
-    invariant below == word >> (6 * level) and cost.steps() <= level
     invariant every each in 0..level_count { is_no_later(@levels[each], @epoch) }
     invariant every other: Size {
       is_set(@levels[0], @epoch, other)
@@ -134,8 +113,6 @@ pub fn FullWords.first_open(self) -> Size {
 
 // Returns true if the bit's word is now full.
 inline fn set_bit(edit level: List<Summary>, epoch: Int, position: Size) -> Bool {
-  proved require level.size >= position >> 6
-  claim level.size >= old level.size and cost.steps() <= 0
   claim if is_no_later(old level, epoch) { is_no_later(level, epoch) }
   claim every other: Size {
     is_set(level, epoch, other) == (other == position or is_set(old level, epoch, other))

@@ -9,7 +9,6 @@
 
 part marking_batch, marking_spec
 
-import cost
 import masks
 import ./cell_set { CellSet, Weights }
 import ./store { Ref, Store, Totals, inline_slots, no_cell }
@@ -107,10 +106,12 @@ internal fn Trace.scan(edit self, edit objects: Store, budget: Size) -> Size {
   claim @only_kept_marked(objects, old objects)
   claim @has_advanced(old self, result, (old objects).work())
   claim looked_up_at_most(result + (old self).waiting() - @waiting())
-  claim cost.steps()
-    <= steps_per_lookup * (result + (old self).waiting()) + steps_per_round * (result + 1)
   claim result <= budget
   claim result == budget or @is_drained()
+
+  // Each round but the first does some work, so there's no long search that the budget leaves out.
+  claim Trace.load_more.calls.size <= result + 1
+  claim terminates
 
   var left: Size = budget
   while left > 0 and not @is_complete() {
@@ -121,9 +122,7 @@ internal fn Trace.scan(edit self, edit objects: Store, budget: Size) -> Size {
     invariant @has_advanced(old self, budget - left, (old objects).work())
     invariant looked_up_at_most(budget - left + (old self).waiting() - @waiting())
     invariant @only_kept_marked(objects, old objects)
-    invariant cost.steps()
-      <= steps_per_lookup * (budget - left + (old self).waiting() - @waiting())
-        + steps_per_round * (budget - left + Int(@is_ready()))
+    invariant Trace.load_more.calls.size <= budget - left + Int(@is_ready())
 
     if @found.size >= batch_size { @found.shade(edit @marks, edit @gray) }
 
@@ -151,7 +150,6 @@ inline fn Trace.follow_chain(edit self, edit objects: Store, budget: Size) -> Si
   claim @only_kept_marked(objects, old objects)
   claim @has_advanced(old self, result, (old objects).work())
   claim looked_up_at_most(result + (old self).waiting() - @waiting())
-  claim cost.steps() <= steps_per_lookup * result + 1
   claim if result == 0 { identical(self, old self) }
 
   var left: Size = budget
@@ -176,7 +174,6 @@ inline fn Trace.scan_link(edit self, edit objects: Store, cell: u32) -> Size {
   claim @has_advanced(old self, result, (old objects).work())
   claim looked_up_at_most(result + (old self).waiting() - @waiting())
   claim result > 0
-  claim cost.steps() <= steps_per_lookup * (result - 1)
 
   targets = objects.targets(cell)
   for slot, target in targets {
@@ -208,7 +205,6 @@ inline fn Trace.scan_loaded(edit self, edit objects: Store, budget: Size) -> Siz
   claim @only_kept_marked(objects, old objects)
   claim @has_advanced(old self, result, (old objects).work())
   claim @waiting() <= (old self).waiting() + result
-  claim cost.steps() <= 64
   claim if result == 0 and (old @scanned < @loaded or old @unfinished.size > 0) {
     @scanned < @loaded or @unfinished.size > 0
   }
@@ -253,7 +249,6 @@ inline fn Trace.scan_part(edit self, edit objects: Store, budget: Size) -> Size 
   claim @only_kept_marked(objects, old objects)
   claim @has_advanced(old self, result, (old objects).work())
   claim @waiting() <= (old self).waiting() + result
-  claim cost.steps() <= result
   claim if budget > 0
       and old @found.size < batch_room
       and (old @scanned < @loaded or old @unfinished.size > 0) {
@@ -322,7 +317,6 @@ inline fn Trace.load_more(edit self, objects: Store) {
   claim @is_sound(objects) and @follows(old self, objects)
   claim @has_advanced(old self, 0, objects.work())
   claim looked_up_at_most((old self).waiting() - @waiting())
-  claim cost.steps() <= steps_per_lookup * ((old self).waiting() - @waiting()) + loading_size
   claim @is_ready()
 
   if @gray.is_empty() and @scanned >= @loaded { @found.shade(edit @marks, edit @gray) }

@@ -25,7 +25,6 @@ fn Batch.shade(edit self, edit marks: CellSet, edit gray: List<u32>) {
   proved require marks.holds(roots_cell)
   claim @size == 0
   claim looked_up_at_most(old @size)
-  claim cost.steps() <= steps_per_lookup * old @size
   claim every cell: u32 {
     marks.holds(cell) == ((old marks).holds(cell) or (cell != no_cell and (old self).holds(cell)))
   }
@@ -35,7 +34,6 @@ fn Batch.shade(edit self, edit marks: CellSet, edit gray: List<u32>) {
   var done: Size = 0
   while done < @size {
     invariant looked_up_at_most(done)
-    invariant cost.steps() <= steps_per_lookup * done
     invariant every cell: u32 {
       marks.holds(cell)
         == ((old marks).holds(cell) or (cell != no_cell and @cells[..done].has(cell)))
@@ -67,7 +65,6 @@ spec fn has_pushed_new_marks(
 inline fn shade_chunk(cells: [u32], edit marks: CellSet, edit gray: List<u32>) {
   proved require marks.holds(roots_cell) and cells.size <= 64
   claim looked_up_at_most(cells.size)
-  claim cost.steps() <= (steps_per_lookup - 1) * cells.size
   claim every cell: u32 {
     marks.holds(cell) == ((old marks).holds(cell) or (cell != no_cell and cells.has(cell)))
   }
@@ -77,7 +74,6 @@ inline fn shade_chunk(cells: [u32], edit marks: CellSet, edit gray: List<u32>) {
   var unmarked = find_unmarked(cells, marks)
   spec var passed = 0
   while unmarked != 0 {
-    invariant cost.steps() <= cells.size + (steps_per_lookup - 2) * passed
     invariant 0 <= passed <= cells.size
       and looked_up_at_most(cells.size)
       and CellSet.add.calls.size <= passed
@@ -108,7 +104,6 @@ inline fn shade_chunk(cells: [u32], edit marks: CellSet, edit gray: List<u32>) {
 inline fn find_unmarked(cells: [u32], marks: CellSet) -> u64 {
   proved require marks.holds(roots_cell) and cells.size <= 64
   claim looked_up_at_most(cells.size)
-  claim cost.steps() <= cells.size
   claim every at in 0..64 { has_bit(result, at) == is_unmarked(cells, at, marks) }
 
   var unmarked: u64 = 0

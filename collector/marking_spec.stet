@@ -171,11 +171,5 @@ pub spec fn looked_up_at_most(count: Int) -> Bool {
   CellSet.has.calls.size <= count and CellSet.add.calls.size <= count
 }
 
-// A step is a turn of any loop, or 16 bytes that are copied. These limits are for the worst case,
-// in which every lookup wipes blocks of the bitmap, and every round of a slice does one unit of
-// work.
-const steps_per_lookup = 24
-const steps_per_round = 160
-
 // The next round of a slice will do some work, unless none is left.
 spec fn Trace.is_ready(self) -> Bool { @scanned < @loaded or @unfinished.size > 0 or @is_drained() }

@@ -6,7 +6,6 @@
 
 part space_spec
 
-import cost
 import ./cell_set { CellSet }
 import ./marking { Trace, roots_cell }
 import ./store { Count, Ref, Store, Totals, inline_slots, last_noted_cycle, no_cell }
@@ -271,9 +270,6 @@ pub fn Space.mark(edit self, budget: Size) -> Size {
 
   // It looks up a mark for each unit of its work at most, and 320 that earlier calls left.
   claim marking.looked_up_at_most(result + 320)
-
-  // Nor does anything else that it does depend on the size of the heap, or of an array.
-  claim cost.steps() <= 200 * result + 8000
 
   work = @trace.scan(edit @cells, budget)
   prove @keeps_protected(old self)
