@@ -64,7 +64,7 @@ pub fn FullWords.make_room(edit self, last_word: Size) {
   }
 }
 
-internal fn FullWords.add(edit self, word: Size) {
+pub fn FullWords.add(edit self, word: Size) {
   claim every other: Size { @holds(other) == (other == word or (old self).holds(other)) }
 
   var below: Size = word

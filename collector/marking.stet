@@ -127,6 +127,7 @@ internal fn Trace.scan(edit self, edit objects: Store, budget: Size) -> Size {
     if @found.size >= batch_size { @found.shade(edit @marks, edit @gray) }
 
     left -= @follow_chain(edit objects, left)
+    prove @follows(old self, old objects)  // Each half of a round is far quicker to prove alone.
     first_found = @found.size
     done = @scan_loaded(edit objects, left)
     left -= done
@@ -136,6 +137,7 @@ internal fn Trace.scan(edit self, edit objects: Store, budget: Size) -> Size {
       left -= @scan_part(edit objects, left)
     }
 
+    prove @follows(old self, old objects)  // As above.
     for cell in @found.cells[first_found..@found.size] { @marks.prefetch(or_roots(cell)) }
     @load_more(objects)
   }
