@@ -195,9 +195,16 @@ test "there's room for 2^56 bytes, and no more" {
   expect space.has_room_for(16) and not space.has_room_for(17)
 }
 
+// Leaves a new space as that many cycles would, without running them.
+fn Space.skip_cycles(edit self, count: Size) {
+  @finished_cycles = count
+  @cells.start_cycle(count)
+  @cells.keep(roots_cell)
+}
+
 test "live and freed objects are told apart after more cycles than a header can count" {
   var space = Space.new(1)
-  space.finished_cycles = (1 << 20) - 4
+  space.skip_cycles((1 << 20) - 4)
   for _ in 0..8 {
     (kept, garbage) = (space.allocate(0, 0), space.allocate(0, 0))
     space.set(space.roots(), 0, kept)
