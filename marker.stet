@@ -163,6 +163,12 @@ pub fn Heap.allocate(edit self, task: Task, slots: Count, payload: Count = 0) ->
       and cost == price
   }
 
+  // Its slice is booked as one of `pay`'s is.
+  claim Ledger.repay.calls.size == Space.mark.calls.size
+  claim before Ledger.repay(_, payer, work) {
+    payer == task and last Space.mark returned done and work == done
+  }
+
   bytes = store.object_bytes(slots, payload)
   if not @objects.has_room_for(bytes) { fail :full }
   if @size() + bytes > @pace.trigger() { @start_cycle() }
@@ -237,7 +243,12 @@ pub fn Heap.idle(edit self) -> ignorable Size {
 
   // Credit is only earned by work that was just done, and that work pays no debt as well.
   claim before Ledger.earn(_, earned) { last Space.mark returned done and earned == done }
-  claim Ledger.earn.calls.size <= 1 and Ledger.repay never called
+  claim Ledger.earn.calls.size == Space.mark.calls.size and Ledger.repay never called
+  claim if Space.mark called {
+    last Space.mark returned done and result == done
+  } else {
+    result == 0
+  }
 
   @pace.note_spare_time()
   if @pace.is_due_in_spare_time(@size()) { @start_cycle() }
@@ -256,6 +267,18 @@ pub fn Heap.pay(edit self, task: Task) -> ignorable Size {
   claim Space.mark.calls.size <= 1
   claim before Space.mark(_, budget) { budget <= old @slice_budget }
   claim before Space.mark(_, budget) { 0 < budget <= (old self).debt(task) }
+
+  // The slice's work is booked once, in full, and to this task.
+  claim Ledger.repay.calls.size == Space.mark.calls.size
+  claim before Ledger.repay(_, payer, work) {
+    payer == task and last Space.mark returned done and work == done
+  }
+
+  claim if Space.mark called {
+    last Space.mark returned done and result == done
+  } else {
+    result == 0
+  }
 
   // So a loop that pays until nothing is owed comes to an end.
   claim if (old self).debt(task) > 0 { @debt(task) < (old self).debt(task) }

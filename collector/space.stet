@@ -268,6 +268,9 @@ pub fn Space.mark(edit self, budget: Size) -> Size {
     if @is_marking { @is_alive(object) == (old self).is_alive(object) }
   }
 
+  // Even a cycle's last slice is one scan, and reports all that it did.
+  claim Trace.scan.calls.size == 1 and last Trace.scan returned done and result == done
+
   // It looks up a mark for each unit of its work at most, and 320 that earlier calls left.
   claim marking.looked_up_at_most(result + 320)
 
