@@ -178,3 +178,7 @@ pub proof fn no_slot_dangles(heap: Heap, object: Ref, slot: Int) {
     heap.get(object, slot) succeeds
   }
 }
+
+pub proof fn size_is_that_of_live_objects(heap: Heap) {
+  claim heap.size() == heap.objects.live_bytes()
+}

@@ -48,8 +48,8 @@ pub fn Trace.new() -> Trace {
 internal fn Trace.restart(edit self) {
   proved require @is_drained()
   claim every objects: Store { @is_sound(objects) }
-  claim @kept.work == 0
-    and every work: Weights { @finished_work(work) == 0 and @progress(work) == 0 }
+  claim @kept == Totals {}
+    and every work: Weights { @finished_weight(work) == 0 and @progress(work) == 0 }
   claim every cell: u32 {
     @has_reached(cell) == (cell == no_cell or cell == roots_cell)
   }
@@ -77,7 +77,7 @@ internal inline fn Trace.record(edit self, first: u32, second: u32) {
     if (old self).is_sound(objects) { @is_sound(objects) }
   }
 
-  claim every work: Weights { @has_advanced(old self, 0, work) }
+  claim every objects: Store { @has_advanced(old self, 0, objects) }
 
   if @recorded.size >= batch_size { @recorded.shade(edit @marks, edit @gray) }
 
@@ -104,7 +104,7 @@ internal fn Trace.scan(edit self, edit objects: Store, budget: Size) -> Size {
   proved require @is_sound(objects)
   claim @is_sound(objects) and @follows(old self, old objects)
   claim @only_kept_marked(objects, old objects)
-  claim @has_advanced(old self, result, (old objects).work())
+  claim @has_advanced(old self, result, old objects)
   claim looked_up_at_most(result + (old self).waiting() - @waiting())
   claim result <= budget
   claim result == budget or @is_drained()
@@ -119,7 +119,7 @@ internal fn Trace.scan(edit self, edit objects: Store, budget: Size) -> Size {
 
     // Each round keeps what's claimed of the whole slice, for the work that's been done so far.
     invariant @is_sound(objects) and @follows(old self, old objects)
-    invariant @has_advanced(old self, budget - left, (old objects).work())
+    invariant @has_advanced(old self, budget - left, old objects)
     invariant looked_up_at_most(budget - left + (old self).waiting() - @waiting())
     invariant @only_kept_marked(objects, old objects)
     invariant Trace.load_more.calls.size <= budget - left + Int(@is_ready())
@@ -150,7 +150,7 @@ inline fn Trace.follow_chain(edit self, edit objects: Store, budget: Size) -> Si
   proved require @is_sound(objects)
   claim @is_sound(objects) and @follows(old self, old objects)
   claim @only_kept_marked(objects, old objects)
-  claim @has_advanced(old self, result, (old objects).work())
+  claim @has_advanced(old self, result, old objects)
   claim looked_up_at_most(result + (old self).waiting() - @waiting())
   claim if result == 0 { identical(self, old self) }
 
@@ -173,14 +173,14 @@ inline fn Trace.scan_link(edit self, edit objects: Store, cell: u32) -> Size {
   proved require @is_sound(objects)
   claim @is_sound(objects) and @follows(old self, old objects)
   claim @only_kept_marked(objects, old objects)
-  claim @has_advanced(old self, result, (old objects).work())
+  claim @has_advanced(old self, result, old objects)
   claim looked_up_at_most(result + (old self).waiting() - @waiting())
   claim result > 0
 
   targets = objects.targets(cell)
   for slot, target in targets {
     invariant @is_sound(objects) and @follows(old self, objects) and @has_passed(targets, slot)
-    invariant @has_advanced(old self, 0, objects.work())
+    invariant @has_advanced(old self, 0, objects)
     invariant looked_up_at_most(slot)
     invariant old @loaded <= @loaded <= old @loaded + slot
       and cell == @loading[@scanned % loading_size]
@@ -189,11 +189,13 @@ inline fn Trace.scan_link(edit self, edit objects: Store, cell: u32) -> Size {
     spec ring = @loading
     @loading[@loaded % loading_size] = target
     proof rings_agree(ring, @loading, @scanned, @loaded, objects.work())
+    proof rings_agree(ring, @loading, @scanned, @loaded, objects.bytes())
     @loaded += 1
   }
 
   slots = targets.size
   proof ring_loses_first(@loading, @scanned, @loaded, objects.work())
+  proof ring_loses_first(@loading, @scanned, @loaded, objects.bytes())
   @scanned += 1
   @kept.add_object(slots, objects.payload(cell))
   objects.keep(cell)
@@ -205,7 +207,7 @@ inline fn Trace.scan_loaded(edit self, edit objects: Store, budget: Size) -> Siz
   proved require @is_sound(objects)
   claim @is_sound(objects) and @follows(old self, old objects)
   claim @only_kept_marked(objects, old objects)
-  claim @has_advanced(old self, result, (old objects).work())
+  claim @has_advanced(old self, result, old objects)
   claim @waiting() <= (old self).waiting() + result
   claim if result == 0 and (old @scanned < @loaded or old @unfinished.size > 0) {
     @scanned < @loaded or @unfinished.size > 0
@@ -218,9 +220,10 @@ inline fn Trace.scan_loaded(edit self, edit objects: Store, budget: Size) -> Siz
 
     invariant now.is_sound(objects) and now.follows(old self, old objects)
     invariant @only_kept_marked(objects, old objects)
-    invariant now.has_advanced(old self, budget - left, (old objects).work())
+    invariant now.has_advanced(old self, budget - left, old objects)
 
     proof ring_loses_first(@loading, at, @loaded, objects.work())
+    proof ring_loses_first(@loading, at, @loaded, objects.bytes())
     cell = @loading[at % loading_size]
     if objects.is_boxed(cell) {
       objects.prefetch_box(cell)
@@ -249,7 +252,7 @@ inline fn Trace.scan_part(edit self, edit objects: Store, budget: Size) -> Size 
   proved require @is_sound(objects)
   claim @is_sound(objects) and @follows(old self, old objects)
   claim @only_kept_marked(objects, old objects)
-  claim @has_advanced(old self, result, (old objects).work())
+  claim @has_advanced(old self, result, old objects)
   claim @waiting() <= (old self).waiting() + result
   claim if budget > 0
       and old @found.size < batch_room
@@ -276,10 +279,11 @@ inline fn Trace.begin_part(edit self, objects: Store) {
   proved require @scanned < @loaded
   proved require @is_sound(objects)
   claim @is_sound(objects) and @follows(old self, objects)
-  claim @has_advanced(old self, 0, objects.work())
+  claim @has_advanced(old self, 0, objects)
 
   @unfinished.push(Unfinished { cell: @loading[@scanned % loading_size] })
   proof ring_loses_first(@loading, @scanned, @loaded, objects.work())
+  proof ring_loses_first(@loading, @scanned, @loaded, objects.bytes())
   @scanned += 1
 }
 
@@ -287,7 +291,7 @@ inline fn Trace.begin_part(edit self, objects: Store) {
 inline fn Trace.scan_slots(edit self, objects: Store, budget: Size) -> Size {
   proved require @is_sound(objects)
   claim @is_sound(objects) and @follows(old self, objects)
-  claim @has_advanced(old self, result, objects.work())
+  claim @has_advanced(old self, result, objects)
   claim @waiting() == (old self).waiting() + result
 
   edit part = @unfinished[@unfinished.size - 1]
@@ -305,7 +309,7 @@ inline fn Trace.finish_part(edit self, edit objects: Store) {
   proved require @is_sound(objects)
   claim @is_sound(objects) and @follows(old self, old objects)
   claim @only_kept_marked(objects, old objects)
-  claim @has_advanced(old self, 1, (old objects).work())
+  claim @has_advanced(old self, 1, old objects)
 
   cell = @unfinished[@unfinished.size - 1].cell
   @kept.add_object(objects.targets(cell).size, objects.payload(cell))
@@ -317,7 +321,7 @@ inline fn Trace.finish_part(edit self, edit objects: Store) {
 inline fn Trace.load_more(edit self, objects: Store) {
   proved require @is_sound(objects)
   claim @is_sound(objects) and @follows(old self, objects)
-  claim @has_advanced(old self, 0, objects.work())
+  claim @has_advanced(old self, 0, objects)
   claim looked_up_at_most((old self).waiting() - @waiting())
   claim @is_ready()
 
@@ -332,9 +336,8 @@ inline fn Trace.load_more(edit self, objects: Store) {
 inline fn Trace.load_gray(edit self, objects: Store) {
   proved require @is_sound(objects)
   claim @is_sound(objects) and @follows(old self, objects)
-  claim @has_advanced(old self, 0, objects.work())
+  claim @has_advanced(old self, 0, objects)
 
-  spec work = objects.work()
   count = min(loading_size - (@loaded - @scanned), @gray.size)
   for offset, cell in @gray.last_items(count) {
     invariant every at in @scanned..@loaded {
@@ -345,9 +348,11 @@ inline fn Trace.load_gray(edit self, objects: Store) {
       @loading[at % loading_size] == @gray[@gray.size - count + at - @loaded]
     }
 
-    invariant ring_sum(@loading, @scanned, @loaded + offset, work)
-      == ring_sum(old @loading, @scanned, @loaded, work)
-        + work.sum(@gray[@gray.size - count..][..offset])
+    invariant every work: Weights {
+      ring_sum(@loading, @scanned, @loaded + offset, work)
+        == ring_sum(old @loading, @scanned, @loaded, work)
+          + work.sum(@gray[@gray.size - count..][..offset])
+    }
 
     objects.prefetch(cell)
     @loading[(@loaded + offset) % loading_size] = cell

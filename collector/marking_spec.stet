@@ -65,7 +65,7 @@ pub spec fn Trace.follows(self, before: Trace, objects: Store) -> Bool {
 pub spec fn Trace.only_kept_marked(self, objects: Store, before: Store) -> Bool {
   objects.size() == before.size()
     and objects.cycle() == before.cycle()
-    and objects.work() == before.work()
+    and objects.weighs_the_same_as(before)
     and (every object: Ref {
       if before.has_issued(object) { objects.has_issued(object) }
     })
@@ -76,8 +76,8 @@ pub spec fn Trace.only_kept_marked(self, objects: Store, before: Store) -> Bool 
     }
 }
 
-// The work of the objects that are marked, and are in no queue any more.
-pub spec fn Trace.finished_work(self, work: Weights) -> Int {
+// The weight of the objects that are marked, and are in no queue any more.
+pub spec fn Trace.finished_weight(self, work: Weights) -> Int {
   @marks.weight(work)
     - work.sum(@gray)
     - ring_sum(@loading, @scanned, @loaded, work)
@@ -87,13 +87,15 @@ pub spec fn Trace.finished_work(self, work: Weights) -> Int {
 // How many objects and slots marking has got past. This only reads the marks and the queues, and
 // none of the code's own counts.
 pub spec fn Trace.progress(self, work: Weights) -> Int {
-  @finished_work(work) + @unfinished.sum(part => Int(part.next_slot))
+  @finished_weight(work) + @unfinished.sum(part => Int(part.next_slot))
 }
 
 // Marking has got past exactly this many more, and `kept` has counted the objects among them.
-pub spec fn Trace.has_advanced(self, before: Trace, units: Int, work: Weights) -> Bool {
+pub spec fn Trace.has_advanced(self, before: Trace, units: Int, objects: Store) -> Bool {
+  (work, bytes) = (objects.work(), objects.bytes())
   @progress(work) == before.progress(work) + units
-    and @kept.work - before.kept.work == @finished_work(work) - before.finished_work(work)
+    and @kept.work - before.kept.work == @finished_weight(work) - before.finished_weight(work)
+    and @kept.bytes - before.kept.bytes == @finished_weight(bytes) - before.finished_weight(bytes)
 }
 
 pub proof fn only_marked_work_is_done(marking: Trace, objects: Store) {
@@ -103,16 +105,15 @@ pub proof fn only_marked_work_is_done(marking: Trace, objects: Store) {
 
 pub proof fn unmarked_cell_weighs_nothing(
   marking: Trace,
-  before: Store,
   objects: Store,
+  old_work: Weights,
+  work: Weights,
   cell: u32,
 ) {
-  require marking.is_sound(before),
-    not marking.marks.holds(cell),
-    objects.differs_only_at(before, cell)
-  claim marking.finished_work(objects.work()) == marking.finished_work(before.work())
+  require marking.is_sound(objects), not marking.marks.holds(cell)
+  require every other: u32 { other == cell or work.at(other) == old_work.at(other) }
+  claim marking.finished_weight(work) == marking.finished_weight(old_work)
 
-  (work, old_work) = (objects.work(), before.work())
   cell_set.one_share_changes(marking.marks, old_work, marking.marks, work, cell)
   prove every other: u32 {
     if marking.is_queued(other) { work.at(other) == old_work.at(other) }

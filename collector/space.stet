@@ -67,8 +67,12 @@ pub type Space {
     }
   }
   claim @cells.cycle() == min(@finished_cycles + Int(@is_marking), last_noted_cycle)
+
+  // The totals are those of the objects themselves, though no sweep adds them up.
   claim @used.work == @in_use.weight(@cells.work())
-  claim if @is_marking { @trace.kept.work == @trace.finished_work(@cells.work()) }
+  claim @used.bytes == @live_bytes()
+  claim if @is_marking { @trace.kept.work == @trace.finished_weight(@cells.work()) }
+  claim if @is_marking { @trace.kept.bytes == @trace.finished_weight(@cells.bytes()) }
   claim every pub method except [mark] {
     if old @is_marking { @work_left() == (old self).work_left() }
   }
@@ -119,9 +123,21 @@ pub fn Space.allocate(edit self, slots: Count, payload: Count) -> Ref fails Prob
   cell = u32(lowest_free)
   if slots > inline_slots and slots > @cells.boxed_slots(cell) { @release_dead_arrays(slots) }
 
-  spec before = @cells
+  object = @occupy(cell, slots, payload)
+  proof new_object_keeps_no_garbage(old self, self, cell)
+  object
+}
+
+inline fn Space.occupy(edit self, cell: u32, slots: Count, payload: Count) -> Ref {
+  proved require cell != no_cell and not @in_use.holds(cell)
+  claim @only_added(old self, cell)
+  claim result.cell == cell and @is_alive(result) and not (old @cells).has_issued(result)
+  claim @targets(result).size == slots
+  claim @used.bytes == old @used.bytes + 16 + 8 * slots + payload
+  claim if @is_marking { @work_left() == (old self).work_left() }
+
   object = @cells.put(cell, slots, payload)
-  proof freed_cell_weighs_nothing(@in_use, @trace, before, @cells, cell)
+  proof freed_cell_weighs_nothing(@in_use, @trace, old @cells, @cells, cell)
   @in_use.make_room(cell)
   @trace.marks.make_room(cell)
   _ = @in_use.add(cell)

@@ -11,6 +11,9 @@ pub spec fn Space.has_freed(self, object: Ref) -> Bool {
   @cells.has_issued(object) and not @is_alive(object)
 }
 
+// The bytes of all the live objects, each taken from its own slots and payload.
+pub spec fn Space.live_bytes(self) -> Int { @in_use.weight(@cells.bytes()) }
+
 pub spec fn Space.has_slot(self, object: Ref, slot: Int) -> Bool {
   @is_alive(object) and 0 <= slot < @targets(object).size
 }
@@ -126,6 +129,43 @@ pub spec fn Space.frees_garbage(self, before: Space) -> Bool {
   }
 }
 
+// A cell that was free now holds an object with empty slots, and no other object has changed.
+spec fn Space.only_added(self, before: Space, cell: u32) -> Bool {
+  @finished_cycles == before.finished_cycles
+    and @is_marking == before.is_marking
+    and not before.in_use.holds(cell)
+    and (every target in @cells.object(cell).targets { target == no_cell })
+    and (every other: u32 {
+      @in_use.holds(other) == (other == cell or before.in_use.holds(other))
+    })
+    and (every other: u32 {
+      if before.in_use.holds(other) { @cells.object(other) == before.cells.object(other) }
+    })
+    and (every object: Ref {
+      if before.cells.has_issued(object) { @cells.has_issued(object) }
+    })
+    and every other: u32 {
+      if @is_marking {
+        @trace.has_reached(other) == (other == cell or before.trace.has_reached(other))
+      }
+    }
+}
+
+// A new object points to nothing, so it leads to no garbage.
+proof fn new_object_keeps_no_garbage(before: Space, space: Space, cell: u32) {
+  require space.only_added(before, cell)
+  claim space.frees_garbage(before)
+
+  prove every garbage: List<Ref> {
+    if before.has_cut_off(garbage) { space.has_cut_off(garbage) }
+  } by {
+    prove every object in garbage { object.cell != cell and space.is_alive(object) }
+    prove every other: u32 {
+      space.all_but(garbage).has(other) == (other == cell or before.all_but(garbage).has(other))
+    }
+  }
+}
+
 // This says the same in terms of slots, when no cycle is under way.
 pub proof fn unreferenced_is_cut_off(space: Space, garbage: [Ref]) {
   require not space.is_marking
@@ -178,7 +218,7 @@ proof fn protected_path_is_marked(space: Space, path: [Ref], count: Int) {
   if count > 0 { protected_path_is_marked(space, path, count - 1) }
 }
 
-// What's done to a cell that isn't in use changes no total of work.
+// What's done to a cell that isn't in use changes no total.
 proof fn freed_cell_weighs_nothing(
   in_use: CellSet,
   cycle: Trace,
@@ -188,11 +228,15 @@ proof fn freed_cell_weighs_nothing(
 ) {
   require not in_use.holds(cell), cells.differs_only_at(before, cell)
   claim in_use.weight(cells.work()) == in_use.weight(before.work())
+  claim in_use.weight(cells.bytes()) == in_use.weight(before.bytes())
   claim if cycle.is_sound(before) and not cycle.marks.holds(cell) {
-    cycle.finished_work(cells.work()) == cycle.finished_work(before.work())
+    cycle.finished_weight(cells.work()) == cycle.finished_weight(before.work())
+      and cycle.finished_weight(cells.bytes()) == cycle.finished_weight(before.bytes())
   } by {
-    marking.unmarked_cell_weighs_nothing(cycle, before, cells, cell)
+    marking.unmarked_cell_weighs_nothing(cycle, before, before.work(), cells.work(), cell)
+    marking.unmarked_cell_weighs_nothing(cycle, before, before.bytes(), cells.bytes(), cell)
   }
 
   cell_set.one_share_changes(in_use, before.work(), in_use, cells.work(), cell)
+  cell_set.one_share_changes(in_use, before.bytes(), in_use, cells.bytes(), cell)
 }

@@ -143,6 +143,21 @@ pub spec fn Store.work(self) -> Weights {
   Weights { by_cell: range_list(0, 1 << 32).map(cell => 1 + @object(cell).targets.size) }
 }
 
+// An object takes 16 bytes, 8 more for each slot, and its payload.
+pub spec fn Store.bytes(self) -> Weights {
+  opaque
+
+  claim every cell: u32 { result.at(cell) == @object(cell).bytes() }
+
+  Weights { by_cell: range_list(0, 1 << 32).map(cell => @object(cell).bytes()) }
+}
+
+pub spec fn Object.bytes(self) -> Int { 16 + 8 * @targets.size + @payload }
+
+pub spec fn Store.weighs_the_same_as(self, other: Store) -> Bool {
+  @work() == other.work() and @bytes() == other.bytes()
+}
+
 // No slot of an object in the region leads out of it.
 pub spec fn Store.is_closed(self, region: SpecSet<Int>) -> Bool {
   every cell: u32 {
@@ -166,7 +181,7 @@ pub fn Store.start_cycle(edit self, number: Size) {
   claim every cell: u32 { @object(cell) == (old self).object(cell) }
   claim every cell: u32 { @kept_by(cell) == (old self).kept_by(cell) }
 
-  claim @work() == (old self).work()
+  claim @weighs_the_same_as(old self)
 
   @cycle_bits = min(number, last_noted_cycle) << stamp_bits
 }
@@ -177,7 +192,7 @@ pub inline fn Store.keep(edit self, cell: u32) {
     @kept_by(other) == if other == cell { @cycle() } else { (old self).kept_by(other) }
   }
 
-  claim @work() == (old self).work()
+  claim @weighs_the_same_as(old self)
 
   @cells[cell].header = header_of(@cells[cell].header & stamp_mask, @cycle_bits)
 }
@@ -324,7 +339,7 @@ internal inline fn Store.replace_target(edit self, cell: u32, slot: Size, target
   claim @object(cell) == Object { ..before, targets: before.targets.with_item_at(slot, target) }
   claim @differs_only_at(old self, cell) and @kept_by(cell) == (old self).kept_by(cell)
 
-  claim @work() == (old self).work()
+  claim @weighs_the_same_as(old self)
 
   if @is_boxed(cell) { return replace(edit @box(cell).slots[slot], target) }
   replace(edit @cells[cell].slots[slot], target)
