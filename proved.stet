@@ -73,6 +73,36 @@ pub fn new_object_survives(
   object
 }
 
+// An allocation is only refused at the heap's limits, and gives a new object with empty slots.
+pub fn allocation_is_granted(edit heap: Heap, task: Task, slots: Count, payload: Count) -> Ref {
+  spec is_too_large = (old heap).size() + 16 + 8 * slots + payload > 1 << 56
+
+  claim if is_too_large { fails :full and identical(heap, old heap) }
+  claim if fails {
+    is_too_large or (fails :full and heap.objects.has_no_free_cell())
+  }
+
+  claim if succeeds {
+    heap.slot_count(result) == slots and not (old heap).has(result)
+  }
+
+  claim if succeeds {
+    every slot in 0..slots { heap.get(result, slot) returns none }
+  }
+
+  proof space.size_is_not_negative(heap.objects)
+  heap.allocate(task, slots, payload)
+}
+
+// Between cycles, no allocation takes the heap past 15/16 of the goal without starting one.
+pub fn cycle_starts_in_time(edit heap: Heap, task: Task, slots: Count, payload: Count) {
+  claim if succeeds and not heap.is_marking() and heap.finished_cycles == old heap.finished_cycles {
+    heap.size() <= heap.goal() - heap.goal() / 16
+  }
+
+  _ = heap.allocate(task, slots, payload)
+}
+
 // Once the heap has refused an object, it always will, whatever comes to use its memory.
 pub fn freed_object_stays_freed(edit heap: Heap, object: Ref, calls: [Call]) -> Bool {
   claim if (old heap).has(object) { result }

@@ -107,6 +107,7 @@ pub fn Space.roots(self) -> Ref {
 pub fn Space.has_room_for(self, bytes: Size) -> Bool { Size.of(@used.bytes + bytes) is not none }
 
 pub fn Space.allocate(edit self, slots: Count, payload: Count) -> Ref fails Problem {
+  claim if fails { fails :full and @has_no_free_cell() } else { not (old self).is_alive(result) }
   claim every object: Ref {
     @is_alive(object) == ((old self).is_alive(object) or (succeeds and object == result))
   }

@@ -14,6 +14,11 @@ pub spec fn Space.has_freed(self, object: Ref) -> Bool {
 // The bytes of all the live objects, each taken from its own slots and payload.
 pub spec fn Space.live_bytes(self) -> Int { @in_use.weight(@cells.bytes()) }
 
+pub spec fn Space.has_no_free_cell(self) -> Bool {
+  opaque
+  every cell in 0..0xffff_ffff { @in_use.holds(cell) }
+}
+
 pub spec fn Space.has_slot(self, object: Ref, slot: Int) -> Bool {
   @is_alive(object) and 0 <= slot < @targets(object).size
 }
@@ -209,6 +214,12 @@ pub proof fn work_left_is_not_negative(space: Space) {
 
   cell_set.subset_weighs_no_more(space.trace.marks, space.in_use, space.cells.work())
   marking.only_marked_work_is_done(space.trace, space.cells)
+}
+
+pub proof fn size_is_not_negative(space: Space) {
+  claim space.used.bytes >= 0
+
+  cell_set.member_weighs_no_more(space.in_use, space.cells.bytes(), roots_cell)
 }
 
 proof fn protected_path_is_marked(space: Space, path: [Ref], count: Int) {
