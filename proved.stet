@@ -156,6 +156,12 @@ pub fn garbage_is_freed(edit heap: Heap, _garbage: List<Ref>, calls: [Call]) {
 
     cycles = heap.finished_cycles
     make(edit heap, call)
+
+    // The call that ends the cycle is the one that frees it.
+    prove if is_doomed and heap.finished_cycles != cycles {
+      every object in _garbage { heap.objects.has_freed(object) }
+    }
+
     if heap.finished_cycles != cycles { return }
   }
 }

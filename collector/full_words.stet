@@ -69,7 +69,6 @@ pub fn FullWords.add(edit self, word: Size) {
 
   var below: Size = word
   for level in 0..level_count {
-    invariant every each in 0..level_count { is_no_later(@levels[each], @epoch) }
     invariant every other: Size {
       is_set(@levels[0], @epoch, other)
         == ((level > 0 and other == word) or is_set((old @levels)[0], @epoch, other))

@@ -283,7 +283,6 @@ inline fn Trace.begin_part(edit self, objects: Store) {
 
   @unfinished.push(Unfinished { cell: @loading[@scanned % loading_size] })
   proof ring_loses_first(@loading, @scanned, @loaded, objects.work())
-  proof ring_loses_first(@loading, @scanned, @loaded, objects.bytes())
   @scanned += 1
 }
 

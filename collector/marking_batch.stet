@@ -78,6 +78,8 @@ inline fn shade_chunk(cells: [u32], edit marks: CellSet, edit gray: List<u32>) {
       and looked_up_at_most(cells.size)
       and CellSet.add.calls.size <= passed
     invariant every at in 0..passed { not has_bit(unmarked, at) }
+
+    // A cell that's in the chunk twice has two bits, but only the first `add` pushes it.
     invariant has_pushed_new_marks(marks, gray, old marks, old gray)
     invariant every at, cell in cells {
       if has_bit(unmarked, at) { cell != no_cell } else { cell == no_cell or marks.holds(cell) }

@@ -113,25 +113,6 @@ pub proof fn unmarked_cell_weighs_nothing(
   require marking.is_sound(objects), not marking.marks.holds(cell)
   require every other: u32 { other == cell or work.at(other) == old_work.at(other) }
   claim marking.finished_weight(work) == marking.finished_weight(old_work)
-
-  cell_set.one_share_changes(marking.marks, old_work, marking.marks, work, cell)
-  prove every other: u32 {
-    if marking.is_queued(other) { work.at(other) == old_work.at(other) }
-  }
-
-  prove every other in marking.gray { marking.is_queued(other) }
-  prove work.sum(marking.gray) == old_work.sum(marking.gray)
-  prove every part in marking.unfinished { marking.is_queued(part.cell) }
-  prove marking.unfinished.sum(part => work.at(part.cell))
-    == marking.unfinished.sum(part => old_work.at(part.cell))
-  prove every at in marking.scanned..marking.loaded {
-    marking.is_queued(marking.loading[at % loading_size])
-  }
-
-  prove every to in marking.scanned..=marking.loaded {
-    ring_sum(marking.loading, marking.scanned, to, work)
-      == ring_sum(marking.loading, marking.scanned, to, old_work)
-  }
 }
 
 spec fn ring_sum(ring: [u32; loading_size], from: Int, to: Int, work: Weights) -> Int {

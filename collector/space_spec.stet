@@ -216,11 +216,7 @@ pub proof fn work_left_is_not_negative(space: Space) {
   marking.only_marked_work_is_done(space.trace, space.cells)
 }
 
-pub proof fn size_is_not_negative(space: Space) {
-  claim space.used.bytes >= 0
-
-  cell_set.member_weighs_no_more(space.in_use, space.cells.bytes(), roots_cell)
-}
+pub proof fn size_is_not_negative(space: Space) { claim space.used.bytes >= 0 }
 
 proof fn protected_path_is_marked(space: Space, path: [Ref], count: Int) {
   require space.is_marking, space.trace.is_drained(), space.protects(path), 0 <= count <= path.size
