@@ -68,6 +68,9 @@ that span many calls, for any calls in any order.
 - Garbage that's left alone is freed when the next cycle to start has ended.
 - A slot keeps what was stored in it, until it's written again or its object is freed. `get` and `set`
   accept every slot of a live object, and `set` accepts any live value.
+- `allocate` gives a new object with as many empty slots as were asked for. It only fails with `:full`,
+  past 2^56 bytes or when all 2^32 - 1 cells are in use.
+- `size()` is always the sum of the bytes of the objects that haven't been freed.
 - An object's header gives back the slot count and payload that were packed into it, and only says that
   it's alive if the set of cells in use does. The two agree exactly for the first 2^20 - 1 cycles, and
   after that only the set is believed.
@@ -89,17 +92,22 @@ that span many calls, for any calls in any order.
   left is never negative. Only work that `idle` has just done earns any.
 - During a cycle, `allocate` charges its own task once, at the pacer's price for the object's bytes. A
   task's charges equal the credit that it drew, plus the work that it did, plus its debt.
+- Each slice's work is booked once and in full, to the task that ran it, or as credit if `idle` did.
+  That's also the number that `pay` and `idle` return.
+- Between cycles, no allocation takes the heap past 15/16 of the goal (rounded up) without starting one.
 - While a cycle that started below 15/16 of the goal is under way, `size()` is within that goal
   whenever no task is in debt.
 
 **Where the proofs stop.** Apart from the four calls that never panic, they're about calls that return
 or fail. The others still have indexes and sums that are checked at run time, and would panic if one
-were out of range. A proof about the goal takes `size()` at the cycle's start as given.
+were out of range. The proofs about tasks cover a cycle's own books, and not the report that's made
+from them.
 
 ## What's only tested
-- That `size()` is right after a cycle has freed its garbage, and that reports are accurate.
-- When cycles start, how the pacer adapts, and how far a task in debt can take the heap past its goal.
-- That `allocate` succeeds while there's room, and which problem `get` or `set` fails with.
+- That reports are accurate, and that credit and debts aren't carried into the next cycle.
+- How early cycles start, how the pacer adapts, and how far a task in debt can take the heap past its
+  goal.
+- Which problem `get` or `set` fails with.
 - That each call gives the same answer, and each cycle the same report, as the plain heap in
   tests/plain.tests.
 - That a program which is just the example above is warned of no unproved guard, and has none of this
