@@ -107,6 +107,14 @@ test "spare time starts a cycle only if the next burst would" {
   expect not heap.is_marking() and heap.idle() == 1 and heap.size() == 16
 }
 
+test "spare time remembers all of a burst that was larger than the goal at the time" {
+  var heap = Heap.new(goal: 100, root_slots: 0)
+  _ = heap.allocate(ann, 0, payload: 5984)
+  heap.set_goal(20_000)
+  expect heap.size() == 6016 and not heap.is_marking()
+  expect heap.idle() == 1 and heap.size() == 16
+}
+
 test "a resting heap that's over its goal is marked once, and then left alone" {
   var heap = marking_heap()
   _ = heap.finish_cycle()

@@ -59,6 +59,17 @@ test "when the spare time runs out, the goal is still met, and cycles start soon
   }
 }
 
+test "with no spare time, a cycle starts halfway to a goal that has just been raised" {
+  var heap = Heap.new(goal: goal / 4, root_slots, slice_budget: 100)
+  while heap.finished_cycles < 3 { _ = heap.allocate(Task(1), 0) }
+  heap.set_goal(goal)
+  while heap.finished_cycles < 4 { _ = heap.allocate(Task(1), 0) }
+
+  [_, _, before, after] = heap.take_reports() else panic("four cycles ended")
+  halfway = (before.survived_bytes + goal).ceil_div(2)
+  expect halfway - 16 < after.start_bytes <= halfway
+}
+
 test "the goal is met when there's suddenly far more to mark than earlier cycles suggest" {
   var heap = Heap.new(goal, root_slots: 1, slice_budget: 100)
   while heap.finished_cycles < 3 { _ = heap.allocate(Task(1), 0) }
