@@ -48,3 +48,55 @@ test "a program with no spare time can allocate for ever" {
   pacer.note_spare_time()
   expect pacer.is_due_in_spare_time(16)
 }
+
+type Event = set_goal(u16) | cycle(work_by_tasks: u8, spare_work: u8, allocated: u16, survived: u16)
+
+test "whatever the goal has been, a cycle only starts late if spare time can do its work" (
+  first_goal: u16,
+  events: List<Event>,
+) {
+  var pacer = Pacer.new(first_goal)
+  var last = Outcome { work: 1, spare_work: 0, allocated: 0, survived: 0 }
+  for event in events {
+    match event {
+      :set_goal(goal) => pacer.set_goal(goal)
+      :cycle(work_by_tasks, spare_work, allocated, survived) => {
+        last = Outcome {
+          work: 1 + Int(work_by_tasks) + spare_work,
+          spare_work,
+          allocated,
+          survived,
+        }
+
+        pacer.learn(last)
+      }
+    }
+
+    latest = pacer.goal - pacer.goal / 16
+    earliest = min((last.survived + pacer.goal).ceil_div(2), latest)
+    expect earliest <= pacer.trigger() <= latest
+
+    if pacer.trigger() > earliest {
+      runway = pacer.goal - pacer.trigger()
+      expect last.spare_work > 0 and runway * last.spare_work >= last.allocated * last.work
+    }
+  }
+}
+
+test "whatever the goal has been, spare time starts a cycle just if the last burst would" (
+  goals_and_bytes: List<(u16, u16)>,
+  goal: u16,
+  heap_bytes: u16,
+) {
+  var pacer = Pacer.new(0)
+  for (earlier_goal, bytes) in goals_and_bytes {
+    pacer.set_goal(earlier_goal)
+    pacer.note_allocation(bytes)
+  }
+
+  pacer.note_allocation(16)
+  pacer.set_goal(goal)
+  pacer.note_spare_time()
+  burst = 16 + goals_and_bytes.sum(step => Int(step.1))
+  expect pacer.is_due_in_spare_time(heap_bytes) == (heap_bytes + burst > pacer.trigger())
+}
