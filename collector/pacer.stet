@@ -10,6 +10,9 @@ import ./store { Totals }
 // whose live objects outgrow the goal slows down, but doesn't grind to a halt.
 const shortest_runway_divisor = 16
 
+// The goal can change, so what the pacer remembers is only limited by the largest that it could be.
+const largest_goal = 1 << 56
+
 // What a byte costs at each point on the runway, in fractions of a unit of work.
 //
 // The first three quarters pay for the work that's expected. The last quarter pays for the most
@@ -62,8 +65,8 @@ pub fn Pacer.set_goal(edit self, goal: Size) {
 }
 
 pub fn Pacer.note_allocation(edit self, bytes: Size) {
-  // A program may never have spare time, and a burst past the goal is no different from one at it.
-  @this_burst = min(@this_burst + bytes, @goal)
+  // A program may never have spare time, and so never end its burst.
+  @this_burst = min(@this_burst + bytes, largest_goal)
   @has_changed = true
 }
 
@@ -118,6 +121,9 @@ pub fn Pacer.prices(self, used: Totals) -> Prices {
 pub data Outcome { work: Size, spare_work: Size, allocated: Size, survived: Size }
 
 pub fn Pacer.learn(edit self, outcome: Outcome) {
+  // The estimate falls from a runway that could have been used, however much more was wanted.
+  last_runway = @wanted_runway.map(wanted => min(wanted, @longest_runway()))
+
   @survived = outcome.survived
   work = revised(@expected_work, outcome.work)
   @expected_work = work
@@ -127,9 +133,8 @@ pub fn Pacer.learn(edit self, outcome: Outcome) {
   needed = outcome.allocated.mul_div(work, outcome.spare_work, :up)
 
   // Half as much again fits that into the runway's early part, with a little to spare.
-  longest = @longest_runway()
-  runway = if needed is some(bytes) and bytes < longest { bytes + bytes / 2 } else { longest }
-  @wanted_runway = revised(@wanted_runway, min(runway, longest))
+  bytes = min(needed else largest_goal, largest_goal / 2)
+  @wanted_runway = revised(last_runway, bytes + bytes / 2)
 }
 
 // An estimate rises at once and falls slowly, since one that's too low makes tasks wait.
