@@ -99,6 +99,20 @@ test "freed arrays give back their memory, even if their cells are never reused"
   expect space.get(kept, 49) == kept
 }
 
+test "a freed array gives back its memory, even if later ones only take each other's place" {
+  var space = Space.new(1)
+  for _ in 0..10 { _ = space.allocate(100, 0) }
+  large = space.allocate(100_000, 0)
+  space.collect()
+
+  for _ in 0..50 {
+    for _ in 0..10 { _ = space.allocate(100, 0) }
+    space.collect()
+  }
+
+  expect space.cells.boxed_slots(large.cell) == 0
+}
+
 // The plain version numbers objects in order of allocation, and stops the world to trace a copy.
 type Graph = List<List<Int?>>
 
