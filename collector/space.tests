@@ -113,6 +113,35 @@ test "a freed array gives back its memory, even if later ones only take each oth
   expect space.cells.boxed_slots(large.cell) == 0
 }
 
+// The smaller an array is, the fewer boxes are looked through as it's allocated.
+type FewSlots = Int where 0 <= it <= 20
+type ArraySlots = Int where inline_slots < it <= 20
+type Sizes = List<ArraySlots> where it.size > 0
+
+test "whatever came before, any run of arrays soon gives back every freed one's memory" (
+  history: List<(FewSlots, Bool)>,
+  sizes: Sizes,
+) {
+  var space = Space.new(history.size), dropped = List<Ref>()
+  for slot, (slots, is_kept) in history {
+    object = space.allocate(slots, 0)
+    if is_kept { space.set(space.roots(), slot, object) } else { dropped.push(object) }
+  }
+
+  space.collect()
+
+  // The sizes repeat, as a steady program's do.
+  arrays_per_cycle = each(1, 3, 1000)
+  for count in 1..=50 * space.cells.box_count() {
+    _ = space.allocate(sizes[count % sizes.size], 0)
+    if count % arrays_per_cycle == 0 { space.collect() }
+  }
+
+  for object in dropped {
+    expect space.cells.boxed_slots(object.cell) == 0 or space.cells.ref_to(object.cell) != object
+  }
+}
+
 // The plain version numbers objects in order of allocation, and stops the world to trace a copy.
 type Graph = List<List<Int?>>
 
