@@ -14,6 +14,10 @@ import ./store { Count, Ref, Store, Totals, inline_slots, last_noted_cycle, no_c
 // than the boxes do.
 const slots_per_tidied_box = 8
 
+// An array that fits in a freed one's place takes no more memory, and the boxes that tidying gives
+// back would mostly be needed again. So only one such array in this many tidies.
+const arrays_per_tidy = 16
+
 pub type Problem = freed | no_such_slot | full
 
 pub Problem is Shown {
@@ -29,7 +33,9 @@ pub Problem is Shown {
 pub type Space {
   cells: Store,
   in_use: CellSet,
-  next_to_tidy: Size = 0,
+  // How many boxes this pass of `release_dead_arrays` has yet to look at.
+  left_to_tidy: Size = 0,
+  arrays_since_tidy: Size = 0,
   trace: Trace,
   pub readonly finished_cycles: Size = 0,
   pub readonly is_marking: Bool = false,
@@ -122,7 +128,12 @@ pub fn Space.allocate(edit self, slots: Count, payload: Count) -> Ref fails Prob
   if lowest_free == no_cell { fail :full }
 
   cell = u32(lowest_free)
-  if slots > inline_slots and slots > @cells.boxed_slots(cell) { @release_dead_arrays(slots) }
+  if slots > inline_slots {
+    @arrays_since_tidy += 1
+    if slots > @cells.boxed_slots(cell) or @arrays_since_tidy >= arrays_per_tidy {
+      @release_dead_arrays(slots)
+    }
+  }
 
   object = @occupy(cell, slots, payload)
   proof new_object_keeps_no_garbage(old self, self, cell)
@@ -166,15 +177,16 @@ fn Space.release_dead_arrays(edit self, slots: Count) {
     if (old @cells).has_issued(object) { @cells.has_issued(object) }
   }
 
+  @arrays_since_tidy = 0
   var wanted: Int = slots
   for _ in 0..@cells.box_count() {
     invariant if @is_marking { @work_left() == (old self).work_left() }
 
-    if @next_to_tidy >= @cells.box_count() { @next_to_tidy = 0 }
-    cell = @cells.owner_of_box(@next_to_tidy)
-    if @in_use.has(cell) {
-      @next_to_tidy += 1
-    } else {
+    // A pass goes from the last box to the first, so that new boxes can't keep it from ending.
+    if not 0 < @left_to_tidy <= @cells.box_count() { @left_to_tidy = @cells.box_count() }
+    @left_to_tidy -= 1
+    cell = @cells.owner_of_box(@left_to_tidy)
+    if not @in_use.has(cell) {
       spec before = @cells
       wanted -= @cells.release(cell)
       proof freed_cell_weighs_nothing(@in_use, @trace, before, @cells, cell)
