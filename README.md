@@ -92,6 +92,8 @@ that span many calls, for any calls in any order.
   left is never negative. Only work that `idle` has just done earns any.
 - During a cycle, `allocate` charges its own task once, at the pacer's price for the object's bytes. A
   task's charges equal the credit that it drew, plus the work that it did, plus its debt.
+- `allocate` then pays as `pay` does. A task marks only if the credit doesn't cover its debt, and then
+  its slice's budget is the rest of the debt, or the heap's budget if that's less.
 - Each slice's work is booked once and in full, to the task that ran it, or as credit if `idle` did.
   That's also the number that `pay` and `idle` return.
 - Between cycles, no allocation takes the heap past 15/16 of the goal (rounded up) without starting one.

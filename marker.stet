@@ -107,6 +107,10 @@ pub type Heap {
     every task: Task { @debt(task) <= (old self).debt(task) }
   }
 
+spec fn Heap.credit(self) -> Int {
+  if @cycle is some(cycle) { cycle.books.credit } else { 0 }
+}
+
 // A cycle is under way that started below 15/16 of this goal.
 internal spec fn Heap.is_paced_for(self, goal: Int) -> Bool {
   @cycle is some(cycle) and cycle.goal == goal and 16 * cycle.start_bytes < 15 * goal
@@ -162,6 +166,9 @@ pub fn Heap.allocate(edit self, task: Task, slots: Count, payload: Count = 0) ->
       and last Prices.cost(bytes: size) returned price
       and cost == price
   }
+
+  // It then pays, just as `pay` would.
+  claim after Ledger.charge(_, payer, _, _) returned _ { Heap.pay(task: payer) called }
 
   // Its slice is booked as one of `pay`'s is.
   claim Ledger.repay.calls.size == Space.mark.calls.size
@@ -267,6 +274,12 @@ pub fn Heap.pay(edit self, task: Task) -> ignorable Size {
   claim Space.mark.calls.size <= 1
   claim before Space.mark(_, budget) { budget <= old @slice_budget }
   claim before Space.mark(_, budget) { 0 < budget <= (old self).debt(task) }
+
+  // The task marks just if the credit doesn't cover its debt, and then for as much of the rest as
+  // one slice may do.
+  spec uncovered = (old self).debt(task) - (old self).credit()
+  claim (Space.mark called) == (uncovered > 0)
+  claim before Space.mark(_, budget) { budget == min(uncovered, old @slice_budget) }
 
   // The slice's work is booked once, in full, and to this task.
   claim Ledger.repay.calls.size == Space.mark.calls.size
