@@ -15,7 +15,7 @@
 4. A task that allocates nothing is never made to help, and none does more than it was charged.
 5. Credit is never spent twice.
 6. Garbage is freed by the first cycle that starts after it became unreachable, if I leave it alone.
-7. While no task is left in debt, a cycle that starts below 15/16 of the goal stays within it.
+7. While no task is left in debt, a cycle that starts within 15/16 of the goal stays within the goal.
 
 ## Other rules
 - Credit and debts belong to one cycle. When it ends, they're reported, and then dropped.

@@ -52,8 +52,8 @@ threads or locks of its own.
 | `start_cycle()`, `set_goal(bytes)` | Start a cycle now, and change the goal for later ones. |
 | `has(object)`, `slot_count(object)`, `size()`, `goal()`, `is_marking()`, `finished_cycles` | Look at the heap. |
 
-The goal is soft: passing it never makes an allocation fail. A cycle that starts below 15/16 of the
-goal ends within it if no allocation leaves a debt. If tasks pay their debts before they allocate
+The goal is soft: passing it never makes an allocation fail. A cycle that starts within 15/16 of the
+goal keeps to it if no allocation leaves a debt. If tasks pay their debts before they allocate
 again, it can pass the goal by one object for each task. A task that allocates large objects and
 never calls `pay` can take the heap far beyond it.
 
@@ -97,8 +97,8 @@ that span many calls, for any calls in any order.
 - Each slice's work is booked once and in full, to the task that ran it, or as credit if `idle` did.
   That's also the number that `pay` and `idle` return.
 - Between cycles, no allocation takes the heap past 15/16 of the goal (rounded up) without starting one.
-- While a cycle that started below 15/16 of the goal is under way, `size()` is within that goal
-  whenever no task is in debt.
+- While a cycle that started within that size, and below the goal, is under way, `size()` is within
+  that goal whenever no task is in debt.
 
 **Where the proofs stop.** Apart from the four calls that never panic, they're about calls that return
 or fail. The others still have indexes and sums that are checked at run time, and would panic if one

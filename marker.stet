@@ -66,7 +66,7 @@ type Cycle {
 // Passing the goal would cost more than all the work that the cycle could take.
 spec fn Cycle.is_on_pace(self, objects: Space) -> Bool {
   objects.used.bytes <= @start_bytes + @allocated
-    and if 16 * @start_bytes < 15 * @goal {
+    and if pacer.leaves_room(@start_bytes, @goal) {
       @prices.pay_for(@work + objects.work_left(), @goal - @start_bytes)
     }
 }
@@ -111,9 +111,9 @@ spec fn Heap.credit(self) -> Int {
   if @cycle is some(cycle) { cycle.books.credit } else { 0 }
 }
 
-// A cycle is under way that started below 15/16 of this goal.
+// A cycle is under way that started within 15/16 of this goal.
 internal spec fn Heap.is_paced_for(self, goal: Int) -> Bool {
-  @cycle is some(cycle) and cycle.goal == goal and 16 * cycle.start_bytes < 15 * goal
+  @cycle is some(cycle) and cycle.goal == goal and pacer.leaves_room(cycle.start_bytes, goal)
 }
 
 internal proof fn paid_up_heap_is_within_goal(heap: Heap, goal: Int) {

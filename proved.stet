@@ -166,10 +166,12 @@ pub fn garbage_is_freed(edit heap: Heap, _garbage: List<Ref>, calls: [Call]) {
   }
 }
 
-// A cycle that starts below 15/16 of the goal is within it whenever no task is in debt.
+// A cycle that starts within 15/16 of the goal keeps to it whenever no task is in debt.
 pub fn cycle_keeps_to_goal(edit heap: Heap, calls: [Call]) {
   spec goal = (old heap).goal()
-  spec starts_with_room = not (old heap).is_marking() and 16 * (old heap).size() < 15 * goal
+  spec starts_with_room = not (old heap).is_marking()
+    and (old heap).size() <= goal - goal / 16
+    and (old heap).size() < goal
 
   claim if starts_with_room and heap.is_marking() and (every task: Task { heap.debt(task) == 0 }) {
     heap.size() <= goal

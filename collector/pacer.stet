@@ -13,6 +13,11 @@ const shortest_runway_divisor = 16
 // The goal can change, so what the pacer remembers is only limited by the largest that it could be.
 const largest_goal = 1 << 56
 
+// A cycle that starts at this size can end within the goal. That's up to 15/16 of it, rounded up.
+pub spec fn leaves_room(bytes: Int, goal: Int) -> Bool {
+  bytes <= goal - goal / 16 and bytes < goal
+}
+
 // What a byte costs at each point on the runway, in fractions of a unit of work.
 //
 // The first three quarters pay for the work that's expected. The last quarter pays for the most
@@ -96,13 +101,13 @@ fn Pacer.longest_runway(self) -> Size {
 // Sets the prices for a cycle that starts with these objects in the heap.
 pub fn Pacer.prices(self, used: Totals) -> Prices {
   // The runway ends within the goal, unless the heap is nearly there already.
-  claim if used.bytes < @goal - @goal / 16 { used.bytes + result.runway <= @goal }
+  claim if leaves_room(used.bytes, @goal) { used.bytes + result.runway <= @goal }
 
   // Using up the runway costs enough to mark every object, reachable or not.
   claim result.early_bytes * result.early + (result.runway - result.early_bytes) * result.late
     >= used.work * fractions_per_unit
 
-  claim if used.work > 0 and 16 * used.bytes < 15 * @goal {
+  claim if used.work > 0 and leaves_room(used.bytes, @goal) {
     result.pay_for(used.work, @goal - used.bytes)
   }
 

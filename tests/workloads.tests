@@ -119,7 +119,7 @@ test "without debts, any cycle that starts with room ends within the goal" (seed
   }
 
   for report in heap.take_reports() {
-    if report.start_bytes * 16 < heap_goal * 15 { expect report.peak_bytes <= heap_goal }
+    if report.start_bytes <= heap_goal - heap_goal / 16 { expect report.peak_bytes <= heap_goal }
   }
 }
 
