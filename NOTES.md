@@ -6,6 +6,11 @@
   rest is the task's debt. A caller that cares more for the goal has the task pay before it goes on.
 - **Whose is the credit that spare time earns?** SPEC.md says "earned them credit". Spare time
   belongs to no task, so it goes into one pool, which tasks draw on in the order that they allocate.
+- **Should a heap refuse another heap's references?** It can't tell them from its own, so one may
+  lead to an unrelated object with no error. Refusing them would need an id for each heap, in every
+  reference.
+- **Should reports be limited?** Each is kept until it's taken, so that none is lost. A program that
+  never takes them grows by about 700 bytes a cycle. The alternative is to keep only the latest.
 
 ## Rules that always hold
 1. Everything that's reachable when a cycle starts, or allocated during it, survives that cycle.
@@ -33,5 +38,7 @@
 - If the live objects outgrow the goal, cycles run back to back, and the prices are set so that each
   ends before the heap has grown by a sixteenth.
 - An object has at most 2^32 - 1 slots, and as many bytes of payload. `allocate` fails with `:full`
-  past 2^32 - 1 objects or 2^56 bytes.
-- The table of objects never shrinks. A freed array's real memory goes back as others are allocated.
+  past 2^32 - 1 objects or 2^56 bytes. At 2^56 bytes it marks nothing, so it takes `pay` or `idle` to
+  make room.
+- The table of objects never shrinks. A freed array's real memory goes back as other arrays are
+  allocated, whatever their sizes.

@@ -38,7 +38,8 @@ demo/main.stet is a longer example, with three tasks. Build it with
 An object has *slots*, which hold references, and a *payload*, which is counted but not stored. It
 takes 16 bytes, 8 more for each slot, and its payload. Marking it takes one unit of *work*, and one
 more for each slot. A task is any number that you choose. Tasks take turns on one heap, which has no
-threads or locks of its own.
+threads or locks of its own. Use a reference only with the heap that it came from, since another may
+take it for one of its own objects.
 
 | Call | What it does |
 |-|-|
@@ -55,7 +56,8 @@ threads or locks of its own.
 The goal is soft: passing it never makes an allocation fail. A cycle that starts within 15/16 of the
 goal keeps to it if no allocation leaves a debt. If tasks pay their debts before they allocate
 again, it can pass the goal by one object for each task. A task that allocates large objects and
-never calls `pay` can take the heap far beyond it.
+never calls `pay` can take the heap far beyond it. An allocation that ends a cycle gets its memory
+afterward, so it can pass the goal and leave no debt.
 
 ## What's proved
 These are proved of the real, tuned code, down to its headers and bitmaps. proved.stet states the ones
@@ -109,6 +111,7 @@ from them.
 - That reports are accurate, and that credit and debts aren't carried into the next cycle.
 - How early cycles start, how the pacer adapts, and how far a task in debt can take the heap past its
   goal.
+- That freed arrays give back their real memory.
 - Which problem `get` or `set` fails with.
 - That each call gives the same answer, and each cycle the same report, as the plain heap in
   tests/plain.tests.
@@ -124,6 +127,9 @@ took over 0.1 ms.
 
 An object takes about 33 bytes of real memory. One with over six slots, or with a payload of 16 KiB or
 more, takes another 40, and 4 for each slot. It's also several times slower to allocate and mark.
+
+A cycle keeps an account for each task that allocates. With a million or more tasks in one cycle, an
+allocation that makes room for more accounts can take 20 to 45 ms.
 
 To time it, run `stet build bench/frames.stet -o tmp/frames` and then tmp/frames. bench/main.stet
 times marking and allocating by themselves.
