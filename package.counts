@@ -28,10 +28,10 @@
 =Pacer_trigger#166b4926 eade4095 33554432 10dd80000180585b7b0bbc80
 =Prices_cost#0f0110fa be2640e9 16777216 84aa80
 @./collector/space
-=Space_allocate#288eaebc f7613006 33554432 1b74800001801b7401a2ac0100010100010110dd80585b771b74800001801b7469a2ac01000101000169abc380000001f84c80121675585b75909d8000017b909d80000001313880cb108010dd80000275585b75228775000280585b7203e180ea7480dcf469ea7480dcf469ea74802e5b6919e38000010156b4809e0e770001803e8080ea747d2e5b6b19e37d00010156b47d9e0e6d00017d585b7d000080
+=Space_allocate#288eaebc 720d7161 33554432 1b74800001801b7401a2ac0100010100010110dd80585b771b74800001801b7469a2ac01000101000169abc380000001f84c8093a275a80175cb1064585b75000175000001909d8000017b909d80000001313880cb108010dd80000275585b75228775000280585b7203e180ea7480dcf469ea7480dcf469ea74802e5b6919e38000010156b4809e0e770001803e8080ea747d2e5b6b19e37d00010156b47d9e0e6d00017d585b7d000080
 =Space_has_room_for#5555ea92 589f6bd6 33554432 57aa80000180000101fcdf80
 =Space_mark#84f672f4 11da894a 8388608 75c28093a259cdcb59000001000080
-=Space_release_dead_arrays#afad037f 86e5a9fd 524288 585b801b7485d15a85000166ecaf850001851b745da2ac5d00015d000101533e85bb34853a9a7e70f685000080bb348400005e
+=Space_release_dead_arrays#afad037f b147bbde 524288 585b801b74851b748529df85000285585b6670f6855e74850001851b745ea2ac5e00015e000101533e853a9a7e70f685000080bb348400000100005e
 @./collector/store
 =Store_add_box#95513018 da0fde19 524288 e2e280
 =Store_box_count#eb02193c 00000000 4194304 000080
