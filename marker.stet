@@ -186,6 +186,9 @@ pub fn Heap.allocate(edit self, task: Task, slots: Count, payload: Count = 0) ->
     @pay(task)
   }
 
+  // The object's bytes have been charged for. Saying so here steadies the proof of the pace.
+  prove if @cycle is some(cycle) { @size() + bytes <= cycle.start_bytes + cycle.allocated }
+
   @pace.note_allocation(bytes)
   @objects.allocate(slots, payload)
 }
