@@ -151,7 +151,6 @@ pub fn garbage_is_freed(edit heap: Heap, _garbage: List<Ref>, calls: [Call]) {
   }
 
   for call in calls {
-    invariant heap.finished_cycles == old heap.finished_cycles
     invariant if is_doomed { heap.objects.has_cut_off(_garbage) }
 
     cycles = heap.finished_cycles

@@ -79,6 +79,7 @@ pub fn FullWords.add(edit self, word: Size) {
       each == level or summarizes(@levels[each], @levels[each - 1], @epoch)
     }
 
+    // That bit is the one for the word below, which has just become full.
     invariant if 0 < level < level_count {
       every at: Size {
         (at == below or is_set(@levels[level], @epoch, at))
