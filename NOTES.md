@@ -1,28 +1,26 @@
 # Notes
 
 ## Open questions
-- **Which gives way, the slice budget or the heap goal?** A large allocation can cost more than one
-  slice. SPEC.md promises the budget and not the goal, so a call runs at most one slice, and the
-  rest is the task's debt. A caller that cares more for the goal has the task pay before it goes on.
-- **Whose is the credit that spare time earns?** SPEC.md says "earned them credit". Spare time
-  belongs to no task, so it goes into one pool, which tasks draw on in the order that they allocate.
-- **Should a heap refuse another heap's references?** It can't tell them from its own, so one may
-  lead to an unrelated object with no error. Refusing them would need an id for each heap, in every
-  reference.
-- **Should reports be limited?** Each is kept until it's taken, so that none is lost. A program that
-  never takes them grows by about 700 bytes a cycle. The alternative is to keep only the latest.
+- **Should an object that fits give way to room that its own slice makes?** It's granted and then
+  charged, so if its slice ends the cycle, it may take room that would have been kept for a waiting
+  task from that moment. The limit still holds, and the other task goes on waiting.
 
 ## Rules that always hold
 1. Everything that's reachable when a cycle starts, or allocated during it, survives that cycle.
 2. No object that I can still use points to one that was freed, and a reference to a freed object is
    refused, even after its memory has been reused.
 3. A slice never exceeds its work budget, even within a giant array, and no call runs two slices.
-4. A task that allocates nothing is never made to help, and none does more than it was charged.
+4. A task that never asks for an object is never made to help, and none does more than it was charged.
 5. Credit is never spent twice.
 6. Garbage is freed by the first cycle that starts after it became unreachable, if I leave it alone.
 7. While no task is left in debt, a cycle that starts within 15/16 of the goal stays within the goal.
+8. The heap's size never exceeds its limit.
+9. A task that keeps asking, while nothing else happens, gets its object or `:out_of_memory` by the
+   time two cycles have ended.
 
 ## Other rules
+- The slice budget wins over the goal: a call runs at most one slice, and the rest is the task's debt.
+- Credit is one pool, which tasks draw on in the order that they allocate.
 - Credit and debts belong to one cycle. When it ends, they're reported, and then dropped.
 - An allocation pays before it gets its memory. If its slice ends the cycle, it's charged to that
   cycle, but counts toward the next one's peak.
@@ -39,6 +37,25 @@
   ends before the heap has grown by a sixteenth.
 - An object has at most 2^32 - 1 slots, and as many bytes of payload. `allocate` fails with `:full`
   past 2^32 - 1 objects or 2^56 bytes. At 2^56 bytes it marks nothing, so it takes `pay` or `idle` to
-  make room.
+  make room. A limit doesn't change that, and `:full` doesn't end a wait for that many bytes.
 - The table of objects never shrinks. A freed array's real memory goes back as other arrays are
   allocated, whatever their sizes.
+
+## The limit
+- A new heap has none. One below the present size is refused, and any other binds at once.
+- The smaller of the goal and the limit is "the goal" in every rule above, and in reports. A cycle
+  that's under way keeps its own, and `goal()` gives what was set.
+- An object *fits* if the heap's size, any room kept for another task, and the object are within the
+  limit. It's then granted and charged as it would be with no limit.
+- One that doesn't fit gets `:out_of_memory`, with no marking, if it's *hopeless*. That's if it and the
+  roots object exceed the limit. It's also if the latest finished cycle started during this wait, and
+  what survived it, any room kept for another task, and the object exceed the limit.
+- Otherwise the task is waiting. A cycle starts unless one is under way, and the task runs one slice
+  with the whole budget. Then it gets its object if that fits, `:out_of_memory` if it's hopeless, and
+  else `:wait`.
+- That slice is both charged to the task and booked as its work, so its debt and the credit don't
+  move. An object that it makes room for isn't charged for, and isn't in the account.
+- A wait ends when the task gets its object or `:out_of_memory`, gives up, or asks for a different
+  number of bytes. It outlasts a cycle's end, and a change or removal of the limit.
+- Whenever the object of the task that has waited longest would fit, that much room is kept for it.
+  While it wouldn't, none is kept. Kept room isn't part of the heap's size.
