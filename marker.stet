@@ -75,6 +75,9 @@ pub type Heap {
   pub readonly slice_budget: Budget,
   pub readonly finished_cycles: Int = 0,
   internal readonly objects: Space,
+  // The goal as it was set. The pacer's is the limit instead, if that's smaller.
+  soft_goal: Size,
+  hard_limit: Size? = none,
   pace: Pacer,
   cycle: Cycle? = none,
   reports: List<Report> = [],
@@ -131,7 +134,7 @@ pub fn Heap.new(goal: Size, root_slots: Count, slice_budget: Budget = 1000) -> H
   claim result.slice_budget == slice_budget
   claim every task: Task { result.debt(task) == 0 }
 
-  Heap { slice_budget, objects: Space.new(root_slots), pace: Pacer.new(goal) }
+  Heap { slice_budget, objects: Space.new(root_slots), soft_goal: goal, pace: Pacer.new(goal) }
 }
 
 // The one object that's never freed. Whatever can be reached from its slots is kept too.
@@ -178,6 +181,7 @@ pub fn Heap.allocate(edit self, task: Task, slots: Count, payload: Count = 0) ->
 
   bytes = store.object_bytes(slots, payload)
   if not @objects.has_room_for(bytes) { fail :full }
+  if not @fits(bytes) { fail :out_of_memory }
   if @size() + bytes > @pace.trigger() { @start_cycle() }
 
   if edit @cycle is some(cycle) {
@@ -191,6 +195,11 @@ pub fn Heap.allocate(edit self, task: Task, slots: Count, payload: Count = 0) ->
 
   @pace.note_allocation(bytes)
   @objects.allocate(slots, payload)
+}
+
+fn Heap.fits(self, bytes: Size) -> Bool {
+  limit = @hard_limit else return true
+  @size() + bytes <= limit
 }
 
 // Returns what's in one of the object's slots, or none if it's empty.
@@ -221,10 +230,27 @@ pub inline fn Heap.slot_count(self, object: Ref) -> Count fails Problem {
 // The bytes of all the objects that haven't been freed.
 pub fn Heap.size(self) -> Int { @objects.used.bytes }
 
-pub fn Heap.goal(self) -> Size { @pace.goal }
+pub fn Heap.goal(self) -> Size { @soft_goal }
 
 // A cycle that's under way keeps the goal that it started with.
-pub fn Heap.set_goal(edit self, goal: Size) { @pace.set_goal(goal) }
+pub fn Heap.set_goal(edit self, goal: Size) {
+  @soft_goal = goal
+  @pace.set_goal(goal_within(goal, @hard_limit))
+}
+
+// The size that the heap never exceeds, or none if it has no limit.
+pub fn Heap.limit(self) -> Size? { @hard_limit }
+
+// Sets a limit that binds at once, or removes it. A limit that's below the goal serves as the goal
+// too. Fails with `:limit_too_low` if the heap is already larger.
+pub fn Heap.set_limit(edit self, limit: Size?) fails Problem {
+  if limit is some(bytes) and bytes < @size() { fail :limit_too_low }
+
+  @hard_limit = limit
+  @pace.set_goal(goal_within(@soft_goal, limit))
+}
+
+fn goal_within(goal: Size, limit: Size?) -> Size { min(goal, limit else goal) }
 
 pub fn Heap.is_marking(self) -> Bool { @cycle is not none }
 

@@ -18,7 +18,7 @@ const slots_per_tidied_box = 8
 // back would mostly be needed again. So only one such array in this many tidies.
 const arrays_per_tidy = 16
 
-pub type Problem = freed | no_such_slot | full
+pub type Problem = freed | no_such_slot | full | out_of_memory | limit_too_low
 
 pub Problem is Shown {
   fn text(self) -> Text {
@@ -26,6 +26,8 @@ pub Problem is Shown {
       :freed => "the object has been freed"
       :no_such_slot => "the object has no such slot"
       :full => "the heap can't hold more than 2^32 - 1 objects or 2^56 bytes"
+      :out_of_memory => "the object can't fit within the heap's limit"
+      :limit_too_low => "the heap is already larger than that limit"
     }
   }
 }
