@@ -12,29 +12,32 @@ pub type Account {
   pub readonly charged: Int = 0,
   pub readonly from_credit: Int = 0,
   pub readonly worked: Int = 0,
+  // The part of `worked` that was done while waiting for room.
+  pub readonly while_waiting: Int = 0,
   pub readonly debt: Int = 0,
   // Charges are rounded up to a whole unit, and these fractions count toward the task's next one.
   change: Int = 0,
 }
   claim @charged == @from_credit + @worked + @debt
-  claim @from_credit >= 0 and @worked >= 0 and @debt >= 0
+  claim @from_credit >= 0 and @worked >= @while_waiting >= 0 and @debt >= 0
   claim 0 <= @change < fractions_per_unit
 
 pub type Ledger {
   pub readonly earned: Int = 0,
   pub readonly credit: Int = 0,
-  // Only a task that has allocated during the cycle has an account.
+  // Only a task that has allocated or waited during the cycle has an account.
   pub readonly accounts: Map<Task, Account> = Map(),
 }
   // Credit is never spent twice: each unit that was earned is still here, or went to one task.
   claim @credit >= 0
   claim @earned == @credit + @accounts.values().sum(account => account.from_credit)
   claim every method except [charge] { @billed() == (old self).billed() }
-  claim every method except [earn, repay] { @work() == (old self).work() }
+  claim every method except [earn, repay, book_waiting] { @work() == (old self).work() }
 
-// All the costs that tasks were charged, before rounding, in fractions of a unit.
+// All the costs that tasks were charged for their bytes, before rounding, in fractions of a unit.
 pub spec fn Ledger.billed(self) -> Int {
-  @accounts.values().sum(account => account.charged * fractions_per_unit - account.change)
+  @accounts.values()
+    .sum(account => (account.charged - account.while_waiting) * fractions_per_unit - account.change)
 }
 
 // All the work that was done, in spare time or by tasks.
@@ -105,4 +108,20 @@ pub fn Ledger.repay(edit self, task: Task, work: Size) {
 
   edit account = @accounts.get(task) else return
   account = Account { ..account, worked: account.worked + work, debt: account.debt - work }
+}
+
+// Records work that the task did while it waited for room. It's charged for just that much, so the
+// work pays no debt and earns no credit.
+pub fn Ledger.book_waiting(edit self, task: Task, work: Size) {
+  claim @work() == (old self).work() + work
+  claim @earned == old @earned and @credit == old @credit
+  claim every anyone: Task { @debt(anyone) == (old self).debt(anyone) }
+
+  edit account = @accounts.get_or_insert(task, Account {})
+  account = Account {
+    ..account,
+    charged: account.charged + work,
+    worked: account.worked + work,
+    while_waiting: account.while_waiting + work,
+  }
 }

@@ -33,3 +33,15 @@ test "a task's charges add up to its own costs, rounded up just once" (costs: Li
     expect ledger.debt(task) == total.ceil_div(fractions_per_unit)
   }
 }
+
+test "work that's done while waiting moves neither the debt nor the credit" {
+  var ledger = Ledger.new()
+  ledger.earn(10)
+  ledger.charge(ann, 100, 7 * fractions_per_unit)
+  ledger.book_waiting(ann, 5)
+  ledger.book_waiting(bo, 3)
+  expect ledger.credit == 10
+  expect ledger.accounts.get(ann)
+    == Account { allocated: 100, charged: 12, worked: 5, while_waiting: 5, debt: 7 }
+  expect ledger.accounts.get(bo) == Account { charged: 3, worked: 3, while_waiting: 3 }
+}
