@@ -8,6 +8,7 @@
 pub module
 
 import ./collector/ledger { Ledger }
+import ./collector/line { Line }
 import ./collector/pacer { Outcome, Pacer, Prices }
 import ./collector/space { Space }
 import ./collector/store
@@ -20,7 +21,8 @@ pub type Ref = store.Ref
 pub type Task = ledger.Task
 
 // The bytes that a task `allocated` during a cycle, and the work that it was `charged` for them.
-// That came `from_credit`, or the task `worked` it off, or it's still `debt`.
+// That came `from_credit`, or the task `worked` it off, or it's still `debt`. Work that it did
+// `while_waiting` for room is part of both `charged` and `worked`.
 pub type Account = ledger.Account
 
 pub type Problem = space.Problem
@@ -44,7 +46,7 @@ pub data Report {
   unspent_credit: Int,
   // For each size of slice, in units of work, how many there were.
   slice_sizes: Map<Int, Int>,
-  // Every task that allocated during the cycle. Any debt that's left here has been forgiven.
+  // Every task that allocated or marked during the cycle. Any debt that's left has been forgiven.
   accounts: Map<Task, Account>,
 }
 
@@ -63,6 +65,9 @@ type Cycle {
 }
   claim @books.billed() == @prices.total(@allocated) and @books.work() == @work
 
+// Who runs a slice, and why.
+type Worker = spare_time | paying(Task) | waiting(Task)
+
 // Passing the goal would cost more than all the work that the cycle could take.
 spec fn Cycle.is_on_pace(self, objects: Space) -> Bool {
   objects.used.bytes <= @start_bytes + @allocated
@@ -80,6 +85,7 @@ pub type Heap {
   hard_limit: Size? = none,
   pace: Pacer,
   cycle: Cycle? = none,
+  waiting: Line = Line.new(),
   reports: List<Report> = [],
 }
   claim (@cycle is not none) == @objects.is_marking and @finished_cycles == @objects.finished_cycles
@@ -148,6 +154,9 @@ pub fn Heap.roots(self) -> Ref {
 //
 // During a cycle the task pays first, with at most one slice, and owes the rest. Store the object
 // somewhere reachable before the next `allocate`, `pay` or `idle`, which may free it otherwise.
+//
+// If the object doesn't fit within the limit, the task runs one slice to make room. The call may
+// then fail with `:wait`, which means ask again or `give_up`, or with `:out_of_memory`.
 pub fn Heap.allocate(edit self, task: Task, slots: Count, payload: Count = 0) -> Ref fails Problem {
   claim Space.mark.calls.size <= 1
   claim before Space.mark(_, budget) { budget <= old @slice_budget }
@@ -180,27 +189,62 @@ pub fn Heap.allocate(edit self, task: Task, slots: Count, payload: Count = 0) ->
   }
 
   bytes = store.object_bytes(slots, payload)
+  if @waiting.wait_of(task) is some(wait) and wait.bytes != bytes { @give_up(task) }
   if not @objects.has_room_for(bytes) { fail :full }
-  if not @fits(bytes) { fail :out_of_memory }
-  if @size() + bytes > @pace.trigger() { @start_cycle() }
 
-  if edit @cycle is some(cycle) {
-    cycle.books.charge(task, bytes, cycle.prices.cost(cycle.allocated, bytes))
-    cycle.allocated += bytes
-    @pay(task)
+  if @fits(bytes) {
+    if @size() + bytes > @pace.trigger() { @start_cycle() }
+    if edit @cycle is some(cycle) {
+      cycle.books.charge(task, bytes, cycle.prices.cost(cycle.allocated, bytes))
+      cycle.allocated += bytes
+      @pay(task)
+    }
+  } else {
+    @wait_for_room(task, bytes)
   }
 
   // The object's bytes have been charged for. Saying so here steadies the proof of the pace.
   prove if @cycle is some(cycle) { @size() + bytes <= cycle.start_bytes + cycle.allocated }
 
   @pace.note_allocation(bytes)
-  @objects.allocate(slots, payload)
+  object = @objects.allocate(slots, payload)
+  @waiting.leave(task)
+  object
+}
+
+// Runs one slice for an object that doesn't fit, unless that's hopeless. Returns if it then fits.
+fn Heap.wait_for_room(edit self, task: Task, bytes: Size) fails Problem {
+  if not @is_hopeless(task, bytes) {
+    @waiting.join(task, bytes, first_cycle: @finished_cycles + Int(@is_marking()) + 1)
+    @start_cycle()
+    _ = @run_slice(@slice_budget, :waiting(task))
+    if @fits(bytes) { return }
+    if not @is_hopeless(task, bytes) { fail :wait }
+  }
+
+  @waiting.leave(task)
+  fail :out_of_memory
 }
 
 fn Heap.fits(self, bytes: Size) -> Bool {
   limit = @hard_limit else return true
   @size() + bytes <= limit
 }
+
+// A cycle that started before the wait shows nothing, since it keeps what has died since it began.
+fn Heap.is_hopeless(self, task: Task, bytes: Size) -> Bool {
+  limit = @hard_limit else return false
+  if @objects.roots_bytes() + bytes > limit { return true }
+
+  wait = @waiting.wait_of(task) else return false
+  @finished_cycles >= wait.first_cycle and @pace.survived + bytes > limit
+}
+
+// A wait lasts until the task gets its object or `:out_of_memory`, or gives up.
+pub fn Heap.is_waiting(self, task: Task) -> Bool { @waiting.wait_of(task) is not none }
+
+// Ends the task's wait, if it has one. It does no marking.
+pub fn Heap.give_up(edit self, task: Task) { @waiting.leave(task) }
 
 // Returns what's in one of the object's slots, or none if it's empty.
 pub inline fn Heap.get(self, object: Ref, slot: Int) -> Ref? fails Problem {
@@ -289,7 +333,7 @@ pub fn Heap.idle(edit self) -> ignorable Size {
   @pace.note_spare_time()
   if @pace.is_due_in_spare_time(@size()) { @start_cycle() }
 
-  if @is_marking() { @run_slice(@slice_budget, none) } else { 0 }
+  if @is_marking() { @run_slice(@slice_budget, :spare_time) } else { 0 }
 }
 
 // The work that the task still owes in this cycle.
@@ -329,19 +373,23 @@ pub fn Heap.pay(edit self, task: Task) -> ignorable Size {
   owed = cycle.books.spend_credit(task)
   if owed == 0 { return 0 }
 
-  @run_slice(min(owed, @slice_budget), task)
+  @run_slice(min(owed, @slice_budget), :paying(task))
 }
 
 // Returns the reports of the cycles that have ended since the last call, oldest first.
 pub fn Heap.take_reports(edit self) -> List<Report> { replace(edit @reports, []) }
 
-// Runs one slice, and ends the cycle if that completes it. The payer is none in spare time.
-fn Heap.run_slice(edit self, budget: Size, payer: Task?) -> Size {
+// Runs one slice, and ends the cycle if that completes it.
+fn Heap.run_slice(edit self, budget: Size, worker: Worker) -> Size {
   edit cycle = @cycle else panic("only a cycle runs slices")
   work = @objects.mark(budget)
   cycle.work += work
   cycle.slice_sizes.increment(work)
-  if payer is some(task) { cycle.books.repay(task, work) } else { cycle.books.earn(work) }
+  match worker {
+    :spare_time => cycle.books.earn(work)
+    :paying(task) => cycle.books.repay(task, work)
+    :waiting(task) => cycle.books.book_waiting(task, work)
+  }
 
   if not @objects.is_marking and @cycle.take() is some(ended) {
     @finished_cycles += 1

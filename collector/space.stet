@@ -18,7 +18,7 @@ const slots_per_tidied_box = 8
 // back would mostly be needed again. So only one such array in this many tidies.
 const arrays_per_tidy = 16
 
-pub type Problem = freed | no_such_slot | full | out_of_memory | limit_too_low
+pub type Problem = freed | no_such_slot | full | wait | out_of_memory | limit_too_low
 
 pub Problem is Shown {
   fn text(self) -> Text {
@@ -26,6 +26,7 @@ pub Problem is Shown {
       :freed => "the object has been freed"
       :no_such_slot => "the object has no such slot"
       :full => "the heap can't hold more than 2^32 - 1 objects or 2^56 bytes"
+      :wait => "there's no room for the object yet, so ask again"
       :out_of_memory => "the object can't fit within the heap's limit"
       :limit_too_low => "the heap is already larger than that limit"
     }
@@ -110,6 +111,8 @@ pub fn Space.roots(self) -> Ref {
 
   @cells.ref_to(roots_cell)
 }
+
+pub fn Space.roots_bytes(self) -> Int { store.object_bytes(@cells.targets(roots_cell).size, 0) }
 
 // Payloads take no real memory, so nothing else keeps the heap's size within a Size.
 pub fn Space.has_room_for(self, bytes: Size) -> Bool { Size.of(@used.bytes + bytes) is not none }

@@ -3,6 +3,7 @@
 import marker { Heap, Ref, Report, Task }
 
 const ann = Task(1)
+const bo = Task(2)
 
 // A heap of 816 bytes with a limit of 1,000. An array of 184 bytes is reachable, 600 bytes are
 // garbage, and marking takes 25 units.
@@ -45,12 +46,13 @@ test "an object that just fits is granted at once" {
 
 test "an object that's a byte too large is granted once the limit is removed" {
   var heap = tight_heap()
-  expect ask(edit heap, ann, 185) fails :out_of_memory
+  expect ask(edit heap, ann, 185) fails :wait
   expect heap.size() == 816
 
   heap.set_limit(none)
+  expect heap.is_waiting(ann)
   _ = ask(edit heap, ann, 185)
-  expect heap.size() == 1001 and heap.limit() is none
+  expect heap.size() == 1001 and heap.limit() is none and not heap.is_waiting(ann)
 }
 
 test "the smaller of the goal and the limit is the goal of each cycle that starts" {
@@ -78,4 +80,108 @@ test "a limit below the goal starts the first cycle at half of the limit" {
   expect heap.size() == 500 and not heap.is_marking()
   _ = ask(edit heap, ann, 16)
   expect heap.is_marking()
+}
+
+test "a task that waits marks a slice each time it asks, until there's room" {
+  var heap = tight_heap()
+  for _ in 0..2 { expect ask(edit heap, ann, 500) fails :wait }
+  expect heap.is_waiting(ann)
+  _ = ask(edit heap, ann, 500)
+  expect heap.size() == 716 and not heap.is_waiting(ann)
+
+  report = only_report(edit heap)
+  expect (report.goal, report.peak_bytes, report.survived_bytes) == (1000, 816, 216)
+  expect report.slice_sizes == Map.of_pairs([(10, 2), (5, 1)])
+  account = report.accounts[ann]
+  expect (account.allocated, account.charged, account.worked) == (0, 25, 25)
+  expect (account.while_waiting, account.from_credit, account.debt) == (25, 0, 0)
+}
+
+test "a task is out of memory once a whole cycle has left too little room, and can try afresh" {
+  var heap = tight_heap()
+  for _ in 0..2 { expect ask(edit heap, ann, 785) fails :wait }
+  expect ask(edit heap, ann, 785) fails :out_of_memory
+  expect heap.size() == 216 and not heap.is_waiting(ann) and only_report(edit heap).work == 25
+
+  heap.set(heap.roots(), 0, none)
+  _ = ask(edit heap, ann, 785)
+  expect heap.size() == 817 and only_report(edit heap).slice_sizes == Map.of_pairs([(3, 1)])
+}
+
+test "an object that can't fit beside the roots is out of memory at once" {
+  var heap = tight_heap()
+  expect ask(edit heap, ann, 969) fails :out_of_memory
+  expect not heap.is_marking() and heap.finished_cycles == 0 and not heap.is_waiting(ann)
+  expect ask(edit heap, ann, 968) fails :wait
+}
+
+test "a cycle that started before the wait never makes it hopeless" {
+  var heap = tight_heap()
+  heap.start_cycle()
+  heap.set(heap.roots(), 0, none)
+  for _ in 0..3 { expect ask(edit heap, ann, 785) fails :wait }
+  expect only_report(edit heap).survived_bytes == 216 and heap.is_waiting(ann)
+
+  _ = ask(edit heap, ann, 785)
+  expect heap.size() == 817 and only_report(edit heap).number == 2
+}
+
+test "a cycle that others finish during the wait can make it hopeless, with no more marking" {
+  var heap = tight_heap()
+  expect ask(edit heap, ann, 785) fails :wait
+  _ = finish_cycle(edit heap)
+  expect ask(edit heap, ann, 785) fails :out_of_memory
+  expect not heap.is_marking() and heap.finished_cycles == 1
+}
+
+test "credit can't replace a waiting task's slice" {
+  var heap = tight_heap()
+  heap.start_cycle()
+  heap.idle()
+  expect ask(edit heap, ann, 500) fails :wait
+  _ = ask(edit heap, ann, 500)
+
+  report = only_report(edit heap)
+  expect (report.spare_work, report.unspent_credit) == (10, 10)
+  expect (report.accounts[ann].charged, report.accounts[ann].worked) == (15, 15)
+}
+
+test "a waiting task's slice doesn't pay its debt" {
+  var heap = tight_heap()
+  _ = ask(edit heap, ann, 184)
+  debt = heap.debt(ann)
+  expect ask(edit heap, ann, 16) fails :wait
+  expect debt > 0 and heap.debt(ann) == debt
+}
+
+test "a small object isn't held up by a large one that wouldn't fit yet" {
+  var heap = tight_heap()
+  expect ask(edit heap, ann, 700) fails :wait
+  _ = ask(edit heap, bo, 16)
+  expect heap.size() == 832 and heap.is_waiting(ann) and not heap.is_waiting(bo)
+}
+
+test "asking for a different number of bytes starts a new wait" {
+  var heap = tight_heap()
+  for _ in 0..2 { expect ask(edit heap, ann, 785) fails :wait }
+
+  // This ends the first cycle, which started before the new wait.
+  expect ask(edit heap, ann, 786) fails :wait
+  expect heap.finished_cycles == 1
+
+  // It's the bytes that count, and not how many of them are slots.
+  expect ask(edit heap, ann, 786) fails :wait
+  expect heap.allocate(ann, slots: 10, payload: 690) fails :wait
+  expect ask(edit heap, ann, 786) fails :out_of_memory
+}
+
+test "giving up ends a wait, and does no marking" {
+  var heap = tight_heap()
+  heap.give_up(ann)
+  expect ask(edit heap, ann, 700) fails :wait
+  heap.give_up(bo)
+  expect heap.is_waiting(ann)
+
+  heap.give_up(ann)
+  expect not heap.is_waiting(ann) and finish_cycle(edit heap).spare_work == 15
 }
