@@ -192,7 +192,7 @@ pub fn Heap.allocate(edit self, task: Task, slots: Count, payload: Count = 0) ->
   if @waiting.wait_of(task) is some(wait) and wait.bytes != bytes { @give_up(task) }
   if not @objects.has_room_for(bytes) { fail :full }
 
-  if @fits(bytes) {
+  if @fits(task, bytes) {
     if @size() + bytes > @pace.trigger() { @start_cycle() }
     if edit @cycle is some(cycle) {
       cycle.books.charge(task, bytes, cycle.prices.cost(cycle.allocated, bytes))
@@ -218,7 +218,7 @@ fn Heap.wait_for_room(edit self, task: Task, bytes: Size) fails Problem {
     @waiting.join(task, bytes, first_cycle: @finished_cycles + Int(@is_marking()) + 1)
     @start_cycle()
     _ = @run_slice(@slice_budget, :waiting(task))
-    if @fits(bytes) { return }
+    if @fits(task, bytes) { return }
     if not @is_hopeless(task, bytes) { fail :wait }
   }
 
@@ -226,9 +226,9 @@ fn Heap.wait_for_room(edit self, task: Task, bytes: Size) fails Problem {
   fail :out_of_memory
 }
 
-fn Heap.fits(self, bytes: Size) -> Bool {
+fn Heap.fits(self, task: Task, bytes: Size) -> Bool {
   limit = @hard_limit else return true
-  @size() + bytes <= limit
+  @size() + @waiting.room_kept_from(task, free: limit - @size()) + bytes <= limit
 }
 
 // A cycle that started before the wait shows nothing, since it keeps what has died since it began.
@@ -237,7 +237,8 @@ fn Heap.is_hopeless(self, task: Task, bytes: Size) -> Bool {
   if @objects.roots_bytes() + bytes > limit { return true }
 
   wait = @waiting.wait_of(task) else return false
-  @finished_cycles >= wait.first_cycle and @pace.survived + bytes > limit
+  kept = @waiting.room_kept_from(task, free: limit - @size())
+  @finished_cycles >= wait.first_cycle and @pace.survived + kept + bytes > limit
 }
 
 // A wait lasts until the task gets its object or `:out_of_memory`, or gives up.

@@ -185,3 +185,54 @@ test "giving up ends a wait, and does no marking" {
   heap.give_up(ann)
   expect not heap.is_waiting(ann) and finish_cycle(edit heap).spare_work == 15
 }
+
+// A tight heap whose garbage has been freed, so that 700 bytes are kept for Ann. Bo waits for 100.
+fn heap_with_kept_room() -> Heap {
+  var heap = tight_heap()
+  expect ask(edit heap, ann, 700) fails :wait
+  for _ in 0..2 { heap.idle() }
+  expect heap.size() == 216 and not heap.is_marking()
+  expect ask(edit heap, bo, 100) fails :wait
+  heap
+}
+
+test "the task that has waited longest gets the room that was kept for it" {
+  var heap = heap_with_kept_room()
+  _ = ask(edit heap, ann, 700)
+  expect heap.size() == 916
+}
+
+test "kept room is released when its task gives up" {
+  var heap = heap_with_kept_room()
+  heap.give_up(ann)
+  _ = ask(edit heap, bo, 100)
+  expect heap.size() == 316
+}
+
+test "others can have what's left beside the kept room" {
+  var heap = heap_with_kept_room()
+  _ = ask(edit heap, Task(3), 84)
+  _ = ask(edit heap, ann, 700)
+  expect heap.size() == 1000
+}
+
+test "room that's kept for another task can make a wait hopeless" {
+  var heap = heap_with_kept_room()
+  expect ask(edit heap, bo, 100) fails :wait
+  expect ask(edit heap, bo, 100) fails :out_of_memory
+  expect heap.size() == 216 and heap.is_waiting(ann)
+}
+
+test "no room is kept while a lower limit leaves too little for it" {
+  var heap = heap_with_kept_room()
+  heap.set_limit(915)
+  _ = ask(edit heap, bo, 100)
+  expect heap.size() == 316 and heap.is_waiting(ann)
+}
+
+test "an object that fits is granted, even if its own slice frees room for a task that waits" {
+  var heap = tight_heap()
+  for _ in 0..2 { expect ask(edit heap, ann, 700) fails :wait }
+  _ = ask(edit heap, bo, 184)
+  expect heap.size() == 400 and heap.finished_cycles == 1 and heap.is_waiting(ann)
+}
