@@ -2,7 +2,7 @@
 
 import marker { Heap, Ref, Report, Task }
 import random
-import ./plain { PlainCycle, PlainHeap }
+import ./plain { Answer, PlainCycle, PlainHeap }
 
 // `refs` has the real heap's reference for each of the plain one's objects.
 type Pair { heap: Heap, model: PlainHeap, refs: List<Ref> }
@@ -12,12 +12,32 @@ fn Pair.new(goal: Size, root_slots: Size, budget: Size) -> Pair {
   Pair { refs: [heap.roots()], heap, model: PlainHeap.new(goal, root_slots, budget) }
 }
 
-fn Pair.allocate(edit self, task: Int, slots: Size, payload: Size) -> Int {
-  @refs.push(@heap.allocate(Task(task), slots, payload))
-  object = @model.allocate(task, slots, payload)
+fn Pair.ask(edit self, task: Int, slots: Size, payload: Size) -> Answer {
+  answer = @model.allocate(task, slots, payload)
+  match answer {
+    :granted(_) => @refs.push(@heap.allocate(Task(task), slots, payload))
+    :wait => expect @heap.allocate(Task(task), slots, payload) fails :wait
+    :out_of_memory => expect @heap.allocate(Task(task), slots, payload) fails :out_of_memory
+  }
+
   expect @heap.debt(Task(task)) == @model.debt(task)
   @compare()
+  answer
+}
+
+fn Pair.allocate(edit self, task: Int, slots: Size, payload: Size) -> Int {
+  :granted(object) = @ask(task, slots, payload) else panic("with no limit, every object fits")
   object
+}
+
+fn Pair.set_limit(edit self, limit: Size?) {
+  if @model.set_limit(limit) {
+    @heap.set_limit(limit)
+  } else {
+    expect @heap.set_limit(limit) fails :limit_too_low
+  }
+
+  expect @heap.limit() == @model.limit and @heap.goal() == @model.goal
 }
 
 fn Pair.is_freed(self, object: Int?) -> Bool {
@@ -71,7 +91,7 @@ fn expect_same_report(report: Report, cycle: PlainCycle) {
     expected = cycle.accounts[Int(task)]
     expect (account.allocated, account.charged) == (expected.allocated, expected.charged())
     expect (account.from_credit, account.worked) == (expected.from_credit, expected.worked)
-    expect account.debt == expected.debt()
+    expect (account.debt, account.while_waiting) == (expected.debt(), expected.while_waiting)
   }
 }
 
@@ -145,6 +165,54 @@ test "any calls get the plain heap's answers" (seed: u32) {
       }
       9 => pair.store_anywhere(edit rng, none)
       else => pair.store_anywhere(edit rng, pair.any_object(edit rng))
+    }
+  }
+
+  pair.compare_objects()
+}
+
+test "tasks that take turns under a tight limit get the plain heap's answers" (seed: u32) {
+  var rng = random.new(seed)
+  var pair = Pair.new(rng.below(4000), rng.between(1, 8), 1 + rng.below(1 << rng.below(7)))
+  pair.set_limit(rng.between(100, 2000))
+
+  // Sizes are multiples of 8, so that an object often fits exactly.
+  var requests = List.filled(5, (0, 0))
+  for _ in 0..1000 {
+    task = rng.below(requests.size)
+    match rng.below(20) {
+      0..=11 => {
+        if not pair.model.is_waiting(task) or rng.chance(0.05) {
+          requests[task] = (rng.below(9), 8 * rng.below(1 << rng.below(8)))
+        }
+
+        if pair.ask(task, requests[task].0, requests[task].1) is :granted(object) {
+          pair.store_anywhere(edit rng, object)
+        }
+      }
+      12 => pair.idle()
+      13 => pair.pay(task)
+      14 => if rng.chance(0.3) {
+        pair.heap.give_up(Task(task))
+        pair.model.give_up(task)
+      }
+      15 => if rng.chance(0.5) {
+        pair.set_limit(if rng.chance(0.1) { none } else { 8 * rng.below(300) })
+      } else if rng.chance(0.5) {
+        pair.heap.start_cycle()
+        pair.model.start_cycle()
+      } else {
+        goal = rng.below(4000)
+        pair.heap.set_goal(goal)
+        pair.model.set_goal(goal)
+      }
+      16 | 17 => pair.store_anywhere(edit rng, none)
+      else => pair.store_anywhere(edit rng, pair.any_object(edit rng))
+    }
+
+    if pair.heap.limit() is some(limit) { expect pair.heap.size() <= limit }
+    for other in 0..requests.size {
+      expect pair.heap.is_waiting(Task(other)) == pair.model.is_waiting(other)
     }
   }
 

@@ -8,9 +8,15 @@ import ../collector/store { Totals }
 pub data Object { slots: List<Int?>, payload: Int, is_freed: Bool = false }
 
 // `cost` is in 65,536ths of a unit.
-pub data PlainAccount { allocated: Int = 0, cost: Int = 0, from_credit: Int = 0, worked: Int = 0 }
+pub data PlainAccount {
+  allocated: Int = 0,
+  cost: Int = 0,
+  from_credit: Int = 0,
+  worked: Int = 0,
+  while_waiting: Int = 0,
+}
 
-pub fn PlainAccount.charged(self) -> Int { @cost.ceil_div(65_536) }
+pub fn PlainAccount.charged(self) -> Int { @cost.ceil_div(65_536) + @while_waiting }
 pub fn PlainAccount.debt(self) -> Int { @charged() - @from_credit - @worked }
 
 pub data PlainCycle {
@@ -27,11 +33,24 @@ pub data PlainCycle {
   accounts: Map<Int, PlainAccount> = Map(),
 }
 
+pub type Answer = granted(Int) | wait | out_of_memory
+
+// `cycles` has the numbers of those that have started during the wait.
+data PlainWait { task: Int, bytes: Int, cycles: List<Int> = [] }
+
+type Worker = spare_time | paying(Int) | waiting(Int)
+
 pub type PlainHeap {
   pub readonly objects: List<Object> = [],
   pub readonly used: Totals = Totals {},
   pub readonly cycle: PlainCycle? = none,
   pub finished: List<PlainCycle> = [],
+  pub readonly goal: Size,
+  pub readonly limit: Size? = none,
+  // The oldest is first.
+  waits: List<PlainWait> = [],
+  // The bytes that survived each finished cycle, whose number is its position here.
+  survivors: List<Int> = [],
   slice_budget: Int,
   pace: Pacer,
   marked: Set<Int> = Set(),
@@ -40,7 +59,7 @@ pub type PlainHeap {
 }
 
 pub fn PlainHeap.new(goal: Size, root_slots: Size, slice_budget: Size) -> PlainHeap {
-  var heap = PlainHeap { slice_budget, pace: Pacer.new(goal) }
+  var heap = PlainHeap { goal, slice_budget, pace: Pacer.new(goal) }
   heap.add_object(root_slots, 0)
   heap
 }
@@ -52,8 +71,46 @@ fn PlainHeap.add_object(edit self, slots: Size, payload: Size) {
   @used.work += 1 + slots
 }
 
-pub fn PlainHeap.allocate(edit self, task: Int, slots: Size, payload: Size) -> Int {
+pub fn PlainHeap.allocate(edit self, task: Int, slots: Size, payload: Size) -> Answer {
   bytes = 16 + 8 * slots + payload
+  @waits.retain(wait => wait.task != task or wait.bytes == bytes)
+  if @fits(task, bytes) {
+    @charge(task, bytes)
+    return @grant(task, slots, payload)
+  }
+
+  if @is_hopeless(task, bytes) { return @refuse(task) }
+
+  if not @is_waiting(task) { @waits.push(PlainWait { task, bytes }) }
+  @start_cycle()
+  _ = @run_slice(@slice_budget, :waiting(task))
+  if @fits(task, bytes) { return @grant(task, slots, payload) }
+  if @is_hopeless(task, bytes) { @refuse(task) } else { :wait }
+}
+
+fn PlainHeap.is_over_limit(self, bytes: Int) -> Bool { @limit is some(limit) and bytes > limit }
+
+fn PlainHeap.kept_for_another(self, task: Int) -> Int {
+  longest = @waits.first() else return 0
+  if longest.task == task or @is_over_limit(@used.bytes + longest.bytes) {
+    0
+  } else {
+    longest.bytes
+  }
+}
+
+fn PlainHeap.fits(self, task: Int, bytes: Int) -> Bool {
+  not @is_over_limit(@used.bytes + @kept_for_another(task) + bytes)
+}
+
+fn PlainHeap.is_hopeless(self, task: Int, bytes: Int) -> Bool {
+  if @is_over_limit(16 + 8 * @objects[0].slots.size + bytes) { return true }
+  latest = @survivors.size - 1
+  @waits.any(wait => wait.task == task and wait.cycles.has(latest))
+    and @is_over_limit(@survivors[latest] + @kept_for_another(task) + bytes)
+}
+
+fn PlainHeap.charge(edit self, task: Int, bytes: Size) {
   if @used.bytes + bytes > @pace.trigger() { @start_cycle() }
   if edit @cycle is some(cycle) {
     edit account = cycle.accounts.get_or_insert(task, PlainAccount {})
@@ -62,11 +119,23 @@ pub fn PlainHeap.allocate(edit self, task: Int, slots: Size, payload: Size) -> I
     cycle.allocated += bytes
     _ = @pay(task)
   }
-
-  @pace.note_allocation(bytes)
-  @add_object(slots, payload)
-  @objects.size - 1
 }
+
+fn PlainHeap.grant(edit self, task: Int, slots: Size, payload: Size) -> Answer {
+  @give_up(task)
+  @pace.note_allocation(16 + 8 * slots + payload)
+  @add_object(slots, payload)
+  :granted(@objects.size - 1)
+}
+
+fn PlainHeap.refuse(edit self, task: Int) -> Answer {
+  @give_up(task)
+  :out_of_memory
+}
+
+pub fn PlainHeap.is_waiting(self, task: Int) -> Bool { @waits.any(wait => wait.task == task) }
+
+pub fn PlainHeap.give_up(edit self, task: Int) { @waits.retain(wait => wait.task != task) }
 
 pub fn PlainHeap.set(edit self, object: Int, slot: Int, value: Int?) {
   overwritten = replace(edit @objects[object].slots[slot], value)
@@ -79,16 +148,28 @@ pub fn PlainHeap.start_cycle(edit self) {
   if @cycle is not none { return }
   @cycle = PlainCycle { goal: @pace.goal, start_bytes: @used.bytes, prices: @pace.prices(@used) }
   @pace.note_cycle_start()
+  for edit wait in @waits { wait.cycles.push(@survivors.size) }
   @marked = Set()
   @shade(0)
 }
 
-pub fn PlainHeap.set_goal(edit self, goal: Size) { @pace.set_goal(goal) }
+pub fn PlainHeap.set_goal(edit self, goal: Size) {
+  @goal = goal
+  @pace.set_goal(if @limit is some(limit) and limit < goal { limit } else { goal })
+}
+
+// Returns false if the limit is refused.
+pub fn PlainHeap.set_limit(edit self, limit: Size?) -> Bool {
+  if limit is some(bytes) and bytes < @used.bytes { return false }
+  @limit = limit
+  @set_goal(@goal)
+  true
+}
 
 pub fn PlainHeap.idle(edit self) -> Int {
   @pace.note_spare_time()
   if @pace.is_due_in_spare_time(@used.bytes) { @start_cycle() }
-  if @cycle is none { 0 } else { @run_slice(@slice_budget, none) }
+  if @cycle is none { 0 } else { @run_slice(@slice_budget, :spare_time) }
 }
 
 pub fn PlainHeap.debt(self, task: Int) -> Int {
@@ -106,7 +187,7 @@ pub fn PlainHeap.pay(edit self, task: Int) -> Int {
   cycle.credit -= spent
   account.from_credit += spent
   owed = account.debt()
-  if owed == 0 { 0 } else { @run_slice(min(owed, @slice_budget), task) }
+  if owed == 0 { 0 } else { @run_slice(min(owed, @slice_budget), :paying(task)) }
 }
 
 fn PlainHeap.shade(edit self, target: Int?) {
@@ -116,8 +197,7 @@ fn PlainHeap.shade(edit self, target: Int?) {
   }
 }
 
-// The task is none in spare time.
-fn PlainHeap.run_slice(edit self, budget: Int, task: Int?) -> Int {
+fn PlainHeap.run_slice(edit self, budget: Int, worker: Worker) -> Int {
   var work = 0
   while work < budget and not @queue.is_empty() {
     work += 1
@@ -133,11 +213,17 @@ fn PlainHeap.run_slice(edit self, budget: Int, task: Int?) -> Int {
   edit cycle = @cycle else panic("only a cycle runs slices")
   cycle.work += work
   cycle.slice_sizes.increment(work)
-  if task is some(payer) {
-    cycle.accounts[payer].worked += work
-  } else {
-    cycle.spare_work += work
-    cycle.credit += work
+  match worker {
+    :spare_time => {
+      cycle.spare_work += work
+      cycle.credit += work
+    }
+    :paying(task) => cycle.accounts[task].worked += work
+    :waiting(task) => {
+      edit account = cycle.accounts.get_or_insert(task, PlainAccount {})
+      account.worked += work
+      account.while_waiting += work
+    }
   }
 
   if @queue.is_empty() { @sweep() }
@@ -161,5 +247,6 @@ fn PlainHeap.sweep(edit self) {
     survived: @used.bytes,
   })
 
+  @survivors.push(@used.bytes)
   @finished.push(PlainCycle { ..cycle, peak_bytes, survived_bytes: @used.bytes })
 }
