@@ -69,6 +69,30 @@ fn churn(count: Size) {
   )
 }
 
+// Fills a heap to its limit, and times every call while the tasks join the line, ask again, and
+// leave it from the back and the front by turns.
+fn crowd(tasks: Size) {
+  var heap = Heap.new(goal: 1 << 50, root_slots: 10 * tasks, slice_budget: 1), longest = 0s
+  _ = heap.allocate(task, 0)
+  heap.set_limit(heap.size())
+  start = Clock.monotonic()
+  for n in 0..2 * tasks {
+    before = Clock.monotonic()
+    _ = heap.allocate(Task(n % tasks), 0) catch :wait {}
+    longest = max(longest, Clock.monotonic() - before)
+  }
+
+  waiting = List.filled_by(tasks, n => Task(n)).count(one => heap.is_waiting(one))
+  for n in 0..tasks {
+    before = Clock.monotonic()
+    heap.give_up(Task(if n % 2 == 0 { n / 2 } else { tasks - 1 - n / 2 }))
+    longest = max(longest, Clock.monotonic() - before)
+  }
+
+  each_took = nanoseconds_each(Clock.monotonic() - start, 3 * tasks)
+  Console.print("{waiting} tasks waiting: {each_took} ns a call, longest {longest}")
+}
+
 fn main() -> u8 {
   count = match Env.args() {
     [] => 10_000_000
@@ -82,5 +106,6 @@ fn main() -> u8 {
   giant_array(count)
   random_graph(count)
   churn(count)
+  crowd(100_000)
   0
 }

@@ -201,3 +201,53 @@ fn store_somewhere(edit heap: Heap, edit rng: random.Rng, objects: [Ref], value:
   count = heap.slot_count(object)
   if count > 0 { heap.set(object, rng.below(count), value) }
 }
+
+// Asks until it's given the object, and fails if it's out of memory.
+fn wait_for(edit heap: Heap, task: Task, payload: Int) -> Ref {
+  loop {
+    return heap.allocate(task, 0, payload) catch :wait { continue }
+  }
+}
+
+test "a loader that never pays gets every buffer, within the limit" {
+  set_time_limit(120s)
+  var heap = Heap.new(goal: 8_000_000, root_slots: 2, slice_budget: 1000)
+  heap.set_limit(16_000_000)
+  for _ in 0..100_000 { grow_chain(edit heap) }
+  for _ in 0..1000 {
+    heap.set(heap.roots(), 1, wait_for(edit heap, Task(2), payload: 999_984))
+    expect heap.size() <= 16_000_000
+  }
+
+  reports = heap.take_reports()
+  expect reports.all(report => report.peak_bytes <= 16_000_000 and report.largest_slice() <= 1000)
+  expect reports.any(report => (report.accounts.get(Task(2))?.while_waiting else 0) > 0)
+
+  var links = 0, holder = heap.roots()
+  while heap.get(holder, 0) is some(link) { (links, holder) = (links + 1, link) }
+  expect links == 100_000
+}
+
+test "whoever else is waiting, a task that keeps asking is answered within two cycles" (seed: u32) {
+  var rng = random.new(seed)
+  var heap = Heap.new(goal: rng.below(4000), root_slots: 4, slice_budget: rng.between(1, 10))
+  heap.set_limit(2000)
+  for _ in 0..300 {
+    // Most tasks ask just once, and may be left waiting.
+    (task, keeps_asking) = (Task(rng.below(6)), rng.chance(0.3))
+    (slots, payload) = (rng.below(10), rng.below(1 << rng.below(12)))
+    (live, cycles) = (reachable(heap), heap.finished_cycles)
+    loop {
+      object = heap.allocate(task, slots, payload) catch problem {
+        if problem is :out_of_memory { break }
+        expect problem is :wait and heap.finished_cycles < cycles + 2
+        if keeps_asking { continue } else { break }
+      }
+
+      store_somewhere(edit heap, edit rng, live, object)
+      break
+    }
+
+    expect heap.size() <= 2000 and live.all(object => heap.has(object))
+  }
+}
