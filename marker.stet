@@ -85,11 +85,28 @@ pub type Heap {
   hard_limit: Size? = none,
   pace: Pacer,
   cycle: Cycle? = none,
-  waiting: Line = Line.new(),
+  internal readonly waiting: Line = Line.new(),
   reports: List<Report> = [],
 }
   claim (@cycle is not none) == @objects.is_marking and @finished_cycles == @objects.finished_cycles
   claim if @cycle is some(cycle) { cycle.is_on_pace(@objects) }
+
+  // The heap's size never exceeds its limit.
+  claim if @hard_limit is some(limit) { @objects.used.bytes <= limit }
+  claim every method except [allocate] { @objects.used.bytes <= old @objects.used.bytes }
+  claim every method except [set_limit] { @hard_limit == old @hard_limit }
+  claim every method except [set_goal] { @soft_goal == old @soft_goal }
+  claim @pace.goal == min(@soft_goal, @hard_limit else @soft_goal)
+
+  // A wait only starts or ends when its task asks or gives up, and it outlasts a cycle's end.
+  claim every method except [allocate, wait_for_room, give_up] { identical(@waiting, old @waiting) }
+
+  // Each task is waiting for the next cycle to start, or for one that already has.
+  claim every task: Task {
+    if @waiting.wait_of(task) is some(wait) {
+      wait.first_cycle <= @finished_cycles + Int(@objects.is_marking) + 1
+    }
+  }
 
   // proved.stet builds its rules about what survives and what's freed from these.
   claim every method { @objects.keeps_protected(old @objects) }
@@ -97,6 +114,7 @@ pub type Heap {
   claim every method except [set] { @objects.keeps_slots(old @objects) }
   claim every method except [set] { @objects.frees_garbage(old @objects) }
 
+  claim every method { @finished_cycles <= old @finished_cycles + 1 }
   claim every pub method { @slice_budget == old @slice_budget }
   claim every pub method except [allocate, pay, idle] { Space.mark never called }
   claim every pub method except [idle] { Ledger.earn never called }
@@ -112,12 +130,47 @@ pub type Heap {
   }
 
   // Nothing but a task's own allocation puts it in debt.
-  claim every method except [allocate] {
+  claim every method except [allocate, charge] {
     every task: Task { @debt(task) <= (old self).debt(task) }
   }
 
 spec fn Heap.credit(self) -> Int {
   if @cycle is some(cycle) { cycle.books.credit } else { 0 }
+}
+
+internal spec fn Heap.goal_or_limit(self) -> Int { min(@soft_goal, @hard_limit else @soft_goal) }
+
+// The task has waited longest, and its object would fit.
+internal spec fn Heap.keeps_room(self, task: Task, bytes: Int) -> Bool {
+  @waiting.is_led_by(task, bytes)
+    and @hard_limit is some(limit)
+    and @objects.used.bytes + bytes <= limit
+}
+
+// The object is within the limit, along with any room that's kept for another task.
+internal spec fn Heap.has_room(self, task: Task, bytes: Int) -> Bool {
+  if @hard_limit is some(limit) {
+    @objects.used.bytes + bytes <= limit and every leader: Task {
+      every kept: Size {
+        if leader != task and @keeps_room(leader, kept) {
+          @objects.used.bytes + kept + bytes <= limit
+        }
+      }
+    }
+  }
+}
+
+// The task has gone on with any wait that it had for these bytes, or else has begun one. If a cycle
+// has just ended, it had started before that wait.
+spec fn Heap.has_waited(self, task: Task, bytes: Int, before: Heap) -> Bool {
+  @waiting.wait_of(task) is some(wait)
+    and wait.bytes == bytes
+    and (if before.waiting.wait_of(task) is some(same) and same.bytes == bytes {
+      wait == same
+    } else {
+      wait.first_cycle == before.finished_cycles + Int(before.objects.is_marking) + 1
+    })
+    and if @finished_cycles > before.finished_cycles { wait.first_cycle == @finished_cycles + 1 }
 }
 
 // A cycle is under way that started within 15/16 of this goal.
@@ -137,7 +190,7 @@ internal proof fn paid_up_heap_is_within_goal(heap: Heap, goal: Int) {
 
 // `goal` is the size in bytes that the heap should stay within.
 pub fn Heap.new(goal: Size, root_slots: Count, slice_budget: Budget = 1000) -> Heap {
-  claim result.slice_budget == slice_budget
+  claim result.slice_budget == slice_budget and result.limit() is none
   claim every task: Task { result.debt(task) == 0 }
 
   Heap { slice_budget, objects: Space.new(root_slots), soft_goal: goal, pace: Pacer.new(goal) }
@@ -164,8 +217,27 @@ pub fn Heap.allocate(edit self, task: Task, slots: Count, payload: Count = 0) ->
     @has(result) and if @is_marking() { @objects.protects([result]) }
   }
 
+  // A task is either charged for an object that fits, or waits for one that doesn't.
   claim if succeeds and ((old self).is_marking() or @is_marking()) {
-    Ledger.charge(task: task) called
+    (Ledger.charge(task: task) called) != (Heap.wait_for_room(task: task) called)
+  }
+
+  claim if fails :wait or fails :out_of_memory { Space.allocate never called }
+  claim if not fails :full { @is_waiting(task) == (fails :wait) }
+  claim if fails :wait { Space.mark called }
+  claim if fails :wait { @has_waited(task, 16 + 8 * slots + payload, old self) }
+
+  // It takes neither another task's place in the line, nor the room that's kept for it.
+  claim @waiting.only_moved(task, old @waiting)
+  claim every leader: Task {
+    every kept: Size {
+      if leader != task and (old self).keeps_room(leader, kept) { @keeps_room(leader, kept) }
+    }
+  }
+
+  // Between cycles, it can't pass 15/16 of the goal without starting one.
+  claim if succeeds and not @is_marking() and @finished_cycles == old @finished_cycles {
+    @size() <= @pace.goal - @pace.goal / 16
   }
 
   claim every other: Task { other == task or @debt(other) <= (old self).debt(other) }
@@ -182,9 +254,13 @@ pub fn Heap.allocate(edit self, task: Task, slots: Count, payload: Count = 0) ->
   // It then pays, just as `pay` would.
   claim after Ledger.charge(_, payer, _, _) returned _ { Heap.pay(task: payer) called }
 
-  // Its slice is booked as one of `pay`'s is.
-  claim Ledger.repay.calls.size == Space.mark.calls.size
+  // Its slice is booked once, in full, and to this task.
+  claim Ledger.repay.calls.size + Ledger.book_waiting.calls.size == Space.mark.calls.size
   claim before Ledger.repay(_, payer, work) {
+    payer == task and last Space.mark returned done and work == done
+  }
+
+  claim before Ledger.book_waiting(_, payer, work) {
     payer == task and last Space.mark returned done and work == done
   }
 
@@ -192,19 +268,7 @@ pub fn Heap.allocate(edit self, task: Task, slots: Count, payload: Count = 0) ->
   if @waiting.wait_of(task) is some(wait) and wait.bytes != bytes { @give_up(task) }
   if not @objects.has_room_for(bytes) { fail :full }
 
-  if @fits(task, bytes) {
-    if @size() + bytes > @pace.trigger() { @start_cycle() }
-    if edit @cycle is some(cycle) {
-      cycle.books.charge(task, bytes, cycle.prices.cost(cycle.allocated, bytes))
-      cycle.allocated += bytes
-      @pay(task)
-    }
-  } else {
-    @wait_for_room(task, bytes)
-  }
-
-  // The object's bytes have been charged for. Saying so here steadies the proof of the pace.
-  prove if @cycle is some(cycle) { @size() + bytes <= cycle.start_bytes + cycle.allocated }
+  if @fits(task, bytes) { @charge(task, bytes) } else { @wait_for_room(task, bytes) }
 
   @pace.note_allocation(bytes)
   object = @objects.allocate(slots, payload)
@@ -212,8 +276,55 @@ pub fn Heap.allocate(edit self, task: Task, slots: Count, payload: Count = 0) ->
   object
 }
 
+// Has the task pay for an object that fits, in a new cycle if one is due.
+fn Heap.charge(edit self, task: Task, bytes: Size) {
+  claim Space.mark.calls.size <= 1 and Ledger.repay.calls.size == Space.mark.calls.size
+  claim Ledger.book_waiting never called and Heap.wait_for_room never called
+  claim Ledger.charge.calls.size <= 1
+  claim if (old self).is_marking() or @is_marking() { Ledger.charge(task: task) called }
+  claim after Ledger.charge(_, payer, _, _) returned _ { Heap.pay(task: payer) called }
+  claim every other: Task { other == task or @debt(other) <= (old self).debt(other) }
+
+  // So the object keeps the heap on pace.
+  claim if @cycle is some(cycle) { @size() + bytes <= cycle.start_bytes + cycle.allocated }
+  claim if not @is_marking() and @finished_cycles == old @finished_cycles {
+    @size() + bytes <= @pace.goal - @pace.goal / 16
+  }
+
+  if @size() + bytes > @pace.trigger() { @start_cycle() }
+
+  edit cycle = @cycle else return
+  cycle.books.charge(task, bytes, cycle.prices.cost(cycle.allocated, bytes))
+  cycle.allocated += bytes
+  @pay(task)
+}
+
 // Runs one slice for an object that doesn't fit, unless that's hopeless. Returns if it then fits.
 fn Heap.wait_for_room(edit self, task: Task, bytes: Size) fails Problem {
+  proved require not @has_room(task, bytes)
+  proved require if @waiting.wait_of(task) is some(wait) { wait.bytes == bytes }
+  claim Space.mark.calls.size <= 1 and Ledger.book_waiting.calls.size == Space.mark.calls.size
+  claim before Space.mark(_, budget) { budget == old @slice_budget }
+  claim if succeeds or fails :wait { Space.mark called }
+  claim if fails :wait { @has_waited(task, bytes, old self) }
+  claim @waiting.only_moved(task, old @waiting)
+  claim Ledger.charge never called
+    and Ledger.spend_credit never called
+    and Ledger.repay never called
+
+  // Unless the roots leave it no room, no object is refused until a whole cycle has been tried.
+  claim if fails :out_of_memory {
+    @hard_limit is some(limit)
+      and (@objects.roots_bytes() + bytes > limit or match (old @waiting).wait_of(task) {
+        some(wait) => @finished_cycles >= wait.first_cycle
+        none => not (old self).is_marking() and @finished_cycles > old @finished_cycles
+      })
+  }
+
+  // Only the end of a cycle makes room, so the object isn't missing from any cycle's books.
+  claim if succeeds { @has_room(task, bytes) and not @is_marking() }
+  claim if succeeds { @finished_cycles > old @finished_cycles }
+
   if not @is_hopeless(task, bytes) {
     @waiting.join(task, bytes, first_cycle: @finished_cycles + Int(@is_marking()) + 1)
     @start_cycle()
@@ -227,6 +338,8 @@ fn Heap.wait_for_room(edit self, task: Task, bytes: Size) fails Problem {
 }
 
 fn Heap.fits(self, task: Task, bytes: Size) -> Bool {
+  claim result == @has_room(task, bytes)
+
   limit = @hard_limit else return true
   @size() + @waiting.room_kept_from(task, free: limit - @size()) + bytes <= limit
 }
@@ -245,7 +358,11 @@ fn Heap.is_hopeless(self, task: Task, bytes: Size) -> Bool {
 pub fn Heap.is_waiting(self, task: Task) -> Bool { @waiting.wait_of(task) is not none }
 
 // Ends the task's wait, if it has one. It does no marking.
-pub fn Heap.give_up(edit self, task: Task) { @waiting.leave(task) }
+pub fn Heap.give_up(edit self, task: Task) {
+  claim not @is_waiting(task) and @waiting.only_moved(task, old @waiting)
+
+  @waiting.leave(task)
+}
 
 // Returns what's in one of the object's slots, or none if it's empty.
 pub inline fn Heap.get(self, object: Ref, slot: Int) -> Ref? fails Problem {
@@ -289,6 +406,9 @@ pub fn Heap.limit(self) -> Size? { @hard_limit }
 // Sets a limit that binds at once, or removes it. A limit that's below the goal serves as the goal
 // too. Fails with `:limit_too_low` if the heap is already larger.
 pub fn Heap.set_limit(edit self, limit: Size?) fails Problem {
+  claim fails == (limit is some(bytes) and bytes < (old self).size())
+  claim if succeeds { @limit() == limit } else { identical(self, old self) }
+
   if limit is some(bytes) and bytes < @size() { fail :limit_too_low }
 
   @hard_limit = limit

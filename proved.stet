@@ -1,6 +1,7 @@
 // The rules that span many calls. Each is a function that makes any calls at all on a real heap,
 // and whose claims only use what a caller can see. Nothing runs them, and users can't import them.
 
+import ./collector/line
 import ./collector/space
 import ./marker { Count, Heap, Ref, Task }
 
@@ -12,6 +13,8 @@ pub type Call =
   | idle
   | start_cycle
   | set_goal(Size)
+  | set_limit(Size?)
+  | give_up(Task)
   | take_reports
 
 inline fn make(edit heap: Heap, call: Call) {
@@ -22,6 +25,8 @@ inline fn make(edit heap: Heap, call: Call) {
     :idle => heap.idle()
     :start_cycle => heap.start_cycle()
     :set_goal(goal) => heap.set_goal(goal)
+    :set_limit(limit) => heap.set_limit(limit) catch _ { return }
+    :give_up(task) => heap.give_up(task)
     :take_reports => _ = heap.take_reports()
   }
 }
@@ -75,11 +80,16 @@ pub fn new_object_survives(
 
 // An allocation is only refused at the heap's limits, and gives a new object with empty slots.
 pub fn allocation_is_granted(edit heap: Heap, task: Task, slots: Count, payload: Count) -> Ref {
-  spec is_too_large = (old heap).size() + 16 + 8 * slots + payload > 1 << 56
+  spec bytes = 16 + 8 * slots + payload
+  spec is_too_large = (old heap).size() + bytes > 1 << 56
+  spec gives_up = (old heap).waiting.wait_of(task) is some(wait) and wait.bytes != bytes
 
-  claim if is_too_large { fails :full and identical(heap, old heap) }
-  claim if fails {
-    is_too_large or (fails :full and heap.objects.has_no_free_cell())
+  claim if is_too_large { fails :full and (gives_up or identical(heap, old heap)) }
+  claim if fails :full { is_too_large or heap.objects.has_no_free_cell() }
+  claim if fails and not fails :full {
+    (fails :wait or fails :out_of_memory)
+      and heap.limit() is not none
+      and (gives_up or not (old heap).has_room(task, bytes))
   }
 
   claim if succeeds {
@@ -97,7 +107,7 @@ pub fn allocation_is_granted(edit heap: Heap, task: Task, slots: Count, payload:
 // Between cycles, no allocation takes the heap past 15/16 of the goal without starting one.
 pub fn cycle_starts_in_time(edit heap: Heap, task: Task, slots: Count, payload: Count) {
   claim if succeeds and not heap.is_marking() and heap.finished_cycles == old heap.finished_cycles {
-    heap.size() <= heap.goal() - heap.goal() / 16
+    heap.size() <= heap.goal_or_limit() - heap.goal_or_limit() / 16
   }
 
   _ = heap.allocate(task, slots, payload)
@@ -167,7 +177,7 @@ pub fn garbage_is_freed(edit heap: Heap, _garbage: List<Ref>, calls: [Call]) {
 
 // A cycle that starts within 15/16 of the goal keeps to it whenever no task is in debt.
 pub fn cycle_keeps_to_goal(edit heap: Heap, calls: [Call]) {
-  spec goal = (old heap).goal()
+  spec goal = (old heap).goal_or_limit()
   spec starts_with_room = not (old heap).is_marking()
     and (old heap).size() <= goal - goal / 16
     and (old heap).size() < goal
@@ -188,6 +198,57 @@ pub fn cycle_keeps_to_goal(edit heap: Heap, calls: [Call]) {
     make(edit heap, call)
     if not heap.is_marking() { return }
   }
+}
+
+// A task that keeps asking, while nothing else happens, is never told to wait once two cycles have
+// ended. Each time that it is, it has run a slice with the whole budget.
+pub fn waiting_comes_to_an_end(edit heap: Heap, task: Task, slots: Count, payload: Count) -> Ref {
+  spec cycles = old heap.finished_cycles
+
+  claim heap.finished_cycles <= cycles + 2
+
+  loop {
+    invariant cycles <= heap.finished_cycles <= cycles + 1
+    invariant if heap.finished_cycles > cycles {
+      heap.waiting.wait_of(task) is some(wait)
+        and wait.bytes == 16 + 8 * slots + payload
+        and wait.first_cycle <= cycles + 2
+    }
+
+    return heap.allocate(task, slots, payload) catch :wait { continue }
+  }
+}
+
+spec fn spares(call: Call, waiter: Task) -> Bool {
+  match call {
+    :allocate(task, _, _) | :give_up(task) => task != waiter
+    :set_limit(_) => false
+    else => true
+  }
+}
+
+// Once room is kept for a task, nothing that others do can take it, short of changing the limit.
+pub fn kept_room_is_not_taken(
+  edit heap: Heap,
+  task: Task,
+  slots: Count,
+  payload: Count,
+  calls: [Call],
+) -> Ref {
+  spec bytes = 16 + 8 * slots + payload
+  spec is_kept = (old heap).keeps_room(task, bytes) and every call in calls { spares(call, task) }
+
+  claim if is_kept and fails { fails :full and heap.objects.has_no_free_cell() }
+
+  for call in calls {
+    invariant if is_kept { heap.keeps_room(task, bytes) }
+
+    make(edit heap, call)
+  }
+
+  proof line.only_one_leads(heap.waiting, task, bytes)
+  prove if is_kept { heap.has_room(task, bytes) }
+  allocation_is_granted(edit heap, task, slots, payload)
 }
 
 // A slot keeps what was stored in it, until it's written again or its object is freed.
@@ -218,4 +279,8 @@ pub proof fn no_slot_dangles(heap: Heap, object: Ref, slot: Int) {
 
 pub proof fn size_is_that_of_live_objects(heap: Heap) {
   claim heap.size() == heap.objects.live_bytes()
+}
+
+pub proof fn size_is_within_limit(heap: Heap) {
+  claim if heap.limit() is some(limit) { heap.size() <= limit }
 }

@@ -89,6 +89,8 @@ pub fn Pacer.is_due_in_spare_time(self, heap_bytes: Size) -> Bool {
 
 // A cycle should start before the heap grows past this size.
 pub fn Pacer.trigger(self) -> Int {
+  claim result <= @goal - @goal / 16
+
   wanted = @wanted_runway else @longest_runway()
   @goal - max(min(wanted, @longest_runway()), @goal / shortest_runway_divisor)
 }

@@ -298,6 +298,7 @@ pub fn Space.mark(edit self, budget: Size) -> Size {
   claim if @is_marking { result == budget }
   claim if @is_marking { @work_left() == (old self).work_left() - result }
   claim @finished_cycles == old @finished_cycles + Int(not @is_marking)
+  claim @used.bytes <= old @used.bytes
   claim every object: Ref {
     if @is_marking { @is_alive(object) == (old self).is_alive(object) }
   }
@@ -319,6 +320,7 @@ pub fn Space.mark(edit self, budget: Size) -> Size {
       protected_path_is_marked(self, path, path.size)
     }
 
+    proof cell_set.subset_weighs_no_more(@trace.marks, @in_use, @cells.bytes())
     swap(edit @in_use, edit @trace.marks)
     @last_peak = @used.bytes
     @used = @trace.kept
