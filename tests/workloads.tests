@@ -251,3 +251,18 @@ test "whoever else is waiting, a task that keeps asking is answered within two c
     expect heap.size() <= 2000 and live.all(object => heap.has(object))
   }
 }
+
+test "100,000 tasks can wait at once, and each has room kept in its turn" {
+  tasks = 100_000
+  var heap = Heap.new(goal: 1 << 40, root_slots: 10 * tasks, slice_budget: 1)
+  _ = heap.allocate(Task(0), 0)
+  heap.set_limit(heap.size())
+  for n in 0..tasks { expect heap.allocate(Task(n), 0) fails :wait }
+
+  for n in 0..tasks - 1 {
+    heap.set_limit(heap.size() + 16)
+    expect heap.allocate(Task(n + 1), 0) fails :wait
+    _ = heap.allocate(Task(n), 0)
+    expect not heap.is_waiting(Task(n))
+  }
+}
