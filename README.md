@@ -4,7 +4,8 @@ An incremental garbage collector for a simulated heap. It marks in short slices 
 keeps writing, and a write barrier keeps everything that was reachable when the cycle started. A
 pacer learns from earlier cycles when to start, and tasks pay for their allocations with marking
 work, unless spare time has already earned the credit. There's no sweep, and starting or ending a
-cycle takes no longer as the heap grows.
+cycle takes no longer as the heap grows. A heap can also have a hard limit, and then tasks wait
+for room.
 
 Add it to a program with `stet add DIR local/marker`, where DIR is this folder.
 
@@ -45,19 +46,75 @@ take it for one of its own objects.
 |-|-|
 | `Heap.new(goal, root_slots, slice_budget)` | Makes a heap. The goal is in bytes, and the budget in units of work (1000 by default). |
 | `roots()` | The one object that's never freed. What its slots lead to is kept. |
-| `allocate(task, slots, payload)` | Returns a new object. During a cycle the task pays from credit, then with at most one slice, and owes the rest. |
+| `allocate(task, slots, payload)` | Returns a new object. During a cycle the task pays from credit, then with at most one slice, and owes the rest. Under a limit, it may fail with `:wait` or `:out_of_memory`. |
 | `get(object, slot)`, `set(object, slot, value)` | Read and write a slot. They fail with `:freed` or `:no_such_slot`. |
 | `idle()` | Spends spare time on one slice, which earns credit. Returns the work done, or 0 if there's none to do. |
 | `debt(task)`, `pay(task)` | What the task owes, and one more slice toward it. A scheduler can run other tasks in between. |
-| `take_reports()` | Each finished cycle's peak, slice sizes, credit, and what each task was charged, paid and still owed. Reports pile up until you take them. |
+| `take_reports()` | Each finished cycle's peak, slice sizes, credit, and what each task was charged, paid, did `while_waiting` and still owed. Reports pile up until you take them. |
 | `start_cycle()`, `set_goal(bytes)` | Start a cycle now, and change the goal for later ones. |
+| `set_limit(bytes)`, `limit()` | Set and read the hard limit, which is `none` for no limit. One below the heap's size fails with `:limit_too_low`. |
+| `is_waiting(task)`, `give_up(task)` | Whether the task is waiting for room, and end its wait. |
 | `has(object)`, `slot_count(object)`, `size()`, `goal()`, `is_marking()`, `finished_cycles` | Look at the heap. |
 
 The goal is soft: passing it never makes an allocation fail. A cycle that starts within 15/16 of the
 goal keeps to it if no allocation leaves a debt. If tasks pay their debts before they allocate
 again, it can pass the goal by one object for each task. A task that allocates large objects and
-never calls `pay` can take the heap far beyond it. An allocation that ends a cycle gets its memory
-afterward, so it can pass the goal and leave no debt.
+never calls `pay` can take the heap far beyond it, unless there's a limit. An allocation that ends a
+cycle gets its memory afterward, so it can pass the goal and leave no debt.
+
+## A hard limit
+The heap's size never exceeds its limit, and a limit that's below the goal serves as the goal too. If
+an object doesn't fit, its task runs one slice to make room. If that isn't enough, `allocate` fails
+with one of these, and makes no object:
+- `:wait` means "not yet". Ask again for the same number of bytes, now or after other tasks have run.
+- `:out_of_memory` means "never", as things stand. Either the roots object alone leaves too little room,
+  or a whole cycle that started during the wait did. That counts what others allocated during the
+  cycle, and any room that's kept for another task.
+
+So a scheduler puts a task that's told to wait at the back of its queue:
+
+```stet
+import local/marker { Count, Heap, Task }
+
+data Load { name: Text, task: Task, bytes: Count, turns_left: Int = 100 }
+
+fn main() {
+  var heap = Heap.new(goal: 1_000_000, root_slots: 1000, slice_budget: 200)
+  heap.set_limit(2_000_000)
+  _ = heap.allocate(Task(0), slots: 0, payload: 1_500_000)  // Garbage that's in the way.
+
+  var queue = Deque<Load>()
+  queue.push_back(Load { name: "level", task: Task(1), bytes: 1_200_000 })
+  queue.push_back(Load { name: "movie", task: Task(2), bytes: 1_900_000 })
+  queue.push_back(Load { name: "intro", task: Task(3), bytes: 700_000, turns_left: 1 })
+  queue.push_back(Load { name: "icon", task: Task(4), bytes: 1000 })
+
+  while queue.pop_front() is some(load) {
+    buffer = heap.allocate(load.task, slots: 0, payload: load.bytes) catch problem {
+      match problem {
+        :wait => if load.turns_left > 0 {
+          queue.push_back(Load { ..load, turns_left: load.turns_left - 1 })
+        } else {
+          heap.give_up(load.task)  // Otherwise room could be kept for it for ever.
+          Console.print("{load.name}: gave up")
+        }
+        :out_of_memory => Console.print("{load.name}: out of memory")
+        else => fail problem
+      }
+
+      continue
+    }
+
+    heap.set(heap.roots(), Int(load.task), buffer)
+    Console.print("{load.name}: loaded")
+  }
+}
+```
+
+Whenever the object of the task that has waited longest would fit, that much room is kept for it, so
+call `give_up` for a task that won't ask again. While it wouldn't fit, none is kept, and smaller objects
+go ahead, as the icon does here. A waiting task's slices don't use credit or pay its debt. NOTES.md has
+the exact rules.
 
 ## What's proved
 These are proved of the real, tuned code, down to its headers and bitmaps. proved.stet states the ones
@@ -70,8 +127,8 @@ that span many calls, for any calls in any order.
 - Garbage that's left alone is freed when the next cycle to start has ended.
 - A slot keeps what was stored in it, until it's written again or its object is freed. `get` and `set`
   accept every slot of a live object, and `set` accepts any live value.
-- `allocate` gives a new object with as many empty slots as were asked for. It only fails with `:full`,
-  past 2^56 bytes or when all 2^32 - 1 cells are in use.
+- `allocate` gives a new object with as many empty slots as were asked for. With no limit, it only fails
+  with `:full`, past 2^56 bytes or when all 2^32 - 1 cells are in use.
 - `size()` is always the sum of the bytes of the objects that haven't been freed.
 - An object's header gives back the slot count and payload that were packed into it, and only says that
   it's alive if the set of cells in use does. The two agree exactly for the first 2^20 - 1 cycles, and
@@ -87,20 +144,33 @@ that span many calls, for any calls in any order.
 - A slice's marking always ends, and goes round its loop at most once for each unit of its work, and
   once more. How long that takes is only measured (see Speed).
 
-**Tasks and the goal**
+**Tasks and the goal** (which here means the limit, if that's smaller)
 - Only a task's own allocation puts it in debt, and `pay` never marks more than the task owes. So a
-  task that allocates nothing is never made to help.
+  task that never calls `allocate` is never made to help.
 - Credit is never spent twice: what a cycle earned equals what's left plus what tasks drew, and what's
   left is never negative. Only work that `idle` has just done earns any.
-- During a cycle, `allocate` charges its own task once, at the pacer's price for the object's bytes. A
-  task's charges equal the credit that it drew, plus the work that it did, plus its debt.
-- `allocate` then pays as `pay` does. A task marks only if the credit doesn't cover its debt, and then
-  its slice's budget is the rest of the debt, or the heap's budget if that's less.
+- During a cycle, `allocate` charges its own task once for an object that fits, at the pacer's price for
+  its bytes. A task's charges equal the credit that it drew, plus the work that it did, plus its debt.
+- `allocate` then pays as `pay` does. A paying task marks only if the credit doesn't cover its debt, and
+  then its slice's budget is the rest of the debt, or the heap's budget if that's less.
 - Each slice's work is booked once and in full, to the task that ran it, or as credit if `idle` did.
   That's also the number that `pay` and `idle` return.
 - Between cycles, no allocation takes the heap past 15/16 of the goal (rounded up) without starting one.
 - While a cycle that started within that size, and below the goal, is under way, `size()` is within
   that goal whenever no task is in debt.
+
+**The limit**
+- `size()` never exceeds the limit. `set_limit` refuses just the limits that are below the size, and
+  then changes nothing.
+- Neither `:wait` nor `:out_of_memory` makes an object, and neither is given for one that fits. If the
+  task was waiting for another size, it's only tested that an object that fits is granted.
+- A task that keeps asking, while nothing else happens, is never told to wait once two cycles have
+  ended. Each `:wait` has run a slice with the whole budget, which drew no credit and paid no debt.
+- `:out_of_memory` is only given if the roots object leaves too little room, or a cycle that started
+  during the wait has ended. That what survived it left too little is only tested.
+- Only a task's own `allocate` or `give_up` starts or ends its wait. Once room is kept for a task, no
+  other task can take it, and its next request for those bytes is granted, if the limit isn't changed
+  and a cell is free.
 
 **Where the proofs stop.** Apart from the four calls that never panic, they're about calls that return
 or fail. The others still have indexes and sums that are checked at run time, and would panic if one
@@ -111,11 +181,13 @@ from them.
 - That reports are accurate, and that credit and debts aren't carried into the next cycle.
 - How early cycles start, how the pacer adapts, and how far a task in debt can take the heap past its
   goal.
+- That the task that room is kept for is the one that began to wait first, and that a hopeless request
+  is refused at once.
 - That freed arrays give back their real memory.
 - Which problem `get` or `set` fails with.
 - That each call gives the same answer, and each cycle the same report, as the plain heap in
   tests/plain.tests.
-- That a program which is just the example above is warned of no unproved guard, and has none of this
+- That a program which is just one of the examples above is warned of no unproved guard, and has none of this
   package's proofs to repeat (test/readme_example.sh).
 
 ## Speed

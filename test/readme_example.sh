@@ -1,6 +1,6 @@
 #!/bin/sh
-# Adds the package to a new program that's just README.md's example, as a user would. The calls that
-# are inlined bring their guards with them, so only this shows whether a user is warned of any.
+# Adds the package to a new program that's just one of README.md's examples, as a user would.
+# Inlined calls bring their guards with them, so only this shows whether a user is warned of any.
 set -eu
 
 package=$PWD
@@ -10,14 +10,29 @@ trap 'rm -rf "$program"' EXIT
 stet new "$program" tool empty
 cd "$program"
 stet add "$package" local/marker
-sed -n '/^```stet$/,/^```$/p' "$package/README.md" | grep -v '^```' > src/main.stet
 
-stet check -v src/main.stet > checked.txt 2>&1 || { cat checked.txt; exit 1; }
-if grep unproved checked.txt; then exit 1; fi
+# Checks, proves and runs the example with this number, and leaves its output in printed.txt.
+try_example() {
+  awk -v wanted="$1" '/^```/ { shown = /stet/ && ++seen == wanted; next } shown' \
+    "$package/README.md" > src/main.stet
 
-# A `proved require` on any `pub` function would have every user prove the package again.
-stet prove > proved.txt 2>&1 || { cat proved.txt; exit 1; }
-if grep '^Proved' proved.txt; then exit 1; fi
+  stet check -v src/main.stet > checked.txt 2>&1 || { cat checked.txt; exit 1; }
+  if grep unproved checked.txt; then exit 1; fi
 
-stet run src/main.stet > printed.txt
+  # A `proved require` on any `pub` function would have every user prove the package again.
+  stet prove > proved.txt 2>&1 || { cat proved.txt; exit 1; }
+  if grep '^Proved' proved.txt; then exit 1; fi
+
+  stet run src/main.stet > printed.txt
+}
+
+try_example 1
 grep -q '^peak [0-9]*, largest slice 200$' printed.txt
+
+try_example 2
+diff - printed.txt <<END
+icon: loaded
+intro: gave up
+movie: out of memory
+level: loaded
+END
