@@ -201,10 +201,11 @@ An object takes about 33 bytes of real memory. One with over six slots, or with 
 more, takes another 40, and 4 for each slot. It's also several times slower to allocate and mark.
 
 A cycle keeps an account for each task that allocates. With a million or more tasks in one cycle, an
-allocation that makes room for more accounts can take 20 to 45 ms.
+allocation that makes room for more accounts can take 20 to 45 ms. With 100,000 tasks waiting for room,
+asking or giving up takes about 200 ns besides its slice, and the longest call took 1.6 ms.
 
 To time it, run `stet build bench/frames.stet -o tmp/frames` and then tmp/frames. bench/main.stet
-times marking and allocating by themselves.
+times marking, allocating and waiting by themselves.
 
 package.counts is a profile of bench/frames.stet, which only affects speed. After rewriting busy code,
 take it again with `stet build bench/frames.stet --profile --for-package -o tmp/frames -- tmp/frames`.

@@ -15,6 +15,9 @@
 =Ledger_earn#b166bd70 c209cde6 65536 c96b80
 =Ledger_repay#41fb619f 3230e229 8388608 abc3802a3180000001
 =Ledger_spend_credit#15accae2 4eff8a73 16777216 abc380223e80000001
+@./collector/line
+=Line_leave#90dba12a 22515b8b 33554432 abc380585b01000080
+=Line_wait_of#ba101d34 ff1d63da 33554432 abc380000101000180000080
 @./collector/marking
 =Batch_shade#809c76c5 34311106 4194304 0001801b7482a83b811b748c055e8c00018c1b7477a2ac7700017500017437f18c000181a3b887f41c862e5b7619e38600017256b4869e0e73000186000286000186000186000181000080
 =Trace_has_objects_to_scan#aa4ba0a8 107307d8 33554432 1b748010dd7b4e7479000080
@@ -42,12 +45,14 @@
 =Totals_add_object#f029ae69 7f86e35b 134217728 254e80
 =object_bytes#1eb59a97 a80fe6de 134217728 be5b80
 @./marker
-=Heap_allocate#90ff719f 8c527eb5 33554432 75c280b9e180585b7d10dd80d15a7da3e87dffa17d000001000001825180000080000001000001
+=Heap_allocate#90ff719f bbcfe4df 33554432 825180a3b801585b013e80803e8080585b80abc3010001018251802a3280000001000001000001
+=Heap_charge#757ee249 79f43e92 33554432 030d80585b7d10dd80d15a7da3e87d6f947d00000100000100007e
 =Heap_debt#f4efa210 52a0584b 1048576 10dd802a327e00007e
+=Heap_fits#d095b5ce 7de49d04 33554432 10dd805fbd01000080
 =Heap_idle#f4161946 77481899 131072 7c32809ad480585b7e3e80802a327e00007e000001
 =Heap_is_marking#edff587c 8af4d7c1 16777216 fcdf80
 =Heap_pay#eee9f468 7961dd5f 16777216 10dd80abc38000007d9a557f6f947f000001000001
-=Heap_run_slice#83bda1e1 f683709c 8388608 10dd807e34808e3f80400e80585b7200028010dd59abf659000101000080000001000001
+=Heap_run_slice#83bda1e1 440904ac 8388608 10dd807e3480053980585b72400e80585b0100028010dd59abf659000101000080000001000001000001
 =Heap_size#9432a735 00000000 33554432 000080
 =Heap_start_cycle#ecd7188d ffb4e985 16777216 3e8080000080d15a58e74b58000001
 =Heap_take_reports#013849d1 00000000 16384 000080
