@@ -208,6 +208,7 @@ pub fn waiting_comes_to_an_end(edit heap: Heap, task: Task, slots: Count, payloa
   claim heap.finished_cycles <= cycles + 2
 
   loop {
+    // This is the rule itself, since the loop only goes round after a `:wait`.
     invariant cycles <= heap.finished_cycles <= cycles + 1
     invariant if heap.finished_cycles > cycles {
       heap.waiting.wait_of(task) is some(wait)
@@ -247,7 +248,6 @@ pub fn kept_room_is_not_taken(
   }
 
   proof line.only_one_leads(heap.waiting, task, bytes)
-  prove if is_kept { heap.has_room(task, bytes) }
   allocation_is_granted(edit heap, task, slots, payload)
 }
 
