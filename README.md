@@ -187,8 +187,8 @@ from them.
 - Which problem `get` or `set` fails with.
 - That each call gives the same answer, and each cycle the same report, as the plain heap in
   tests/plain.tests.
-- That a program which is just one of the examples above is warned of no unproved guard, and has none of this
-  package's proofs to repeat (test/readme_example.sh).
+- That a program which is just one of the examples above is warned of no unproved guard, and has none
+  of this package's proofs to repeat (test/readme_example.sh).
 
 ## Speed
 bench/frames.stet plays 20,000 frames of an interactive program with about 4 million live objects.
