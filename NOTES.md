@@ -1,9 +1,7 @@
 # Notes
 
 ## Open questions
-- **Should an object that fits give way to room that its own slice makes?** It's granted and then
-  charged, so if its slice ends the cycle, it may take room that would have been kept for a waiting
-  task from that moment. The limit still holds, and the other task goes on waiting.
+None.
 
 ## Rules that always hold
 1. Everything that's reachable when a cycle starts, or allocated during it, survives that cycle.
@@ -17,6 +15,9 @@
 8. The heap's size never exceeds its limit.
 9. A task that keeps asking, while nothing else happens, gets its object or `:out_of_memory` by the
    time two cycles have ended.
+10. After a copy, the target's run holds just what the source's run held before it, and no other slot
+    has changed.
+11. A refused copy changes nothing.
 
 ## Other rules
 - The slice budget wins over the goal: a call runs at most one slice, and the rest is the task's debt.
@@ -27,8 +28,12 @@
 - An unreachable object can still be used until it's freed. If it's stored or overwritten during a
   cycle, it survives that cycle, with what it points to.
 - Marks are looked up in batches. So a write may look up those of the last 32 writes, and a slice
-  those of up to 320 references that earlier calls left. No call scans anything outside its slice.
-- A negative slot is refused with `:no_such_slot`, even if the object has been freed.
+  those of up to 320 references that earlier calls left. A copy looks up those of its own two runs,
+  whatever the slice budget. No call scans anything outside its slice.
+- `get` and `set` refuse a negative slot with `:no_such_slot`, even if the object has been freed. A copy
+  is refused with `:freed` if either object has been, whatever its numbers are.
+- A copy counts as a write to each slot of the target's run, even if the two runs are the same. So during
+  a cycle it keeps what both runs held, but not the source or the target itself.
 - The first cycle starts at half of the goal. Later ones start between halfway from what survived to
   the goal and 15/16 of the goal, and the more spare time there has been, the later.
 - Spare time starts a cycle early if another burst of allocation like the last would start it. It
@@ -46,7 +51,8 @@
 - The smaller of the goal and the limit is "the goal" in every rule above, and in reports. A cycle
   that's under way keeps its own, and `goal()` gives what was set.
 - An object *fits* if the heap's size, any room kept for another task, and the object are within the
-  limit. It's then granted and charged as it would be with no limit.
+  limit. It's then granted and charged as it would be with no limit, even if its own slice makes room
+  that a waiting task could have had.
 - One that doesn't fit gets `:out_of_memory`, with no marking, if it's *hopeless*. That's if it and the
   roots object exceed the limit. It's also if the latest finished cycle started during this wait, and
   what survived it, any room kept for another task, and the object exceed the limit.
