@@ -345,6 +345,34 @@ internal inline fn Store.replace_target(edit self, cell: u32, slot: Size, target
   replace(edit @cells[cell].slots[slot], target)
 }
 
+// Overwrites a run of one object's slots with what a run of another's held, or of its own.
+internal fn Store.copy_targets(
+  edit self,
+  source: u32,
+  from: Size,
+  target: u32,
+  to: Size,
+  count: Size,
+) {
+  if not @is_boxed(source) {
+    slots = @cells[source].slots
+    if @is_boxed(target) {
+      @box(target).slots[to..to + count].copy_from(slots[from..from + count])
+    } else {
+      @cells[target].slots[to..to + count].copy_from(slots[from..from + count])
+    }
+  } else if not @is_boxed(target) {
+    number = @cells[source].slots[0]
+    @cells[target].slots[to..to + count].copy_from(@boxes[number].slots[from..from + count])
+  } else if source == target {
+    @box(target).slots.copy_items(from, to, count)
+  } else {
+    @boxes.edit_two(@cells[source].slots[0], @cells[target].slots[0], (giver, taker) => {
+      taker.slots[to..to + count].copy_from(giver.slots[from..from + count])
+    })
+  }
+}
+
 pub inline fn Store.payload(self, cell: u32) -> Count {
   claim result == @object(cell).payload
 

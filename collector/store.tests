@@ -14,3 +14,30 @@ test "a cell never gives the same reference twice, even once its count has run o
 
   expect store.box_count() == 1
 }
+
+test "any run is copied within an object or between two, however they're laid out" {
+  var before = Store.new()
+  for cell in u32(0)..2 {
+    // A large payload boxes an object that has few slots.
+    (slots, payload) = each((0, 0), (3, 0), (inline_slots, 0), (inline_slots + 2, 0), (3, 1 << 20))
+    _ = before.put(cell, slots, payload)
+    for slot in 1..slots {
+      _ = before.replace_target(cell, slot, 100 * cell + u32(slot))
+    }
+  }
+
+  source: u32 = each(0, 1)
+  for from in 0..=before.targets(source).size {
+    for to in 0..=before.targets(1).size {
+      for count in 0..=min(before.targets(source).size - from, before.targets(1).size - to) {
+        var store = copy before
+        store.copy_targets(source, from, 1, to, count)
+
+        (run, kept) = (before.targets(source)[from..from + count], before.targets(1))
+        expect store.targets(1) == kept[..to] + run + kept[to + count..]
+        expect store.targets(0) == before.targets(0)
+        expect store.ref_to(1) == before.ref_to(1) and store.payload(1) == before.payload(1)
+      }
+    }
+  }
+}
