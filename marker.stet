@@ -111,8 +111,8 @@ pub type Heap {
   // proved.stet builds its rules about what survives and what's freed from these.
   claim every method { @objects.keeps_protected(old @objects) }
   claim every method { @objects.frees_for_good(old @objects) }
-  claim every method except [set] { @objects.keeps_slots(old @objects) }
-  claim every method except [set] { @objects.frees_garbage(old @objects) }
+  claim every method except [set, copy_slots] { @objects.keeps_slots(old @objects) }
+  claim every method except [set, copy_slots] { @objects.frees_garbage(old @objects) }
 
   claim every method { @finished_cycles <= old @finished_cycles + 1 }
   claim every pub method { @slice_budget == old @slice_budget }
@@ -374,6 +374,16 @@ pub inline fn Heap.get(self, object: Ref, slot: Int) -> Ref? fails Problem {
 // Stores a reference in one of the object's slots, or empties it. This never runs a slice.
 pub inline fn Heap.set(edit self, object: Ref, slot: Int, value: Ref?) fails Problem {
   @objects.set(object, slot, value)
+}
+
+// Gives `count` of the target's slots, starting at `to`, what the source's held, starting at
+// `from`. The two runs may overlap. This never runs a slice, and if it fails, it changes nothing.
+//
+// Fails with `:freed` if either object has been, and otherwise with `:no_such_slot` if a number is
+// negative or a run goes past its object's end.
+pub fn Heap.copy_slots(edit self, source: Ref, from: Int, target: Ref, to: Int, count: Int)
+    fails Problem {
+  @objects.copy_slots(source, from, target, to, count)
 }
 
 // Returns false once the object has been freed.

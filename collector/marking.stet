@@ -89,6 +89,10 @@ internal inline fn Trace.record(edit self, first: u32, second: u32) {
   @marks.prefetch(or_roots(second))
 }
 
+// Sees to it that this cycle keeps all of these objects. Any may be no_cell. A run is a batch
+// already, so it doesn't wait in one.
+internal fn Trace.record_run(edit self, cells: [u32]) { shade_all(cells, edit @marks, edit @gray) }
+
 pub fn Trace.is_complete(self) -> Bool {
   claim result == @is_drained()
 

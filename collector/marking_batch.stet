@@ -31,20 +31,31 @@ fn Batch.shade(edit self, edit marks: CellSet, edit gray: List<u32>) {
 
   claim has_pushed_new_marks(marks, gray, old marks, old gray)
 
+  shade_all(@cells[..@size], edit marks, edit gray)
+  @size = 0
+}
+
+inline fn shade_all(cells: [u32], edit marks: CellSet, edit gray: List<u32>) {
+  proved require marks.holds(roots_cell)
+  claim looked_up_at_most(cells.size)
+  claim every cell: u32 {
+    marks.holds(cell) == ((old marks).holds(cell) or (cell != no_cell and cells.has(cell)))
+  }
+
+  claim has_pushed_new_marks(marks, gray, old marks, old gray)
+
   var done: Size = 0
-  while done < @size {
+  while done < cells.size {
     invariant looked_up_at_most(done)
     invariant every cell: u32 {
       marks.holds(cell)
-        == ((old marks).holds(cell) or (cell != no_cell and @cells[..done].has(cell)))
+        == ((old marks).holds(cell) or (cell != no_cell and cells[..done].has(cell)))
     }
 
-    end = min(done + 64, @size)
-    shade_chunk(@cells[done..end], edit marks, edit gray)
+    end = min(done + 64, cells.size)
+    shade_chunk(cells[done..end], edit marks, edit gray)
     done = end
   }
-
-  @size = 0
 }
 
 // Each newly marked cell has been pushed, and just once.

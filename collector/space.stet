@@ -89,7 +89,9 @@ pub type Space {
     @finished_cycles > old @finished_cycles or @used == old @used
   }
   claim every pub method { @keeps_protected(old self) and @frees_for_good(old self) }
-  claim every pub method except [set] { @keeps_slots(old self) and @frees_garbage(old self) }
+  claim every pub method except [set, copy_slots] {
+    @keeps_slots(old self) and @frees_garbage(old self)
+  }
 
   // Nothing is scanned outside a slice, and only a slice or a write looks up a batch.
   claim every pub method except [mark] { Trace.scan never called }
@@ -277,6 +279,22 @@ pub inline fn Space.set(edit self, object: Ref, slot: Int, value: Ref?) fails Pr
   // The snapshot alone would miss a stored object that only the caller's own variables led to when
   // the cycle started, and freeing that would leave this slot dangling.
   if @is_marking { @trace.record(overwritten, stored) }
+}
+
+pub fn Space.copy_slots(edit self, source: Ref, from: Int, target: Ref, to: Int, count: Int)
+    fails Problem {
+  (source_slots, target_slots) = (@slot_count(source), @slot_count(target))
+  if from < 0 or to < 0 or count < 0 or count > source_slots - from or count > target_slots - to {
+    fail :no_such_slot
+  }
+
+  // Like `set`, and for the same reasons, it keeps both what it overwrites and what it stores.
+  if @is_marking {
+    @trace.record_run(@cells.targets(target.cell)[to..to + count])
+    @trace.record_run(@cells.targets(source.cell)[from..from + count])
+  }
+
+  @cells.copy_targets(source.cell, from, target.cell, to, count)
 }
 
 pub fn Space.start_marking(edit self) {
