@@ -60,6 +60,19 @@ fn Pair.set(edit self, object: Int, slot: Int, value: Int?) {
   }
 }
 
+fn Pair.copy_slots(edit self, source: Int, from: Int, target: Int, to: Int, count: Int) {
+  (giver, taker) = (@refs[source], @refs[target])
+  match @model.copy_slots(source, from, target, to, count) {
+    :copied => @heap.copy_slots(giver, from, taker, to, count)
+    :freed => expect @heap.copy_slots(giver, from, taker, to, count) fails :freed
+    :no_such_slot => expect @heap.copy_slots(giver, from, taker, to, count) fails :no_such_slot
+  }
+
+  @compare_object(source)
+  @compare_object(target)
+  @compare()
+}
+
 fn Pair.pay(edit self, task: Int) {
   expect @heap.pay(Task(task)) == @model.pay(task)
   expect @heap.debt(Task(task)) == @model.debt(task)
@@ -97,20 +110,22 @@ fn expect_same_report(report: Report, cycle: PlainCycle) {
 
 fn Pair.compare_objects(self) {
   expect Set.of(@refs).size == @refs.size
-  for number, object in @model.objects {
-    ref = @refs[number]
-    expect @heap.has(ref) == not object.is_freed
-    if object.is_freed {
-      expect @heap.get(ref, 0) fails :freed
-      expect @heap.get(ref, -1) fails :no_such_slot
-      expect @heap.slot_count(ref) fails :freed
-      continue
-    }
+  for number in 0..@model.objects.size { @compare_object(number) }
+}
 
-    expect @heap.slot_count(ref) == object.slots.size
-    expect @heap.get(ref, object.slots.size) fails :no_such_slot
-    for slot, target in object.slots { expect @heap.get(ref, slot) == target.map(at => @refs[at]) }
+fn Pair.compare_object(self, number: Int) {
+  (ref, object) = (@refs[number], @model.objects[number])
+  expect @heap.has(ref) == not object.is_freed
+  if object.is_freed {
+    expect @heap.get(ref, 0) fails :freed
+    expect @heap.get(ref, -1) fails :no_such_slot
+    expect @heap.slot_count(ref) fails :freed
+    return
   }
+
+  expect @heap.slot_count(ref) == object.slots.size
+  expect @heap.get(ref, object.slots.size) fails :no_such_slot
+  for slot, target in object.slots { expect @heap.get(ref, slot) == target.map(at => @refs[at]) }
 }
 
 // Takes up to `steps` random steps from an object, and returns where they end.
@@ -137,6 +152,22 @@ fn Pair.store_anywhere(edit self, edit rng: random.Rng, value: Int?) {
   @set(object, rng.between(-1, @model.objects[object].slots.size), value)
 }
 
+fn Pair.copy_anywhere(edit self, edit rng: random.Rng) {
+  source = @any_object(edit rng)
+  target = if rng.chance(0.3) { source } else { @any_object(edit rng) }
+  @copy_any_run(edit rng, source, target)
+}
+
+// Most runs are within their objects, and the rest are just outside.
+fn Pair.copy_any_run(edit self, edit rng: random.Rng, source: Int, target: Int) {
+  (source_slots, target_slots) =
+    (@model.objects[source].slots.size, @model.objects[target].slots.size)
+  stray = Int(rng.chance(0.2))
+  count = rng.between(-stray, min(source_slots, target_slots))
+  from = rng.between(-stray, source_slots - count + stray)
+  @copy_slots(source, from, target, rng.between(-stray, target_slots - count + stray), count)
+}
+
 test "any calls get the plain heap's answers" (seed: u32) {
   var rng = random.new(seed)
   var pair =
@@ -145,7 +176,7 @@ test "any calls get the plain heap's answers" (seed: u32) {
   for _ in 0..600 {
     task = rng.choice([0, 1, 2, 64, 1000, -1, Int.min_value(), Int.max_value()])
       else panic("there are tasks")
-    match rng.below(16) {
+    match rng.below(18) {
       0..=5 => {
         slots = if rng.chance(0.03) { rng.below(400) } else { rng.below(9) }
 
@@ -164,6 +195,7 @@ test "any calls get the plain heap's answers" (seed: u32) {
         pair.model.set_goal(goal)
       }
       9 => pair.store_anywhere(edit rng, none)
+      10 | 11 => pair.copy_anywhere(edit rng)
       else => pair.store_anywhere(edit rng, pair.any_object(edit rng))
     }
   }
@@ -180,7 +212,7 @@ test "tasks that take turns under a tight limit get the plain heap's answers" (s
   var requests = List.filled(5, (0, 0))
   for _ in 0..1000 {
     task = rng.below(requests.size)
-    match rng.below(20) {
+    match rng.below(21) {
       0..=11 => {
         if not pair.model.is_waiting(task) or rng.chance(0.05) {
           requests[task] = (rng.below(9), 8 * rng.below(1 << rng.below(8)))
@@ -207,12 +239,39 @@ test "tasks that take turns under a tight limit get the plain heap's answers" (s
         pair.model.set_goal(goal)
       }
       16 | 17 => pair.store_anywhere(edit rng, none)
+      18 => pair.copy_anywhere(edit rng)
       else => pair.store_anywhere(edit rng, pair.any_object(edit rng))
     }
 
     if pair.heap.limit() is some(limit) { expect pair.heap.size() <= limit }
     for other in 0..requests.size {
       expect pair.heap.is_waiting(Task(other)) == pair.model.is_waiting(other)
+    }
+  }
+
+  pair.compare_objects()
+}
+
+test "long runs that are copied in the middle of cycles get the plain heap's answers" (seed: u32) {
+  var rng = random.new(seed), pair = Pair.new(goal: 1 << 40, root_slots: 3, 1 + rng.below(300))
+  var lists = List<Int>()
+  for _ in 0..20 {
+    // Each slot has an object of its own, so one that marking missed would be freed.
+    list = pair.allocate(0, rng.below(400), 0)
+    pair.set(0, rng.below(3), list)
+    for slot in 0..pair.model.objects[list].slots.size {
+      pair.set(list, slot, pair.allocate(0, 0, 0))
+    }
+
+    // A list that has been replaced can still be used, until it's freed.
+    lists.push(list)
+    pair.heap.start_cycle()
+    pair.model.start_cycle()
+    for _ in 0..6 {
+      pair.idle()
+      source = rng.choice(lists.last_items(5)) else panic("there's a list")
+      target = rng.choice(lists.last_items(5)) else panic("there's a list")
+      pair.copy_any_run(edit rng, source, target)
     }
   }
 

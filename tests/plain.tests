@@ -34,6 +34,7 @@ pub data PlainCycle {
 }
 
 pub type Answer = granted(Int) | wait | out_of_memory
+pub type CopyAnswer = copied | freed | no_such_slot
 
 // `cycles` has the numbers of those that have started during the wait.
 data PlainWait { task: Int, bytes: Int, cycles: List<Int> = [] }
@@ -142,6 +143,24 @@ pub fn PlainHeap.set(edit self, object: Int, slot: Int, value: Int?) {
   if @cycle is none { return }
   @shade(overwritten)
   @shade(value)
+}
+
+pub fn PlainHeap.copy_slots(
+  edit self,
+  source: Int,
+  from: Int,
+  target: Int,
+  to: Int,
+  count: Int,
+) -> CopyAnswer {
+  if @objects[source].is_freed or @objects[target].is_freed { return :freed }
+  if from < 0 or to < 0 or count < 0 { return :no_such_slot }
+  if i128(from) + count > @objects[source].slots.size { return :no_such_slot }
+  if i128(to) + count > @objects[target].slots.size { return :no_such_slot }
+
+  run = copy @objects[source].slots[from..from + count]
+  for offset, value in run { @set(target, to + offset, value) }
+  :copied
 }
 
 pub fn PlainHeap.start_cycle(edit self) {
