@@ -93,6 +93,39 @@ fn crowd(tasks: Size) {
   Console.print("{waiting} tasks waiting: {each_took} ns a call, longest {longest}")
 }
 
+// How far marking has got with an array's items.
+type Marked = no_cycle | no_items | all_items
+
+// Times one way to shift an array's slots, each of which has an object of its own.
+fn time_shift<E>(slots: Size, marked: Marked, shift: fn(edit Heap, Ref) fails E) -> Duration {
+  var heap = roomy_heap()
+  array = heap.allocate(task, slots)
+  heap.set(heap.roots(), 0, array)
+  for slot in 0..slots { heap.set(array, slot, heap.allocate(task, 0)) }
+
+  if marked is not :no_cycle { heap.start_cycle() }
+  if marked is :all_items { heap.copy_slots(array, 0, array, 0, slots) }
+
+  start = Clock.monotonic()
+  shift(edit heap, array)
+  Clock.monotonic() - start
+}
+
+fn shifting(slots: Size) {
+  for marked in Marked.all {
+    looping = time_shift(slots, marked, (edit heap, array) => {
+      for slot in reverse 1..slots { heap.set(array, slot, heap.get(array, slot - 1)) }
+    })
+
+    copying = time_shift(
+      slots,
+      marked,
+      (edit heap, array) => heap.copy_slots(array, 0, array, 1, slots - 1),
+    )
+    Console.print("shifting {slots} slots ({marked.name}): loop {looping}, copy {copying}")
+  }
+}
+
 fn main() -> u8 {
   count = match Env.args() {
     [] => 10_000_000
@@ -107,5 +140,6 @@ fn main() -> u8 {
   random_graph(count)
   churn(count)
   crowd(100_000)
+  shifting(1_000_000)
   0
 }
