@@ -383,6 +383,9 @@ pub inline fn Heap.set(edit self, object: Ref, slot: Int, value: Ref?) fails Pro
 // negative or a run goes past its object's end.
 pub fn Heap.copy_slots(edit self, source: Ref, from: Int, target: Ref, to: Int, count: Int)
     fails Problem {
+  // It starts no cycle and charges nobody.
+  claim identical(self, Heap { ..old self, objects: @objects }) and @size() == (old self).size()
+
   @objects.copy_slots(source, from, target, to, count)
 }
 

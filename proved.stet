@@ -9,6 +9,7 @@ import ./marker { Count, Heap, Ref, Task }
 pub type Call =
   | allocate(Task, Count, Count)
   | set(Ref, Int, Ref?)
+  | copy_slots(Ref, Int, Ref, Int, Int)
   | pay(Task)
   | idle
   | start_cycle
@@ -21,6 +22,11 @@ inline fn make(edit heap: Heap, call: Call) {
   match call {
     :allocate(task, slots, payload) => _ = heap.allocate(task, slots, payload) catch _ { return }
     :set(object, slot, value) => heap.set(object, slot, value) catch _ { return }
+    :copy_slots(source, from, target, to, count) => heap.copy_slots(
+      source, from, target, to, count,
+    ) catch _ {
+      return
+    }
     :pay(task) => heap.pay(task)
     :idle => heap.idle()
     :start_cycle => heap.start_cycle()
@@ -141,8 +147,12 @@ spec fn is_garbage(heap: Heap, objects: [Ref]) -> Bool {
 }
 
 spec fn leaves_alone(call: Call, objects: [Ref]) -> Bool {
-  if call is :set(holder, _, value) {
-    every object in objects { object != holder and value != object }
+  match call {
+    :set(holder, _, value) => every object in objects { object != holder and value != object }
+    :copy_slots(source, _, target, _, _) => every object in objects {
+      object != source and object != target
+    }
+    else => true
   }
 }
 
@@ -251,6 +261,15 @@ pub fn kept_room_is_not_taken(
   allocation_is_granted(edit heap, task, slots, payload)
 }
 
+fn writes_to(call: Call, object: Ref, slot: Int) -> Bool {
+  match call {
+    :set(holder, at, _) => holder == object and at == slot
+    :copy_slots(_, _, target, to, count) =>
+      target == object and 0 <= to <= slot and slot - to < count
+    else => false
+  }
+}
+
 // A slot keeps what was stored in it, until it's written again or its object is freed.
 pub fn write_lasts(edit heap: Heap, object: Ref, slot: Int, value: Ref?, calls: [Call]) {
   claim succeeds
@@ -262,9 +281,56 @@ pub fn write_lasts(edit heap: Heap, object: Ref, slot: Int, value: Ref?, calls: 
   for call in calls {
     invariant heap.objects.slot_is(object, slot, value) or heap.objects.has_freed(object)
 
-    if call is :set(holder, at, _) and holder == object and at == slot { return }
+    if writes_to(call, object, slot) { return }
     make(edit heap, call)
   }
+}
+
+// After a copy, the target's run holds what the source's run held, and no other slot has changed.
+pub fn copy_changes_just_its_run(
+  edit heap: Heap,
+  source: Ref,
+  from: Int,
+  target: Ref,
+  to: Int,
+  count: Int,
+) {
+  claim if (old heap).has(source) and (old heap).has(target) {
+    if from >= 0
+        and to >= 0
+        and count >= 0
+        and from + count <= (old heap).slot_count(source)
+        and to + count <= (old heap).slot_count(target) {
+      succeeds
+    } else {
+      fails :no_such_slot
+    }
+  } else {
+    fails :freed
+  }
+
+  claim if fails { identical(heap, old heap) }
+  claim if succeeds {
+    every offset in 0..count {
+      heap.get(target, to + offset) == (old heap).get(source, from + offset)
+    }
+  }
+
+  claim every object: Ref {
+    every slot: Int {
+      if (old heap).get(object, slot) returns held
+          and not (object == target and to <= slot < to + count) {
+        heap.get(object, slot) == held
+      }
+    }
+  }
+
+  claim every object: Ref {
+    heap.has(object) == (old heap).has(object)
+      and if heap.has(object) { heap.slot_count(object) == (old heap).slot_count(object) }
+  }
+
+  heap.copy_slots(source, from, target, to, count)
 }
 
 pub proof fn no_slot_dangles(heap: Heap, object: Ref, slot: Int) {

@@ -91,7 +91,25 @@ internal inline fn Trace.record(edit self, first: u32, second: u32) {
 
 // Sees to it that this cycle keeps all of these objects. Any may be no_cell. A run is a batch
 // already, so it doesn't wait in one.
-internal fn Trace.record_run(edit self, cells: [u32]) { shade_all(cells, edit @marks, edit @gray) }
+internal fn Trace.record_run(edit self, cells: [u32]) {
+  proved require @marks.holds(roots_cell)
+  claim looked_up_at_most(cells.size)
+  claim every cell: u32 {
+    @has_reached(cell) == (cells.has(cell) or (old self).has_reached(cell))
+  }
+
+  claim every cell: u32 {
+    if (old @marks).holds(cell) { @marks.holds(cell) }
+  }
+
+  claim every objects: Store {
+    if (old self).is_sound(objects) { @is_sound(objects) }
+  }
+
+  claim every objects: Store { @has_advanced(old self, 0, objects) }
+
+  shade_all(cells, edit @marks, edit @gray)
+}
 
 pub fn Trace.is_complete(self) -> Bool {
   claim result == @is_drained()

@@ -283,6 +283,63 @@ pub inline fn Space.set(edit self, object: Ref, slot: Int, value: Ref?) fails Pr
 
 pub fn Space.copy_slots(edit self, source: Ref, from: Int, target: Ref, to: Int, count: Int)
     fails Problem {
+  claim if (old self).is_alive(source) and (old self).is_alive(target) {
+    if (old self).has_run(source, from, count) and (old self).has_run(target, to, count) {
+      succeeds
+    } else {
+      fails :no_such_slot
+    }
+  } else {
+    fails :freed
+  }
+
+  claim if fails { identical(self, old self) }
+  claim every other: Ref { @is_alive(other) == (old self).is_alive(other) }
+  claim every other: Ref { @targets(other).size == (old self).targets(other).size }
+
+  // The target's run holds what the source's did, and every other slot what it held itself.
+  claim every at: Int {
+    every held: Ref? {
+      if succeeds and to <= at < to + count and (old self).slot_is(source, from + at - to, held) {
+        @slot_is(target, at, held)
+      }
+    }
+  }
+
+  claim every other: Ref {
+    every at: Int {
+      every held: Ref? {
+        if (other != target or not to <= at < to + count) and (old self).slot_is(other, at, held) {
+          @slot_is(other, at, held)
+        }
+      }
+    }
+  }
+
+  // During a cycle, it records what both runs held.
+  claim every offset in 0..count {
+    every held: Ref {
+      if succeeds
+          and @is_marking
+          and ((old self).slot_is(source, from + offset, held)
+            or (old self).slot_is(target, to + offset, held)) {
+        @protects([held])
+      }
+    }
+  }
+
+  // It keeps no garbage, unless it's given some.
+  claim every garbage: List<Ref> {
+    if (old self).has_cut_off(garbage)
+        and every other in garbage { other != source and other != target } {
+      @has_cut_off(garbage)
+    }
+  }
+
+  // That looks up a mark for each of their slots. As in `set`, two more lookups aren't of marks.
+  claim CellSet.add.calls.size <= 2 * max(count, 0)
+    and CellSet.has.calls.size <= 2 * max(count, 0) + 2
+
   (source_slots, target_slots) = (@slot_count(source), @slot_count(target))
   if from < 0 or to < 0 or count < 0 or count > source_slots - from or count > target_slots - to {
     fail :no_such_slot

@@ -23,6 +23,10 @@ pub spec fn Space.has_slot(self, object: Ref, slot: Int) -> Bool {
   @is_alive(object) and 0 <= slot < @targets(object).size
 }
 
+pub spec fn Space.has_run(self, object: Ref, first: Int, count: Int) -> Bool {
+  first >= 0 and count >= 0 and first + count <= @targets(object).size
+}
+
 // The slot holds this value, which is alive too.
 pub spec fn Space.slot_is(self, object: Ref, slot: Int, value: Ref?) -> Bool {
   opaque

@@ -354,6 +354,16 @@ internal fn Store.copy_targets(
   to: Size,
   count: Size,
 ) {
+  spec before = (old self).object(target)
+  spec run = (old self).object(source).targets[from..from + count]
+
+  proved require from + count <= @object(source).targets.size and to + count <= before.targets.size
+  claim @object(target)
+    == Object { ..before, targets: before.targets[..to] + run + before.targets[to + count..] }
+  claim @differs_only_at(old self, target) and @kept_by(target) == (old self).kept_by(target)
+
+  claim @weighs_the_same_as(old self)
+
   if not @is_boxed(source) {
     slots = @cells[source].slots
     if @is_boxed(target) {
