@@ -22,10 +22,8 @@ inline fn make(edit heap: Heap, call: Call) {
   match call {
     :allocate(task, slots, payload) => _ = heap.allocate(task, slots, payload) catch _ { return }
     :set(object, slot, value) => heap.set(object, slot, value) catch _ { return }
-    :copy_slots(source, from, target, to, count) => heap.copy_slots(
-      source, from, target, to, count,
-    ) catch _ {
-      return
+    :copy_slots(source, from, target, to, count) => {
+      heap.copy_slots(source, from, target, to, count) catch _ { return }
     }
     :pay(task) => heap.pay(task)
     :idle => heap.idle()
