@@ -48,6 +48,7 @@ take it for one of its own objects.
 | `roots()` | The one object that's never freed. What its slots lead to is kept. |
 | `allocate(task, slots, payload)` | Returns a new object. During a cycle the task pays from credit, then with at most one slice, and owes the rest. Under a limit, it may fail with `:wait` or `:out_of_memory`. |
 | `get(object, slot)`, `set(object, slot, value)` | Read and write a slot. They fail with `:freed` or `:no_such_slot`. |
+| `copy_slots(source, from, target, to, count)` | Copies a run of slots, within one object or between two. It fails in the same two ways, and then changes nothing. |
 | `idle()` | Spends spare time on one slice, which earns credit. Returns the work done, or 0 if there's none to do. |
 | `debt(task)`, `pay(task)` | What the task owes, and one more slice toward it. A scheduler can run other tasks in between. |
 | `take_reports()` | Each finished cycle's peak, slice sizes, credit, and what each task was charged, paid, did `while_waiting` and still owed. Reports pile up until you take them. |
@@ -116,6 +117,35 @@ call `give_up` for a task that won't ask again. While it wouldn't fit, none is k
 go ahead, as the icon does here. A waiting task's slices don't use credit or pay its debt. NOTES.md has
 the exact rules.
 
+## Copying slots
+`copy_slots` gives each slot of the target's run what the matching slot of the source's run held before
+the call, even if that's nothing. The runs may overlap either way, and either object may be the roots.
+
+```stet
+import local/marker { Heap, Task }
+
+fn main() {
+  var heap = Heap.new(goal: 100_000, root_slots: 1)
+  list = heap.allocate(Task(1), slots: 4)
+  heap.set(heap.roots(), 0, list)
+  for slot in 0..3 { heap.set(list, slot, heap.allocate(Task(1), slots: 0)) }
+  last = heap.get(list, 2)
+
+  // Move the three items up, and put a new one in front.
+  heap.copy_slots(source: list, from: 0, target: list, to: 1, count: 3)
+  heap.set(list, 0, heap.allocate(Task(1), slots: 0))
+
+  if heap.get(list, 3) == last { Console.print("the last item is in slot 3") }
+}
+```
+
+If either object has been freed, it fails with `:freed`, whatever the numbers are. Otherwise it fails
+with `:no_such_slot` if a number is negative, or a run goes past its object's end. So a count of 0 may
+begin just past the last slot.
+
+You can copy at any time. A copy starts no cycle, runs no slice and charges nobody. Its time depends on
+its count and not on the slice budget, so split a very long one if you can't wait for it (see Speed).
+
 ## What's proved
 These are proved of the real, tuned code, down to its headers and bitmaps. proved.stet states the ones
 that span many calls, for any calls in any order.
@@ -124,9 +154,14 @@ that span many calls, for any calls in any order.
 - Everything that's reachable when a cycle starts, or allocated during it, survives that cycle.
 - No live object points to a freed one. A freed object is refused for good, even once its memory has
   been reused, and nothing is freed except as a cycle ends.
-- Garbage that's left alone is freed when the next cycle to start has ended.
+- Garbage that's left alone is freed when the next cycle to start has ended. That means that neither it
+  nor any garbage that leads to it is given to `set` or `copy_slots`.
 - A slot keeps what was stored in it, until it's written again or its object is freed. `get` and `set`
   accept every slot of a live object, and `set` accepts any live value.
+- After a copy, the target's run holds just what the source's run held before it, and no other slot has
+  changed. A copy is refused in just the cases above, with those problems, and then changes nothing.
+- A copy doesn't change the heap's size, start a cycle or charge anybody. During a cycle, what either
+  run held survives that cycle.
 - `allocate` gives a new object with as many empty slots as were asked for. With no limit, it only fails
   with `:full`, past 2^56 bytes or when all 2^32 - 1 cells are in use.
 - `size()` is always the sum of the bytes of the objects that haven't been freed.
@@ -139,8 +174,8 @@ that span many calls, for any calls in any order.
 - A slice never exceeds its budget, even within a giant array, and the work that it counts is exactly
   the objects and slots that marking gets past. `allocate`, `pay` and `idle` run at most one slice each,
   and no other call that changes the heap runs any.
-- A write looks up at most 64 marks. A slice looks up at most one for each unit of its work, and 320
-  that earlier calls left.
+- `set` looks up at most 64 marks, and a copy at most two for each slot that it's asked to copy. A slice
+  looks up at most one for each unit of its work, and 320 that earlier calls left.
 - A slice's marking always ends, and goes round its loop at most once for each unit of its work, and
   once more. How long that takes is only measured (see Speed).
 
@@ -185,6 +220,7 @@ from them.
   is refused at once.
 - That freed arrays give back their real memory.
 - Which problem `get` or `set` fails with.
+- That a copy to or from garbage keeps only what its runs held, and not the rest of that garbage.
 - That each call gives the same answer, and each cycle the same report, as the plain heap in
   tests/plain.tests.
 - That a program which is just one of the examples above is warned of no unproved guard, and has none
@@ -204,8 +240,11 @@ A cycle keeps an account for each task that allocates. With a million or more ta
 allocation that makes room for more accounts can take 20 to 45 ms. With 100,000 tasks waiting for room,
 asking or giving up takes about 200 ns besides its slice, and the longest call took 1.6 ms.
 
+Shifting a million slots with `copy_slots` takes about 0.5 ms, where a loop of `get` and `set` takes 8.
+During a cycle a copy also marks what both runs hold, so it takes 3 to 6 ms, and the loop 12 to 16.
+
 To time it, run `stet build bench/frames.stet -o tmp/frames` and then tmp/frames. bench/main.stet
-times marking, allocating and waiting by themselves.
+times marking, allocating, waiting and copying by themselves.
 
 package.counts is a profile of bench/frames.stet, which only affects speed. After rewriting busy code,
 take it again with `stet build bench/frames.stet --profile --for-package -o tmp/frames -- tmp/frames`.

@@ -36,3 +36,6 @@ intro: gave up
 movie: out of memory
 level: loaded
 END
+
+try_example 3
+echo 'the last item is in slot 3' | diff - printed.txt
