@@ -154,30 +154,28 @@ that span many calls, for any calls in any order.
 - Everything that's reachable when a cycle starts, or allocated during it, survives that cycle.
 - No live object points to a freed one. A freed object is refused for good, even once its memory has
   been reused, and nothing is freed except as a cycle ends.
-- Garbage that's left alone is freed when the next cycle to start has ended. That means that neither it
-  nor any garbage that leads to it is given to `set` or `copy_slots`.
+- Garbage is freed by the next cycle to start, unless you give it, or other garbage that leads to it, to
+  `set` or `copy_slots`.
 - A slot keeps what was stored in it, until it's written again or its object is freed. `get` and `set`
   accept every slot of a live object, and `set` accepts any live value.
 - After a copy, the target's run holds just what the source's run held before it, and no other slot has
-  changed. A copy is refused in just the cases above, with those problems, and then changes nothing.
+  changed. A copy is refused just as "Copying slots" says, and then changes nothing.
 - A copy doesn't change the heap's size, start a cycle or charge anybody. During a cycle, what either
   run held survives that cycle.
 - `allocate` gives a new object with as many empty slots as were asked for. With no limit, it only fails
-  with `:full`, past 2^56 bytes or when all 2^32 - 1 cells are in use.
+  with `:full`, past 2^56 bytes or 2^32 - 1 objects.
 - `size()` is always the sum of the bytes of the objects that haven't been freed.
-- An object's header gives back the slot count and payload that were packed into it, and only says that
-  it's alive if the set of cells in use does. The two agree exactly for the first 2^20 - 1 cycles, and
-  after that only the set is believed.
 - `get`, `has`, `slot_count` and `roots` never panic.
 
 **Slices**
 - A slice never exceeds its budget, even within a giant array, and the work that it counts is exactly
   the objects and slots that marking gets past. `allocate`, `pay` and `idle` run at most one slice each,
   and no other call that changes the heap runs any.
-- `set` looks up at most 64 marks, and a copy at most two for each slot that it's asked to copy. A slice
-  looks up at most one for each unit of its work, and 320 that earlier calls left.
-- A slice's marking always ends, and goes round its loop at most once for each unit of its work, and
-  once more. How long that takes is only measured (see Speed).
+- Checking whether an object is marked isn't counted as work, but it's limited too. `set` makes at most
+  64 such checks, and a copy two for each slot of its count. A slice makes at most one for each unit of
+  its work, and 320 that earlier calls left.
+- A slice's marking always ends, and its number of steps is limited by its work. How long that takes is
+  only measured (see Speed).
 
 **Tasks and the goal** (which here means the limit, if that's smaller)
 - Only a task's own allocation puts it in debt, and `pay` never marks more than the task owes. So a
@@ -185,14 +183,15 @@ that span many calls, for any calls in any order.
 - Credit is never spent twice: what a cycle earned equals what's left plus what tasks drew, and what's
   left is never negative. Only work that `idle` has just done earns any.
 - During a cycle, `allocate` charges its own task once for an object that fits, at the pacer's price for
-  its bytes. A task's charges equal the credit that it drew, plus the work that it did, plus its debt.
-- `allocate` then pays as `pay` does. A paying task marks only if the credit doesn't cover its debt, and
-  then its slice's budget is the rest of the debt, or the heap's budget if that's less.
+  its bytes. That the price isn't too high is only tested.
+- A task's charges equal the credit that it drew, plus the work that it did, plus its debt.
+- A task pays from credit first, in `allocate` as in `pay`. It marks only if that doesn't cover its debt,
+  and then its slice's budget is the rest of the debt, or the heap's budget if that's less.
 - Each slice's work is booked once and in full, to the task that ran it, or as credit if `idle` did.
   That's also the number that `pay` and `idle` return.
 - Between cycles, no allocation takes the heap past 15/16 of the goal (rounded up) without starting one.
-- While a cycle that started within that size, and below the goal, is under way, `size()` is within
-  that goal whenever no task is in debt.
+- If a cycle starts within that size, and below the goal, then until it ends, `size()` is within that
+  goal whenever no task is in debt.
 
 **The limit**
 - `size()` never exceeds the limit. `set_limit` refuses just the limits that are below the size, and
@@ -200,17 +199,20 @@ that span many calls, for any calls in any order.
 - Neither `:wait` nor `:out_of_memory` makes an object, and neither is given for one that fits. If the
   task was waiting for another size, it's only tested that an object that fits is granted.
 - A task that keeps asking, while nothing else happens, is never told to wait once two cycles have
-  ended. Each `:wait` has run a slice with the whole budget, which drew no credit and paid no debt.
-- `:out_of_memory` is only given if the roots object leaves too little room, or a cycle that started
-  during the wait has ended. That what survived it left too little is only tested.
+  ended. If other tasks keep allocating, though, it can be told to wait for ever.
+- Each `:wait` has run a slice with the whole budget, which drew no credit and paid no debt.
+- `:out_of_memory` is only given in the two cases under "A hard limit". The proved part is that the object
+  doesn't fit now. The choice between `:out_of_memory` and `:wait` is only tested.
 - Only a task's own `allocate` or `give_up` starts or ends its wait. Once room is kept for a task, no
-  other task can take it, and its next request for those bytes is granted, if the limit isn't changed
-  and a cell is free.
+  other task can take it, and its next request for those bytes is granted, unless the limit has been
+  changed or the heap has 2^32 - 1 objects.
 
-**Where the proofs stop.** Apart from the four calls that never panic, they're about calls that return
-or fail. The others still have indexes and sums that are checked at run time, and would panic if one
-were out of range. The proofs about tasks cover a cycle's own books, and not the report that's made
-from them.
+**Where the proofs stop**
+- The rules about sizes, the goal and the limit use the payloads and the goal that the heap has recorded.
+  That those are the ones you gave it is only tested.
+- Only `get`, `has`, `slot_count` and `roots` are proved never to panic. The other calls have indexes and
+  sums that are checked at run time, and the rules say nothing of a call that panics.
+- The rules about tasks cover a cycle's own books, and not the report that's made from them.
 
 ## What's only tested
 - That reports are accurate, and that credit and debts aren't carried into the next cycle.
