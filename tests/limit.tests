@@ -236,3 +236,29 @@ test "an object that fits is granted, even if its own slice frees room for a tas
   _ = ask(edit heap, bo, 184)
   expect heap.size() == 400 and heap.finished_cycles == 1 and heap.is_waiting(ann)
 }
+
+// A heap whose goal and limit are 1,000,000, in which Bo has left this much garbage.
+fn littered_heap(root_slots: Int, garbage: Int) -> Heap {
+  var heap = Heap.new(goal: 1_000_000, root_slots)
+  heap.set_limit(1_000_000)
+  _ = ask(edit heap, bo, garbage)
+  heap
+}
+
+// Returns false if the task is told to wait, and fails if it's out of memory.
+fn is_granted(edit heap: Heap, task: Task, bytes: Int) -> Bool {
+  _ = ask(edit heap, task, bytes) catch :wait { return false }
+  true
+}
+
+test "two tasks whose objects don't fit together both keep getting them" {
+  var heap = littered_heap(root_slots: 1500, garbage: 300_000)
+  var loads = "", others = ""
+  for _ in 0..1000 {
+    loads.add(if is_granted(edit heap, ann, 700_000) { "g" } else { "w" })
+    others.add(if is_granted(edit heap, bo, 300_000) { "g" } else { "w" })
+  }
+
+  expect loads.first_bytes(3) == "wwg"
+  expect not loads.contains("wwww") and not others.contains("wwww")
+}
