@@ -262,3 +262,41 @@ test "two tasks whose objects don't fit together both keep getting them" {
   expect loads.first_bytes(3) == "wwg"
   expect not loads.contains("wwww") and not others.contains("wwww")
 }
+
+test "a loader gets its object while another task makes short-lived ones" {
+  var heap = littered_heap(root_slots: 10_000, garbage: 400_000)
+  while not is_granted(edit heap, ann, 800_000) {
+    for _ in 0..1000 {
+      if not is_granted(edit heap, bo, 100) { break }
+    }
+
+    expect heap.finished_cycles < 3
+  }
+
+  expect heap.finished_cycles < 3
+}
+
+// A tight heap in which 700 bytes are kept for Ann, though Bo's garbage is still in their way.
+fn heap_with_expected_room() -> Heap {
+  var heap = tight_heap()
+  expect ask(edit heap, ann, 700) fails :wait
+  _ = ask(edit heap, bo, 100)
+  expect heap.size() == 916
+  expect finish_cycle(edit heap).survived_bytes == 316
+  expect ask(edit heap, bo, 16) fails :wait
+  heap
+}
+
+test "room is kept for an object that would fit beside what a cycle found" {
+  var heap = heap_with_expected_room()
+  expect ask(edit heap, ann, 700) fails :wait
+  _ = ask(edit heap, ann, 700)
+  expect heap.size() == 916
+}
+
+test "giving up releases the tasks that were held up for an object that didn't fit yet" {
+  var heap = heap_with_expected_room()
+  heap.give_up(ann)
+  _ = ask(edit heap, bo, 16)
+  expect heap.size() == 332
+}
