@@ -338,3 +338,46 @@ test "whatever others do, the task that has waited longest is answered within fo
     }
   }
 }
+
+fn reachable_bytes(heap: Heap, payloads: Map<Ref, Int>) -> Int {
+  reachable(heap).sum(object => 16 + 8 * heap.slot_count(object) + (payloads.get(object) else 0))
+}
+
+test "no garbage that others make can get the longest wait refused" (seed: u32) {
+  var rng = random.new(seed), payloads = Map<Ref, Int>()
+  var heap = Heap.new(rng.below(4000), rng.between(1, 8), slice_budget: rng.between(1, 10))
+  heap.set_limit(2000)
+  for _ in 0..30 {
+    // The object fits beside what's reachable, often exactly.
+    most = 2000 - reachable_bytes(heap, payloads) - 16
+    if most < 0 { break }
+    payload = if rng.chance(0.5) { most } else { rng.between(0, most) }
+    loop {
+      object = heap.allocate(Task(0), 0, payload) catch :wait {
+        make_garbage(edit heap, edit rng)
+        continue
+      }
+
+      payloads[object] = payload
+      if payload < 500 { store_somewhere(edit heap, edit rng, [heap.roots()], object) }
+      break
+    }
+
+    make_garbage(edit heap, edit rng)
+    for other in 1..=3 { heap.give_up(Task(other)) }
+  }
+}
+
+// Tasks 1 to 3 take a few turns, and store nothing.
+fn make_garbage(edit heap: Heap, edit rng: random.Rng) {
+  for _ in 0..rng.below(4) {
+    task = Task(rng.between(1, 3))
+    match rng.below(6) {
+      0 => heap.idle()
+      1 => heap.pay(task)
+      else => _ = heap.allocate(task, rng.below(3), rng.below(1 << rng.below(10))) catch problem {
+        expect problem is :wait | :out_of_memory
+      }
+    }
+  }
+}
