@@ -18,6 +18,10 @@ None.
 10. After a copy, the target's run holds just what the source's run held before it, and no other slot
     has changed.
 11. A refused copy changes nothing.
+12. The task that has waited longest gets its object or `:out_of_memory` by the time four cycles have
+    ended, whatever other tasks do, if it asks again after each ends and the limit isn't changed. They're
+    counted from when it became the one that has waited longest.
+13. When a cycle shows that a request is hopeless, nothing allocated during that cycle was counted against it.
 
 ## Other rules
 - The slice budget wins over the goal: a call runs at most one slice, and the rest is the task's debt.
@@ -50,12 +54,13 @@ None.
 - A new heap has none. One below the present size is refused, and any other binds at once.
 - The smaller of the goal and the limit is "the goal" in every rule above, and in reports. A cycle
   that's under way keeps its own, and `goal()` gives what was set.
+- A cycle *found* the bytes that were in the heap when it started, and survived it.
 - An object *fits* if the heap's size, any room kept for another task, and the object are within the
   limit. It's then granted and charged as it would be with no limit, even if its own slice makes room
   that a waiting task could have had.
 - One that doesn't fit gets `:out_of_memory`, with no marking, if it's *hopeless*. That's if it and the
   roots object exceed the limit. It's also if the latest finished cycle started during this wait, and
-  what survived it, any room kept for another task, and the object exceed the limit.
+  what it found, any room kept for another task, and the object exceed the limit.
 - Otherwise the task is waiting. A cycle starts unless one is under way, and the task runs one slice
   with the whole budget. Then it gets its object if that fits, `:out_of_memory` if it's hopeless, and
   else `:wait`.
@@ -63,5 +68,6 @@ None.
   move. An object that it makes room for isn't charged for, and isn't in the account.
 - A wait ends when the task gets its object or `:out_of_memory`, gives up, or asks for a different
   number of bytes. It outlasts a cycle's end, and a change or removal of the limit.
-- Whenever the object of the task that has waited longest would fit, that much room is kept for it.
-  While it wouldn't, none is kept. Kept room isn't part of the heap's size.
+- Room is kept for the object of the task that has waited longest whenever it would fit. It's also kept
+  while the latest finished cycle started during that wait, and what it found and the object are within
+  the limit. Otherwise none is kept. Kept room isn't part of the heap's size.

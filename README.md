@@ -69,8 +69,8 @@ an object doesn't fit, its task runs one slice to make room. If that isn't enoug
 with one of these, and makes no object:
 - `:wait` means "not yet". Ask again for the same number of bytes, now or after other tasks have run.
 - `:out_of_memory` means "never", as things stand. Either the roots object alone leaves too little room,
-  or a whole cycle that started during the wait did. That counts what others allocated during the
-  cycle, and any room that's kept for another task.
+  or what a cycle that started during the wait *found* does, along with any room that's kept for another
+  task. What a cycle found is the bytes that were in the heap when it started, and survived it.
 
 So a scheduler puts a task that's told to wait at the back of its queue:
 
@@ -112,10 +112,15 @@ fn main() {
 }
 ```
 
-Whenever the object of the task that has waited longest would fit, that much room is kept for it, so
-call `give_up` for a task that won't ask again. While it wouldn't fit, none is kept, and smaller objects
-go ahead, as the icon does here. A waiting task's slices don't use credit or pay its debt. NOTES.md has
-the exact rules.
+Whenever the object of the task that has waited longest would fit, that much room is kept for it. While
+it wouldn't, smaller objects go ahead at first, as the icon does here. But once a cycle that started during
+the wait has found little enough, room is kept even though the object doesn't fit yet. That holds up the
+other tasks' allocations for a cycle, and `give_up` releases them. Always call it for a task that won't
+ask again.
+
+In return, the task that has waited longest gets its object or `:out_of_memory` by the time four cycles
+have ended, if it asks again after each and the limit isn't changed. A waiting task's slices don't use
+credit or pay its debt. NOTES.md has the exact rules.
 
 ## Copying slots
 `copy_slots` gives each slot of the target's run what the matching slot of the source's run held before
@@ -199,7 +204,7 @@ that span many calls, for any calls in any order.
 - Neither `:wait` nor `:out_of_memory` makes an object, and neither is given for one that fits. If the
   task was waiting for another size, it's only tested that an object that fits is granted.
 - A task that keeps asking, while nothing else happens, is never told to wait once two cycles have
-  ended. If other tasks keep allocating, though, it can be told to wait for ever.
+  ended.
 - Each `:wait` has run a slice with the whole budget, which drew no credit and paid no debt.
 - `:out_of_memory` is only given in the two cases under "A hard limit". The proved part is that the object
   doesn't fit now. The choice between `:out_of_memory` and `:wait` is only tested.

@@ -86,6 +86,8 @@ pub type Heap {
   pace: Pacer,
   cycle: Cycle? = none,
   internal readonly waiting: Line = Line.new(),
+  // What the latest finished cycle found: the bytes that were there when it started, and survived.
+  found_bytes: Int = 0,
   reports: List<Report> = [],
 }
   claim (@cycle is not none) == @objects.is_marking and @finished_cycles == @objects.finished_cycles
@@ -147,12 +149,22 @@ internal spec fn Heap.keeps_room(self, task: Task, bytes: Int) -> Bool {
     and @objects.used.bytes + bytes <= limit
 }
 
+// The task has waited longest, and a cycle that started during its wait found little enough for its
+// object to fit. What was allocated during that cycle may still be in the way.
+internal spec fn Heap.expects_room(self, task: Task, bytes: Int) -> Bool {
+  @waiting.is_led_by(task, bytes)
+    and @waiting.wait_of(task) is some(wait)
+    and @finished_cycles >= wait.first_cycle
+    and @hard_limit is some(limit)
+    and @found_bytes + bytes <= limit
+}
+
 // The object is within the limit, along with any room that's kept for another task.
 internal spec fn Heap.has_room(self, task: Task, bytes: Int) -> Bool {
   if @hard_limit is some(limit) {
     @objects.used.bytes + bytes <= limit and every leader: Task {
       every kept: Size {
-        if leader != task and @keeps_room(leader, kept) {
+        if leader != task and (@keeps_room(leader, kept) or @expects_room(leader, kept)) {
           @objects.used.bytes + kept + bytes <= limit
         }
       }
@@ -341,7 +353,15 @@ fn Heap.fits(self, task: Task, bytes: Size) -> Bool {
   claim result == @has_room(task, bytes)
 
   limit = @hard_limit else return true
-  @size() + @waiting.room_kept_from(task, free: limit - @size()) + bytes <= limit
+  @size() + @room_kept_from(task, limit) + bytes <= limit
+}
+
+// Room is kept for the task that has waited longest if its object fits, or would but for what was
+// allocated since the latest finished cycle started. Otherwise others could refill it every cycle.
+fn Heap.room_kept_from(self, task: Task, limit: Size) -> Size {
+  wait = @waiting.leader_ahead_of(task) else return 0
+  is_expected = @finished_cycles >= wait.first_cycle and @found_bytes + wait.bytes <= limit
+  if @size() + wait.bytes <= limit or is_expected { wait.bytes } else { 0 }
 }
 
 // A cycle that started before the wait shows nothing, since it keeps what has died since it began.
@@ -350,8 +370,8 @@ fn Heap.is_hopeless(self, task: Task, bytes: Size) -> Bool {
   if @objects.roots_bytes() + bytes > limit { return true }
 
   wait = @waiting.wait_of(task) else return false
-  kept = @waiting.room_kept_from(task, free: limit - @size())
-  @finished_cycles >= wait.first_cycle and @pace.survived + kept + bytes > limit
+  kept = @room_kept_from(task, limit)
+  @finished_cycles >= wait.first_cycle and @found_bytes + kept + bytes > limit
 }
 
 // A wait lasts until the task gets its object or `:out_of_memory`, or gives up.
@@ -527,11 +547,19 @@ fn Heap.run_slice(edit self, budget: Size, worker: Worker) -> Size {
 
   if not @objects.is_marking and @cycle.take() is some(ended) {
     @finished_cycles += 1
+    @found_bytes = ended.found_bytes(@objects)
     @pace.learn(ended.outcome(@objects))
     @reports.push(ended.report(@finished_cycles, @objects))
   }
 
   work
+}
+
+// All that a cycle frees was there when it started. `allocated` wouldn't do for this, since it has
+// bytes that were charged for and aren't in the heap yet.
+fn Cycle.found_bytes(self, objects: Space) -> Int {
+  freed = objects.last_peak - objects.used.bytes
+  @start_bytes - freed
 }
 
 fn Cycle.outcome(self, objects: Space) -> Outcome {

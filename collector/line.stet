@@ -88,20 +88,20 @@ pub fn Line.leave(edit self, task: Task) {
   if @waits.swap_remove(task) is some(wait) { _ = @by_place.remove(wait.place) }
 }
 
-// How much of the `free` bytes is kept for a task other than this one. Only the task that has
-// waited longest has any kept, and only while its object would fit.
-pub fn Line.room_kept_from(self, task: Task, free: Int) -> Size {
+// The wait of the task that has waited longest, unless that's this one.
+pub fn Line.leader_ahead_of(self, task: Task) -> Wait? {
   claim every leader: Task {
     every size: Size {
       if @is_led_by(leader, size) {
-        result == if leader != task and size <= free { size } else { 0 }
+        result == if leader != task { @wait_of(leader) } else { none }
       }
     }
   }
 
-  claim result == 0 or any leader: Task { leader != task and @is_led_by(leader, result) }
+  claim if result is some(wait) {
+    any leader: Task { leader != task and @is_led_by(leader, wait.bytes) }
+  }
 
-  front = @by_place.first() else return 0
-  bytes = @waits[front.value].bytes
-  if front.value != task and bytes <= free { bytes } else { 0 }
+  front = try @by_place.first()
+  if front.value != task { @waits[front.value] } else { none }
 }

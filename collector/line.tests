@@ -2,14 +2,14 @@ const ann = Task(1)
 const bo = Task(2)
 const cy = Task(3)
 
-test "room is kept only for the task that has waited longest, and only if its object would fit" {
+test "the task that has waited longest is ahead of every other" {
   var line = Line.new()
-  expect line.room_kept_from(cy, free: 1000) == 0
+  expect line.leader_ahead_of(cy) is none
 
   line.join(ann, 700, first_cycle: 1)
   line.join(bo, 100, first_cycle: 1)
-  expect line.room_kept_from(bo, free: 700) == 700 and line.room_kept_from(cy, free: 1000) == 700
-  expect line.room_kept_from(cy, free: 699) == 0 and line.room_kept_from(ann, free: 1000) == 0
+  expect line.leader_ahead_of(bo)?.bytes == 700 and line.leader_ahead_of(cy)?.bytes == 700
+  expect line.leader_ahead_of(ann) is none
 }
 
 test "a task keeps its wait if it joins again, and goes to the back if it left first" {
@@ -17,12 +17,12 @@ test "a task keeps its wait if it joins again, and goes to the back if it left f
   line.join(ann, 700, first_cycle: 1)
   line.join(bo, 100, first_cycle: 1)
   line.join(ann, 700, first_cycle: 2)
-  expect line.wait_of(ann)?.first_cycle == 1 and line.room_kept_from(cy, free: 1000) == 700
+  expect line.wait_of(ann)?.first_cycle == 1 and line.leader_ahead_of(cy)?.bytes == 700
 
   line.leave(ann)
   expect line.wait_of(ann) is none
   line.join(ann, 700, first_cycle: 2)
-  expect line.wait_of(ann)?.first_cycle == 2 and line.room_kept_from(cy, free: 1000) == 100
+  expect line.wait_of(ann)?.first_cycle == 2 and line.leader_ahead_of(cy)?.bytes == 100
 }
 
 test "a long line keeps its order when tasks leave from the middle" {
@@ -33,9 +33,9 @@ test "a long line keeps its order when tasks leave from the middle" {
   }
 
   for number in 3..=3000 by 3 {
-    expect line.room_kept_from(ann, free: 3000) == number
+    expect line.leader_ahead_of(ann)?.bytes == number
     line.leave(Task(-number))
   }
 
-  expect line.room_kept_from(ann, free: 3000) == 0
+  expect line.leader_ahead_of(ann) is none
 }

@@ -50,7 +50,7 @@ pub fn Prices.cost(self, so_far: Size, bytes: Size) -> Int {
 pub type Pacer {
   pub readonly goal: Size,
   // The heap's size when the last cycle ended.
-  pub readonly survived: Size = 0,
+  survived: Size = 0,
   // These two are estimated from earlier cycles, so they're none until one has ended.
   expected_work: Size? = none,
   wanted_runway: Size? = none,

@@ -7,6 +7,8 @@ import ../collector/store { Totals }
 
 pub data Object { slots: List<Int?>, payload: Int, is_freed: Bool = false }
 
+fn Object.bytes(self) -> Int { 16 + 8 * @slots.size + @payload }
+
 // `cost` is in 65,536ths of a unit.
 pub data PlainAccount {
   allocated: Int = 0,
@@ -22,6 +24,8 @@ pub fn PlainAccount.debt(self) -> Int { @charged() - @from_credit - @worked }
 pub data PlainCycle {
   goal: Int,
   start_bytes: Int,
+  // Objects with lower numbers were allocated before it started.
+  first_new_object: Int,
   prices: Prices,
   peak_bytes: Int = 0,
   survived_bytes: Int = 0,
@@ -50,8 +54,8 @@ pub type PlainHeap {
   pub readonly limit: Size? = none,
   // The oldest is first.
   waits: List<PlainWait> = [],
-  // The bytes that survived each finished cycle, whose number is its position here.
-  survivors: List<Int> = [],
+  // The bytes that each finished cycle found. A cycle's number is its position here.
+  found: List<Int> = [],
   slice_budget: Int,
   pace: Pacer,
   marked: Set<Int> = Set(),
@@ -93,10 +97,14 @@ fn PlainHeap.is_over_limit(self, bytes: Int) -> Bool { @limit is some(limit) and
 
 fn PlainHeap.kept_for_another(self, task: Int) -> Int {
   longest = @waits.first() else return 0
-  if longest.task == task or @is_over_limit(@used.bytes + longest.bytes) {
-    0
-  } else {
+  if longest.task == task { return 0 }
+  if not @is_over_limit(@used.bytes + longest.bytes) { return longest.bytes }
+
+  latest = @found.size - 1
+  if longest.cycles.has(latest) and not @is_over_limit(@found[latest] + longest.bytes) {
     longest.bytes
+  } else {
+    0
   }
 }
 
@@ -106,9 +114,9 @@ fn PlainHeap.fits(self, task: Int, bytes: Int) -> Bool {
 
 fn PlainHeap.is_hopeless(self, task: Int, bytes: Int) -> Bool {
   if @is_over_limit(16 + 8 * @objects[0].slots.size + bytes) { return true }
-  latest = @survivors.size - 1
+  latest = @found.size - 1
   @waits.any(wait => wait.task == task and wait.cycles.has(latest))
-    and @is_over_limit(@survivors[latest] + @kept_for_another(task) + bytes)
+    and @is_over_limit(@found[latest] + @kept_for_another(task) + bytes)
 }
 
 fn PlainHeap.charge(edit self, task: Int, bytes: Size) {
@@ -165,9 +173,15 @@ pub fn PlainHeap.copy_slots(
 
 pub fn PlainHeap.start_cycle(edit self) {
   if @cycle is not none { return }
-  @cycle = PlainCycle { goal: @pace.goal, start_bytes: @used.bytes, prices: @pace.prices(@used) }
+  @cycle = PlainCycle {
+    goal: @pace.goal,
+    start_bytes: @used.bytes,
+    first_new_object: @objects.size,
+    prices: @pace.prices(@used),
+  }
+
   @pace.note_cycle_start()
-  for edit wait in @waits { wait.cycles.push(@survivors.size) }
+  for edit wait in @waits { wait.cycles.push(@found.size) }
   @marked = Set()
   @shade(0)
 }
@@ -255,7 +269,7 @@ fn PlainHeap.sweep(edit self) {
   for number, edit object in @objects {
     if object.is_freed or @marked.has(number) { continue }
     object.is_freed = true
-    @used.bytes -= 16 + 8 * object.slots.size + object.payload
+    @used.bytes -= object.bytes()
     @used.work -= 1 + object.slots.size
   }
 
@@ -266,6 +280,7 @@ fn PlainHeap.sweep(edit self) {
     survived: @used.bytes,
   })
 
-  @survivors.push(@used.bytes)
+  old_objects = @objects[..cycle.first_new_object]
+  @found.push(old_objects.sum(object => if object.is_freed { 0 } else { object.bytes() }))
   @finished.push(PlainCycle { ..cycle, peak_bytes, survived_bytes: @used.bytes })
 }
