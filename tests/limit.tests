@@ -300,3 +300,36 @@ test "giving up releases the tasks that were held up for an object that didn't f
   _ = ask(edit heap, bo, 16)
   expect heap.size() == 332
 }
+
+test "a task that drops its cache when it's told to wait gets its object" {
+  var heap = tight_heap()
+  expect ask(edit heap, ann, 785) fails :wait
+  if each(false, true) {
+    heap.copy_slots(heap.roots(), 1, heap.roots(), 0, count: 1)
+  } else {
+    heap.set(heap.roots(), 0, none)
+  }
+
+  for _ in 0..2 { expect ask(edit heap, ann, 785) fails :wait }
+  _ = ask(edit heap, ann, 785)
+  expect heap.size() == 817
+}
+
+test "writing, even what was there already, earns a wait just one more cycle" {
+  var heap = tight_heap()
+  for _ in 0..5 {
+    expect ask(edit heap, ann, 785) fails :wait
+    heap.set(heap.roots(), 1, none)
+  }
+
+  expect ask(edit heap, ann, 785) fails :out_of_memory
+}
+
+test "a refused write or an empty copy earns a wait nothing" {
+  var heap = tight_heap()
+  for _ in 0..2 { expect ask(edit heap, ann, 785) fails :wait }
+  expect heap.set(heap.roots(), 2, none) fails :no_such_slot
+  expect heap.copy_slots(heap.roots(), 0, heap.roots(), 1, count: 2) fails :no_such_slot
+  heap.copy_slots(heap.roots(), 1, heap.roots(), 0, count: 0)
+  expect ask(edit heap, ann, 785) fails :out_of_memory
+}
