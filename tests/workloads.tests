@@ -381,3 +381,35 @@ fn make_garbage(edit heap: Heap, edit rng: random.Rng) {
     }
   }
 }
+
+test "a task that drops its data before its wait's second cycle starts gets its object" (
+  seed: u32,
+) {
+  var rng = random.new(seed)
+  var heap = Heap.new(goal: 1 << 20, root_slots: 2, slice_budget: rng.between(1, 4))
+  shelf = heap.allocate(Task(0), rng.between(2, 20))
+  heap.set(heap.roots(), 0, shelf)
+  holder = if rng.chance(0.5) { shelf } else { heap.roots() }
+  heap.set(holder, 1, heap.allocate(Task(0), 0, payload: 1000))
+  heap.set_limit(2000)
+  if rng.chance(0.5) { heap.start_cycle() }
+
+  // Spare time takes it to any point before that, which may be after the first cycle has ended.
+  first_cycle = 1 + Int(heap.is_marking())
+  expect heap.allocate(Task(0), 0, payload: 1000) fails :wait
+  for _ in 0..rng.below(30) {
+    if heap.finished_cycles == first_cycle { break }
+    heap.start_cycle()
+    heap.idle()
+  }
+
+  match rng.below(3) {
+    0 => heap.set(holder, 1, none)
+    1 => heap.set(holder, 1, shelf)
+    else => heap.copy_slots(shelf, 0, holder, 1, count: 1)
+  }
+
+  // The second cycle may start before the task's next turn.
+  if rng.chance(0.5) { heap.start_cycle() }
+  _ = wait_for(edit heap, Task(0), payload: 1000)
+}
