@@ -61,6 +61,9 @@ None.
 - One that doesn't fit gets `:out_of_memory`, with no marking, if it's *hopeless*. That's if it and the
   roots object exceed the limit. It's also if the latest finished cycle started during this wait, and
   what it found, any room kept for another task, and the object exceed the limit.
+- But the first cycle to start during a wait can't make it hopeless if a slot has been *written* since
+  that cycle started, even after it ended. That's any `set` that succeeds, whatever it stores, or a copy
+  of one slot or more. A later cycle can, whatever was written.
 - Otherwise the task is waiting. A cycle starts unless one is under way, and the task runs one slice
   with the whole budget. Then it gets its object if that fits, `:out_of_memory` if it's hopeless, and
   else `:wait`.

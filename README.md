@@ -72,7 +72,12 @@ with one of these, and makes no object:
   or what a cycle that started during the wait *found* does, along with any room that's kept for another
   task. What a cycle found is the bytes that were in the heap when it started, and survived it.
 
-So a scheduler puts a task that's told to wait at the back of its queue:
+A task that's told to wait can drop data to make room. The first cycle to start during its wait can't lead
+to `:out_of_memory` if any slot has been written since that cycle started. A later cycle can, whatever was
+written. So a task that drops data later than that, once a second cycle has started, should `give_up` and
+ask afresh.
+
+A scheduler puts a task that's told to wait at the back of its queue:
 
 ```stet
 import local/marker { Count, Heap, Task }

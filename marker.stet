@@ -88,6 +88,8 @@ pub type Heap {
   internal readonly waiting: Line = Line.new(),
   // What the latest finished cycle found: the bytes that were there when it started, and survived.
   found_bytes: Int = 0,
+  // How many cycles had started when a slot was last written.
+  last_write: Int? = none,
   reports: List<Report> = [],
 }
   claim (@cycle is not none) == @objects.is_marking and @finished_cycles == @objects.finished_cycles
@@ -338,7 +340,7 @@ fn Heap.wait_for_room(edit self, task: Task, bytes: Size) fails Problem {
   claim if succeeds { @finished_cycles > old @finished_cycles }
 
   if not @is_hopeless(task, bytes) {
-    @waiting.join(task, bytes, first_cycle: @finished_cycles + Int(@is_marking()) + 1)
+    @waiting.join(task, bytes, first_cycle: @started_cycles() + 1)
     @start_cycle()
     _ = @run_slice(@slice_budget, :waiting(task))
     if @fits(task, bytes) { return }
@@ -364,15 +366,22 @@ fn Heap.room_kept_from(self, task: Task, limit: Size) -> Size {
   if @size() + wait.bytes <= limit or is_expected { wait.bytes } else { 0 }
 }
 
-// A cycle that started before the wait shows nothing, since it keeps what has died since it began.
+// A cycle keeps what has died since it began. So one that started before the wait shows nothing,
+// and nor does the first to start during it, if the task may have dropped something since. Any
+// later one counts, or writes could make a wait last for ever.
 fn Heap.is_hopeless(self, task: Task, bytes: Size) -> Bool {
   limit = @hard_limit else return false
   if @objects.roots_bytes() + bytes > limit { return true }
 
   wait = @waiting.wait_of(task) else return false
-  kept = @room_kept_from(task, limit)
-  @finished_cycles >= wait.first_cycle and @found_bytes + kept + bytes > limit
+  deciding_cycle = wait.first_cycle + Int(@was_written_since(wait.first_cycle))
+  @finished_cycles >= deciding_cycle and @found_bytes + @room_kept_from(task, limit) + bytes > limit
 }
+
+inline fn Heap.started_cycles(self) -> Int { @objects.finished_cycles + Int(@objects.is_marking) }
+
+// Whether a slot has been written since the cycle with this number started.
+fn Heap.was_written_since(self, cycle: Int) -> Bool { @last_write is some(at) and at >= cycle }
 
 // A wait lasts until the task gets its object or `:out_of_memory`, or gives up.
 pub fn Heap.is_waiting(self, task: Task) -> Bool { @waiting.wait_of(task) is not none }
@@ -394,6 +403,7 @@ pub inline fn Heap.get(self, object: Ref, slot: Int) -> Ref? fails Problem {
 // Stores a reference in one of the object's slots, or empties it. This never runs a slice.
 pub inline fn Heap.set(edit self, object: Ref, slot: Int, value: Ref?) fails Problem {
   @objects.set(object, slot, value)
+  @last_write = @started_cycles()
 }
 
 // Gives `count` of the target's slots, starting at `to`, what the source's held, starting at
@@ -404,9 +414,11 @@ pub inline fn Heap.set(edit self, object: Ref, slot: Int, value: Ref?) fails Pro
 pub fn Heap.copy_slots(edit self, source: Ref, from: Int, target: Ref, to: Int, count: Int)
     fails Problem {
   // It starts no cycle and charges nobody.
-  claim identical(self, Heap { ..old self, objects: @objects }) and @size() == (old self).size()
+  claim identical(self, Heap { ..old self, objects: @objects, last_write: @last_write })
+  claim @size() == (old self).size()
 
   @objects.copy_slots(source, from, target, to, count)
+  if count > 0 { @last_write = @started_cycles() }
 }
 
 // Returns false once the object has been freed.

@@ -56,6 +56,9 @@ pub type PlainHeap {
   waits: List<PlainWait> = [],
   // The bytes that each finished cycle found. A cycle's number is its position here.
   found: List<Int> = [],
+  // How many slots have been written in all, and how many had been as each cycle started.
+  writes: Int = 0,
+  writes_at_start: List<Int> = [],
   slice_budget: Int,
   pace: Pacer,
   marked: Set<Int> = Set(),
@@ -115,8 +118,10 @@ fn PlainHeap.fits(self, task: Int, bytes: Int) -> Bool {
 fn PlainHeap.is_hopeless(self, task: Int, bytes: Int) -> Bool {
   if @is_over_limit(16 + 8 * @objects[0].slots.size + bytes) { return true }
   latest = @found.size - 1
-  @waits.any(wait => wait.task == task and wait.cycles.has(latest))
-    and @is_over_limit(@found[latest] + @kept_for_another(task) + bytes)
+  wait = @waits.first_where(one => one.task == task) else return false
+  if not wait.cycles.has(latest) { return false }
+  if wait.cycles[0] == latest and @writes > @writes_at_start[latest] { return false }
+  @is_over_limit(@found[latest] + @kept_for_another(task) + bytes)
 }
 
 fn PlainHeap.charge(edit self, task: Int, bytes: Size) {
@@ -148,6 +153,7 @@ pub fn PlainHeap.give_up(edit self, task: Int) { @waits.retain(wait => wait.task
 
 pub fn PlainHeap.set(edit self, object: Int, slot: Int, value: Int?) {
   overwritten = replace(edit @objects[object].slots[slot], value)
+  @writes += 1
   if @cycle is none { return }
   @shade(overwritten)
   @shade(value)
@@ -181,6 +187,7 @@ pub fn PlainHeap.start_cycle(edit self) {
   }
 
   @pace.note_cycle_start()
+  @writes_at_start.push(@writes)
   for edit wait in @waits { wait.cycles.push(@found.size) }
   @marked = Set()
   @shade(0)
