@@ -1,8 +1,10 @@
 // Goals that change during a cycle, through the package's public calls.
 
 import marker { Heap, Report, Task }
+import random
 
 const ann = Task(1)
+const bo = Task(2)
 
 // A heap of 800,016 bytes whose first cycle has just started.
 fn marking_heap(goal: Int) -> Heap {
@@ -45,4 +47,65 @@ test "a raised goal waits for the next cycle" {
   var heap = marking_heap(goal: 2_000_000)
   heap.set_goal(100_000_000)
   expect finish_within(edit heap, 2_010_016).goal == 2_000_000
+}
+
+// The size that a cycle which started now with this goal would promise to keep within.
+fn promised_size(heap: Heap, goal: Int) -> Int { max(goal, heap.size() + heap.size() / 16) }
+
+test "a cycle keeps the promise of every goal that it has had" (seed: u32) {
+  var rng = random.new(seed), heap = Heap.new(0, rng.between(50, 400), rng.between(1, 30))
+  for _ in 0..10 {
+    var lowest = rng.below(1 << rng.between(10, 20))
+    heap.set_limit(none)
+    heap.set_goal(lowest)
+    heap.start_cycle()
+
+    // Bo never pays, so the promises that were made before he allocated no longer hold.
+    var ceiling: Int? = promised_size(heap, lowest)
+    while heap.is_marking() {
+      if ceiling is some(bytes) { expect heap.size() <= bytes }
+      match rng.below(30) {
+        0 => heap.idle()
+        1 => if rng.chance(0.2) {
+          _ = heap.allocate(bo, 0, rng.below(20_000)) catch :wait | :out_of_memory {}
+          heap.give_up(bo)
+          ceiling = none
+        }
+        2..=4 => {
+          goal = change_goal(edit heap, edit rng, lowest)
+          if goal < lowest {
+            lowest = goal
+            ceiling = min(promised_size(heap, goal), ceiling else Int.max_value())
+          }
+        }
+        else => allocate_and_pay(edit heap, edit rng)
+      }
+    }
+
+    expect heap.take_reports().map(report => report.goal) == [lowest]
+  }
+}
+
+// Moves the goal or the limit, by a little or a lot, and returns the smaller of the two.
+fn change_goal(edit heap: Heap, edit rng: random.Rng, near: Int) -> Int {
+  bytes = if rng.chance(0.7) { max(near - rng.below(50), 0) } else { rng.between(0, 2 * near) }
+  debt = heap.debt(bo)
+  if bytes >= heap.size() and rng.chance(0.3) {
+    heap.set_limit(bytes)
+  } else {
+    heap.set_goal(bytes)
+  }
+
+  expect heap.is_marking() and heap.debt(ann) == 0 and heap.debt(bo) == debt
+  min(heap.goal(), heap.limit() else heap.goal())
+}
+
+fn allocate_and_pay(edit heap: Heap, edit rng: random.Rng) {
+  (slots, payload) = (rng.below(10), rng.below(1 << rng.below(10)))
+  object = heap.allocate(ann, slots, payload) catch :wait | :out_of_memory { return }
+  heap.set(heap.roots(), rng.below(50), object)
+
+  // However often the goal has dropped, a byte never costs more than 8 units, plus rounding.
+  expect heap.debt(ann) <= 8 * (16 + 8 * slots + payload) + 1
+  while heap.debt(ann) > 0 { heap.pay(ann) }
 }
