@@ -12,6 +12,7 @@ None.
 5. Credit is never spent twice.
 6. Garbage is freed by the first cycle that starts after it became unreachable, if I leave it alone.
 7. While no task is left in debt, a cycle that starts within 15/16 of the goal stays within the goal.
+   A cycle whose goal drops keeps this promise as if it had started then, as well as those it had already.
 8. The heap's size never exceeds its limit.
 9. A task that keeps asking, while nothing else happens, gets its object or `:out_of_memory` by the
    time two cycles have ended.
@@ -44,6 +45,9 @@ None.
   starts none if nothing was allocated, and the goal hasn't changed, since the last one started.
 - If the live objects outgrow the goal, cycles run back to back, and the prices are set so that each
   ends before the heap has grown by a sixteenth.
+- When the goal drops below that of the cycle under way, the cycle takes it, and reports its lowest. From
+  then on no byte costs less than it would have, or than in a cycle that started at that moment. The change
+  itself does no marking, and moves no debt or credit. A raised goal waits for the next cycle.
 - An object has at most 2^32 - 1 slots, and as many bytes of payload. `allocate` fails with `:full`
   past 2^32 - 1 objects or 2^56 bytes. At 2^56 bytes it marks nothing, so it takes `pay` or `idle` to
   make room. A limit doesn't change that, and `:full` doesn't end a wait for that many bytes.
@@ -52,8 +56,8 @@ None.
 
 ## The limit
 - A new heap has none. One below the present size is refused, and any other binds at once.
-- The smaller of the goal and the limit is "the goal" in every rule above, and in reports. A cycle
-  that's under way keeps its own, and `goal()` gives what was set.
+- The smaller of the goal and the limit is "the goal" in every rule above, and in reports, but
+  `goal()` gives what was set.
 - A cycle *found* the bytes that were in the heap when it started, and survived it.
 - An object *fits* if the heap's size, any room kept for another task, and the object are within the
   limit. It's then granted and charged as it would be with no limit, even if its own slice makes room

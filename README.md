@@ -52,7 +52,7 @@ take it for one of its own objects.
 | `idle()` | Spends spare time on one slice, which earns credit. Returns the work done, or 0 if there's none to do. |
 | `debt(task)`, `pay(task)` | What the task owes, and one more slice toward it. A scheduler can run other tasks in between. |
 | `take_reports()` | Each finished cycle's peak, slice sizes, credit, and what each task was charged, paid, did `while_waiting` and still owed. Reports pile up until you take them. |
-| `start_cycle()`, `set_goal(bytes)` | Start a cycle now, and change the goal for later ones. |
+| `start_cycle()`, `set_goal(bytes)` | Start a cycle now, and change the goal. A cycle that's under way takes a lower goal at once, and a higher one waits for the next. |
 | `set_limit(bytes)`, `limit()` | Set and read the hard limit, which is `none` for no limit. One below the heap's size fails with `:limit_too_low`. |
 | `is_waiting(task)`, `give_up(task)` | Whether the task is waiting for room, and end its wait. |
 | `has(object)`, `slot_count(object)`, `size()`, `goal()`, `is_marking()`, `finished_cycles` | Look at the heap. |
@@ -62,6 +62,10 @@ goal keeps to it if no allocation leaves a debt. If tasks pay their debts before
 again, it can pass the goal by one object for each task. A task that allocates large objects and
 never calls `pay` can take the heap far beyond it, unless there's a limit. An allocation that ends a
 cycle gets its memory afterward, so it can pass the goal and leave no debt.
+
+If the goal drops below that of the cycle under way, the cycle keeps those promises as if it had started at
+that moment, as well as the ones that it had already. Only later allocations cost more: the change itself
+does no marking, and moves no debt or credit. The report gives the cycle's lowest goal.
 
 ## A hard limit
 The heap's size never exceeds its limit, and a limit that's below the goal serves as the goal too. If

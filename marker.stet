@@ -35,6 +35,7 @@ pub type Budget = Int where 1 <= it <= 1 << 56
 pub data Report {
   // The first cycle is number 1.
   number: Int,
+  // The lowest goal that it had.
   goal: Int,
   start_bytes: Int,
   // The largest that the heap has been since the previous cycle ended.
@@ -439,10 +440,10 @@ pub fn Heap.size(self) -> Int { @objects.used.bytes }
 
 pub fn Heap.goal(self) -> Size { @soft_goal }
 
-// A cycle that's under way keeps the goal that it started with.
+// A cycle that's under way takes the goal at once if it's lower than its own. This does no marking.
 pub fn Heap.set_goal(edit self, goal: Size) {
   @soft_goal = goal
-  @pace.set_goal(goal_within(goal, @hard_limit))
+  @follow_goal(goal_within(goal, @hard_limit))
 }
 
 // The size that the heap never exceeds, or none if it has no limit.
@@ -457,7 +458,18 @@ pub fn Heap.set_limit(edit self, limit: Size?) fails Problem {
   if limit is some(bytes) and bytes < @size() { fail :limit_too_low }
 
   @hard_limit = limit
-  @pace.set_goal(goal_within(@soft_goal, limit))
+  @follow_goal(goal_within(@soft_goal, limit))
+}
+
+fn Heap.follow_goal(edit self, goal: Size) {
+  @pace.set_goal(goal)
+  edit cycle = @cycle else return
+  if goal >= cycle.goal { return }
+
+  // The fresh prices pay for marking the whole heap, and not just the rest, since credit from the
+  // work that's been done may yet be spent. They may still be lower than the ones that it had.
+  cycle.prices = cycle.prices.raised_to(@pace.prices(@objects.used), so_far: cycle.allocated)
+  cycle.goal = goal
 }
 
 fn goal_within(goal: Size, limit: Size?) -> Size { min(goal, limit else goal) }

@@ -91,12 +91,24 @@ test "writing does no marking work" {
   expect report.spare_work == report.work and report.accounts.is_empty()
 }
 
-test "a new goal applies from the next cycle" {
+test "a lower goal applies to the cycle that's under way, and to the next" {
   var heap = marking_heap()
   heap.set_goal(9000)
-  expect heap.goal() == 9000 and heap.finish_cycle().goal == 42_666
+  expect heap.goal() == 9000 and heap.finish_cycle().goal == 9000
   _ = heap.allocate(ann, 0, payload: 500)
   expect heap.finish_cycle().goal == 9000
+}
+
+test "lowering the goal does no marking, and moves no debt or credit" {
+  var heap = marking_heap()
+  _ = heap.allocate(ann, 0, payload: 3980)
+  heap.idle()
+  heap.set_goal(9000)
+  expect heap.debt(ann) == 150
+
+  report = heap.finish_cycle()
+  expect (report.work, report.spare_work, report.unspent_credit) == (1000, 900, 900)
+  expect report.slice_sizes == Map.of_pairs([(100, 10)]) and report.accounts[ann].debt == 150
 }
 
 test "spare time starts a cycle only if the next burst would" {

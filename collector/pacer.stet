@@ -47,6 +47,17 @@ pub fn Prices.cost(self, so_far: Size, bytes: Size) -> Int {
   early_part * @early + (bytes - early_part) * @late
 }
 
+// Prices for a cycle that has already charged for `so_far` bytes, under which no later byte costs
+// less than it would have under these, or in a cycle that started now with the `fresh` ones.
+pub fn Prices.raised_to(self, fresh: Prices, so_far: Size) -> Prices {
+  Prices {
+    runway: min(@runway, so_far + fresh.runway),
+    early_bytes: min(@early_bytes, so_far + fresh.early_bytes),
+    early: max(@early, fresh.early),
+    late: max(@late, fresh.late),
+  }
+}
+
 pub type Pacer {
   pub readonly goal: Size,
   // The heap's size when the last cycle ended.

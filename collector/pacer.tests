@@ -42,6 +42,13 @@ test "splitting an allocation doesn't change its cost" (so_far: u16, first: u16,
     == prices.cost(so_far, first) + prices.cost(Int(so_far) + first, second)
 }
 
+test "raised prices are the higher of the two, and turn late as soon as either would" {
+  prices = Prices { runway: 4000, early_bytes: 3000, early: 10, late: 90 }
+  fresh = Prices { runway: 2000, early_bytes: 1500, early: 20, late: 50 }
+  expect prices.raised_to(fresh, so_far: 1000).cost(1000, 2000) == 1500 * 20 + 500 * 90
+  expect prices.raised_to(fresh, so_far: 2500).cost(2500, 2000) == 500 * 20 + 1500 * 90
+}
+
 test "a program with no spare time can allocate for ever" {
   var pacer = Pacer.new(16_000)
   for _ in 0..1000 { pacer.note_allocation(1 << 55) }

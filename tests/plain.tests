@@ -196,6 +196,10 @@ pub fn PlainHeap.start_cycle(edit self) {
 pub fn PlainHeap.set_goal(edit self, goal: Size) {
   @goal = goal
   @pace.set_goal(if @limit is some(limit) and limit < goal { limit } else { goal })
+  if edit @cycle is some(cycle) and @pace.goal < cycle.goal {
+    cycle.goal = @pace.goal
+    cycle.prices = cycle.prices.raised_to(@pace.prices(@used), cycle.allocated)
+  }
 }
 
 // Returns false if the limit is refused.
