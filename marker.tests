@@ -147,3 +147,35 @@ test "the extreme goals and budgets work with the largest payloads" {
   heap.start_cycle()
   expect heap.finish_cycle().survived_bytes == 24 + 24 + 0xffff_ffff
 }
+
+// A resting heap with a goal of 1,000,000, whose only root holds an object with this payload.
+fn resting_heap(payload: Count) -> Heap {
+  var heap = Heap.new(goal: 1_000_000, root_slots: 1)
+  heap.set(heap.roots(), 0, heap.allocate(ann, 0, payload))
+  while heap.idle() > 0 {}
+  heap
+}
+
+test "spare time frees what's dropped while the heap is over its goal, and then rests" {
+  var heap = resting_heap(payload: 50_000_000)
+  heap.set(heap.roots(), 0, none)
+  while heap.idle() > 0 {}
+  expect heap.size() == 24
+
+  cycles = heap.finished_cycles
+  expect heap.idle() == 0 and not heap.is_marking() and heap.finished_cycles == cycles
+}
+
+test "a write starts no cycle in spare time while the heap is within its goal" {
+  payload = each(600_000, 999_960)
+  var heap = resting_heap(payload)
+  heap.set(heap.roots(), 0, none)
+  expect heap.idle() == 0 and not heap.is_marking() and heap.size() == payload + 40
+}
+
+test "a refused write or an empty copy starts no cycle in spare time" {
+  var heap = resting_heap(payload: 50_000_000)
+  expect heap.set(heap.roots(), 1, none) fails :no_such_slot
+  heap.copy_slots(heap.roots(), 0, heap.roots(), 0, count: 0)
+  expect heap.idle() == 0
+}
