@@ -413,3 +413,33 @@ test "a task that drops its data before its wait's second cycle starts gets its 
   if rng.chance(0.5) { heap.start_cycle() }
   _ = wait_for(edit heap, Task(0), payload: 1000)
 }
+
+test "once spare time has nothing to do, the heap is within its goal or has no garbage" (
+  seed: u32,
+) {
+  var rng = random.new(seed), payloads = Map<Ref, Int>()
+  var heap = Heap.new(rng.below(1000), root_slots: 4, slice_budget: rng.between(1, 10))
+  for _ in 0..100 {
+    for _ in 0..rng.between(1, 3) {
+      live = reachable(heap)
+      match rng.below(8) {
+        0 | 1 | 2 => {
+          payload = rng.below(500)
+          object = heap.allocate(Task(1), rng.below(3), payload)
+          payloads[object] = payload
+          store_somewhere(edit heap, edit rng, live, object)
+        }
+        3 => store_somewhere(edit heap, edit rng, live, none)
+        4 => heap.copy_slots(heap.roots(), rng.below(3), heap.roots(), rng.below(3), rng.below(3))
+        5 => heap.set_goal(rng.below(1000))
+        6 => heap.start_cycle()
+        else => heap.idle()
+      }
+    }
+
+    // That takes the cycle that's under way, and one more at most.
+    most_cycles = heap.finished_cycles + Int(heap.is_marking()) + 1
+    while heap.idle() > 0 { expect heap.finished_cycles <= most_cycles }
+    expect heap.size() <= heap.goal() or heap.size() == reachable_bytes(heap, payloads)
+  }
+}
