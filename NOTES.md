@@ -41,8 +41,11 @@ None.
   a cycle it keeps what both runs held, but not the source or the target itself.
 - The first cycle starts at half of the goal. Later ones start between halfway from what survived to
   the goal and 15/16 of the goal, and the more spare time there has been, the later.
-- Spare time starts a cycle early if another burst of allocation like the last would start it. It
-  starts none if nothing was allocated, and the goal hasn't changed, since the last one started.
+- Spare time starts a cycle early if another burst of allocation like the last would start it, unless
+  nothing was allocated, and the goal hasn't changed, since the last one started.
+- Spare time also starts a cycle if the heap is above its goal, and a slot has been *written* since the last
+  one started, or at all if none has. That's any `set` that succeeds, whatever it stores, or a copy of one
+  slot or more.
 - If the live objects outgrow the goal, cycles run back to back, and the prices are set so that each
   ends before the heap has grown by a sixteenth.
 - When the goal drops below that of the cycle under way, the cycle takes it, and reports its lowest. From
@@ -65,9 +68,8 @@ None.
 - One that doesn't fit gets `:out_of_memory`, with no marking, if it's *hopeless*. That's if it and the
   roots object exceed the limit. It's also if the latest finished cycle started during this wait, and
   what it found, any room kept for another task, and the object exceed the limit.
-- But the first cycle to start during a wait can't make it hopeless if a slot has been *written* since
-  that cycle started, even after it ended. That's any `set` that succeeds, whatever it stores, or a copy
-  of one slot or more. A later cycle can, whatever was written.
+- But the first cycle to start during a wait can't make it hopeless if a slot has been written since
+  that cycle started, even after it ended. A later cycle can, whatever was written.
 - Otherwise the task is waiting. A cycle starts unless one is under way, and the task runs one slice
   with the whole budget. Then it gets its object if that fits, `:out_of_memory` if it's hopeless, and
   else `:wait`.

@@ -67,6 +67,10 @@ If the goal drops below that of the cycle under way, the cycle keeps those promi
 that moment, as well as the ones that it had already. Only later allocations cost more: the change itself
 does no marking, and moves no debt or credit. The report gives the cycle's lowest goal.
 
+While the heap is over its goal, `idle` starts a cycle if any slot has been written since the last one
+started, so a resting program gets back what it drops. Garbage in a heap that's within its goal can stay
+until you allocate more, or call `start_cycle`.
+
 ## A hard limit
 The heap's size never exceeds its limit, and a limit that's below the goal serves as the goal too. If
 an object doesn't fit, its task runs one slice to make room. If that isn't enough, `allocate` fails

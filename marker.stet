@@ -492,8 +492,8 @@ pub fn Heap.start_cycle(edit self) {
 }
 
 // Spends spare time on one slice, which earns credit for tasks that allocate during this cycle.
-// It starts a cycle if one is nearly due. Returns the work that it did, which is 0 only if there's
-// nothing to do.
+// It starts a cycle if one is nearly due, or if the heap is over its goal and a write may have left
+// garbage. Returns the work that it did, which is 0 only if there's nothing to do.
 pub fn Heap.idle(edit self) -> ignorable Size {
   claim Space.mark.calls.size <= 1
   claim before Space.mark(_, budget) { budget <= old @slice_budget }
@@ -509,7 +509,8 @@ pub fn Heap.idle(edit self) -> ignorable Size {
   }
 
   @pace.note_spare_time()
-  if @pace.is_due_in_spare_time(@size()) { @start_cycle() }
+  may_shrink = @size() > @pace.goal and @was_written_since(@started_cycles())
+  if may_shrink or @pace.is_due_in_spare_time(@size()) { @start_cycle() }
 
   if @is_marking() { @run_slice(@slice_budget, :spare_time) } else { 0 }
 }

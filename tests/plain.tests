@@ -213,6 +213,7 @@ pub fn PlainHeap.set_limit(edit self, limit: Size?) -> Bool {
 pub fn PlainHeap.idle(edit self) -> Int {
   @pace.note_spare_time()
   if @pace.is_due_in_spare_time(@used.bytes) { @start_cycle() }
+  if @used.bytes > @goal and @writes > (@writes_at_start.last() else 0) { @start_cycle() }
   if @cycle is none { 0 } else { @run_slice(@slice_budget, :spare_time) }
 }
 
