@@ -8,7 +8,7 @@
 pub module
 
 import ./collector/ledger { Ledger }
-import ./collector/line { Line }
+import ./collector/line { Line, Wait }
 import ./collector/pacer { Outcome, Pacer, Prices }
 import ./collector/space { Space }
 import ./collector/store
@@ -64,17 +64,17 @@ type Cycle {
   work: Size = 0,
   slice_sizes: Map<Int, Int> = Map(),
 }
-  claim @books.billed() == @prices.total(@allocated) and @books.work() == @work
+  claim @books.billed() >= 0 and @books.work() == @work
 
 // Who runs a slice, and why.
 type Worker = spare_time | paying(Task) | waiting(Task)
 
-// Passing the goal would cost more than all the work that the cycle could take.
+// Passing the end of the runway would take the bills past all the work that the cycle could take.
 spec fn Cycle.is_on_pace(self, objects: Space) -> Bool {
-  objects.used.bytes <= @start_bytes + @allocated
-    and if pacer.leaves_room(@start_bytes, @goal) {
-      @prices.pay_for(@work + objects.work_left(), @goal - @start_bytes)
-    }
+  most_work = @work + objects.work_left()
+  most_work <= objects.used.work
+    and objects.used.work > 0
+    and @prices.exceed(most_work * ledger.fractions_per_unit - @books.billed(), so_far: @allocated)
 }
 
 pub type Heap {
@@ -88,13 +88,13 @@ pub type Heap {
   cycle: Cycle? = none,
   internal readonly waiting: Line = Line.new(),
   // What the latest finished cycle found: the bytes that were there when it started, and survived.
-  found_bytes: Int = 0,
+  internal readonly found_bytes: Int = 0,
   // How many cycles had started when a slot was last written.
-  last_write: Int? = none,
+  internal readonly last_write: Int? = none,
   reports: List<Report> = [],
 }
   claim (@cycle is not none) == @objects.is_marking and @finished_cycles == @objects.finished_cycles
-  claim if @cycle is some(cycle) { cycle.is_on_pace(@objects) }
+  claim if @cycle is some(cycle) { cycle.is_on_pace(@objects) and cycle.goal <= @pace.goal }
 
   // The heap's size never exceeds its limit.
   claim if @hard_limit is some(limit) { @objects.used.bytes <= limit }
@@ -113,6 +113,24 @@ pub type Heap {
     }
   }
 
+  // What a cycle found leaves out all that was allocated during it.
+  claim @grown_by() >= 0 and @found_bytes <= @objects.used.bytes
+  claim every method {
+    if @finished_cycles == old @finished_cycles {
+      @found_bytes == old @found_bytes
+    } else {
+      @found_bytes + (old self).grown_by() <= @objects.used.bytes
+    }
+  }
+  claim every method except [allocate] {
+    if @finished_cycles != old @finished_cycles {
+      @found_bytes + (old self).grown_by() == @objects.used.bytes
+    }
+  }
+
+  claim if @last_write is some(at) { at <= @finished_cycles + Int(@objects.is_marking) }
+  claim every method except [set, copy_slots] { @last_write == old @last_write }
+
   // proved.stet builds its rules about what survives and what's freed from these.
   claim every method { @objects.keeps_protected(old @objects) }
   claim every method { @objects.frees_for_good(old @objects) }
@@ -124,14 +142,30 @@ pub type Heap {
   claim every pub method except [allocate, pay, idle] { Space.mark never called }
   claim every pub method except [idle] { Ledger.earn never called }
 
-  // A cycle keeps the goal and the size that it started with.
+  // A cycle keeps the size that it started with, and the lowest goal since then.
   claim every method {
     if @cycle is some(cycle) {
       match old @cycle {
-        some(same) => cycle.goal == same.goal and cycle.start_bytes == same.start_bytes
+        some(same) =>
+          cycle.goal == min(same.goal, @pace.goal) and cycle.start_bytes == same.start_bytes
         none => cycle.goal == old @pace.goal and cycle.start_bytes == old @objects.used.bytes
       }
     }
+  }
+
+  // It makes a promise about the heap's size with each goal that it takes, and keeps them all.
+  claim every method {
+    if @cycle_goal() is some(goal) and (old self).cycle_goal() != goal {
+      @ceiling() <= pacer.promised_size(old @objects.used.bytes, goal)
+    }
+  }
+  claim every method {
+    if old @objects.is_marking and @objects.is_marking { @ceiling() <= (old self).ceiling() }
+  }
+
+  // Its bills only grow by the price of the bytes that it counts.
+  claim every method except [set_goal, set_limit] {
+    if @objects.is_marking { @billed_beyond_prices() == (old self).billed_beyond_prices() }
   }
 
   // Nothing but a task's own allocation puts it in debt.
@@ -175,8 +209,21 @@ internal spec fn Heap.has_room(self, task: Task, bytes: Int) -> Bool {
   }
 }
 
+// The bytes that have been allocated during the cycle that's under way.
+internal spec fn Heap.grown_by(self) -> Int {
+  if @cycle is some(cycle) { @objects.used.bytes - cycle.start_bytes } else { 0 }
+}
+
+// The latest finished cycle started during the wait. If it was the first to, no slot has been
+// written since it started.
+internal spec fn Heap.can_judge(self, wait: Wait) -> Bool {
+  @finished_cycles > wait.first_cycle
+    or (@finished_cycles == wait.first_cycle
+      and if @last_write is some(at) { at < wait.first_cycle })
+}
+
 // The task has gone on with any wait that it had for these bytes, or else has begun one. If a cycle
-// has just ended, it had started before that wait.
+// has just ended, it can't judge that wait, or else something was allocated during it.
 spec fn Heap.has_waited(self, task: Task, bytes: Int, before: Heap) -> Bool {
   @waiting.wait_of(task) is some(wait)
     and wait.bytes == bytes
@@ -185,17 +232,29 @@ spec fn Heap.has_waited(self, task: Task, bytes: Int, before: Heap) -> Bool {
     } else {
       wait.first_cycle == before.finished_cycles + Int(before.objects.is_marking) + 1
     })
-    and if @finished_cycles > before.finished_cycles { wait.first_cycle == @finished_cycles + 1 }
+    and if @finished_cycles > before.finished_cycles {
+      not @can_judge(wait) or before.grown_by() > 0
+    }
 }
 
-// A cycle is under way that started within 15/16 of this goal.
-internal spec fn Heap.is_paced_for(self, goal: Int) -> Bool {
-  @cycle is some(cycle) and cycle.goal == goal and pacer.leaves_room(cycle.start_bytes, goal)
+internal spec fn Heap.cycle_goal(self) -> Int? {
+  if @cycle is some(cycle) { cycle.goal } else { none }
 }
 
-internal proof fn paid_up_heap_is_within_goal(heap: Heap, goal: Int) {
-  require heap.is_paced_for(goal), every task: Task { heap.debt(task) == 0 }
-  claim heap.size() <= goal
+// The size that the heap would have at the end of the cycle's runway.
+internal spec fn Heap.ceiling(self) -> Int {
+  @objects.used.bytes
+    + if @cycle is some(cycle) { cycle.prices.runway - cycle.allocated } else { 0 }
+}
+
+// This is 0 until a lower goal raises the prices.
+spec fn Heap.billed_beyond_prices(self) -> Int {
+  if @cycle is some(cycle) { cycle.books.billed() - cycle.prices.total(cycle.allocated) } else { 0 }
+}
+
+internal proof fn paid_up_heap_is_within_ceiling(heap: Heap) {
+  require heap.is_marking(), every task: Task { heap.debt(task) == 0 }
+  claim heap.size() <= heap.ceiling()
 
   if heap.cycle is some(cycle) {
     space.work_left_is_not_negative(heap.objects)
@@ -301,7 +360,15 @@ fn Heap.charge(edit self, task: Task, bytes: Size) {
   claim every other: Task { other == task or @debt(other) <= (old self).debt(other) }
 
   // So the object keeps the heap on pace.
-  claim if @cycle is some(cycle) { @size() + bytes <= cycle.start_bytes + cycle.allocated }
+  claim if @is_marking() {
+    @ceiling() + bytes
+      <= if (old self).is_marking() {
+        (old self).ceiling()
+      } else {
+        pacer.promised_size(@size(), @pace.goal)
+      }
+  }
+
   claim if not @is_marking() and @finished_cycles == old @finished_cycles {
     @size() + bytes <= @pace.goal - @pace.goal / 16
   }
@@ -443,7 +510,8 @@ pub fn Heap.goal(self) -> Size { @soft_goal }
 // A cycle that's under way takes the goal at once if it's lower than its own. This does no marking.
 pub fn Heap.set_goal(edit self, goal: Size) {
   @soft_goal = goal
-  @follow_goal(goal_within(goal, @hard_limit))
+  @pace.set_goal(goal_within(goal, @hard_limit))
+  if edit @cycle is some(cycle) { cycle.take_lower_goal(@pace, @objects) }
 }
 
 // The size that the heap never exceeds, or none if it has no limit.
@@ -458,18 +526,17 @@ pub fn Heap.set_limit(edit self, limit: Size?) fails Problem {
   if limit is some(bytes) and bytes < @size() { fail :limit_too_low }
 
   @hard_limit = limit
-  @follow_goal(goal_within(@soft_goal, limit))
+  @pace.set_goal(goal_within(@soft_goal, limit))
+  if edit @cycle is some(cycle) { cycle.take_lower_goal(@pace, @objects) }
 }
 
-fn Heap.follow_goal(edit self, goal: Size) {
-  @pace.set_goal(goal)
-  edit cycle = @cycle else return
-  if goal >= cycle.goal { return }
+fn Cycle.take_lower_goal(edit self, pace: Pacer, objects: Space) {
+  if pace.goal >= @goal { return }
 
   // The fresh prices pay for marking the whole heap, and not just the rest, since credit from the
   // work that's been done may yet be spent. They may still be lower than the ones that it had.
-  cycle.prices = cycle.prices.raised_to(@pace.prices(@objects.used), so_far: cycle.allocated)
-  cycle.goal = goal
+  @prices = @prices.raised_to(pace.prices(objects.used), so_far: @allocated)
+  @goal = pace.goal
 }
 
 fn goal_within(goal: Size, limit: Size?) -> Size { min(goal, limit else goal) }

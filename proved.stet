@@ -193,14 +193,14 @@ pub fn cycle_keeps_to_goal(edit heap: Heap, calls: [Call]) {
   claim if starts_with_room and heap.is_marking() and (every task: Task { heap.debt(task) == 0 }) {
     heap.size() <= goal
   } by {
-    marker.paid_up_heap_is_within_goal(heap, goal)
+    marker.paid_up_heap_is_within_ceiling(heap)
   }
 
   for made, call in calls {
     invariant if made == 0 {
       identical(heap, old heap)
     } else {
-      if starts_with_room { heap.is_paced_for(goal) }
+      if starts_with_room { heap.is_marking() and heap.ceiling() <= goal }
     }
 
     make(edit heap, call)
@@ -222,6 +222,8 @@ pub fn waiting_comes_to_an_end(edit heap: Heap, task: Task, slots: Count, payloa
       heap.waiting.wait_of(task) is some(wait)
         and wait.bytes == 16 + 8 * slots + payload
         and wait.first_cycle <= cycles + 2
+        and heap.grown_by() == 0
+        and if heap.last_write is some(at) { at <= cycles + 1 }
     }
 
     return heap.allocate(task, slots, payload) catch :wait { continue }

@@ -13,16 +13,14 @@ const shortest_runway_divisor = 16
 // The goal can change, so what the pacer remembers is only limited by the largest that it could be.
 const largest_goal = 1 << 56
 
-// A cycle that starts at this size can end within the goal. That's up to 15/16 of it, rounded up.
-pub spec fn leaves_room(bytes: Int, goal: Int) -> Bool {
-  bytes <= goal - goal / 16 and bytes < goal
-}
+// A cycle that starts at this size keeps within the goal, or else grows by a sixteenth at most.
+pub spec fn promised_size(bytes: Int, goal: Int) -> Int { max(goal, bytes + max(bytes / 16, 1)) }
 
 // What a byte costs at each point on the runway, in fractions of a unit of work.
 //
 // The first three quarters pay for the work that's expected. The last quarter pays for the most
 // that there could be, so the cycle ends in time however wrong the estimate was.
-pub data Prices { runway: Size, early_bytes: Size, early: Size, late: Size }
+pub data Prices { runway: Size, early_bytes: Size, early: Size, late: Size } where early <= late
 
 // The cost of a cycle's first `bytes`, all together.
 pub spec fn Prices.total(self, bytes: Int) -> Int {
@@ -31,10 +29,10 @@ pub spec fn Prices.total(self, bytes: Int) -> Int {
   @early_bytes * @early + (bytes - @early_bytes) * @late
 }
 
-// Allocating more than `room` bytes costs more than this much work.
-pub spec fn Prices.pay_for(self, work: Int, room: Int) -> Bool {
-  every bytes: Size {
-    if bytes > room { @total(bytes) > work * fractions_per_unit }
+// Going from `so_far` bytes to any number that's past the runway costs more than this.
+pub spec fn Prices.exceed(self, cost: Int, so_far: Int) -> Bool {
+  (so_far <= @runway or cost < 0) and every bytes: Int {
+    if bytes > so_far and bytes > @runway { @total(bytes) - @total(so_far) > cost }
   }
 }
 
@@ -50,12 +48,41 @@ pub fn Prices.cost(self, so_far: Size, bytes: Size) -> Int {
 // Prices for a cycle that has already charged for `so_far` bytes, under which no later byte costs
 // less than it would have under these, or in a cycle that started now with the `fresh` ones.
 pub fn Prices.raised_to(self, fresh: Prices, so_far: Size) -> Prices {
+  claim result.runway == min(@runway, so_far + fresh.runway)
+  claim every bytes: Int {
+    if bytes >= so_far {
+      result.total(bytes) - result.total(so_far)
+        >= max(@total(bytes) - @total(so_far), fresh.total(bytes - so_far))
+    }
+  } by {
+    costs_no_less(result, so_far, self, so_far, bytes - so_far)
+    costs_no_less(result, so_far, fresh, 0, bytes - so_far)
+  }
+
   Prices {
     runway: min(@runway, so_far + fresh.runway),
     early_bytes: min(@early_bytes, so_far + fresh.early_bytes),
     early: max(@early, fresh.early),
     late: max(@late, fresh.late),
   }
+}
+
+// Prices that are no lower, and turn late no later, charge no less for the next `bytes`.
+proof fn costs_no_less(high: Prices, high_so_far: Int, low: Prices, low_so_far: Int, bytes: Int) {
+  require bytes >= 0, high.early >= low.early, high.late >= low.late
+  require high.early_bytes - high_so_far <= low.early_bytes - low_so_far
+  claim high.total(high_so_far + bytes) - high.total(high_so_far)
+    >= low.total(low_so_far + bytes) - low.total(low_so_far)
+
+  high_part = min(bytes, max(high.early_bytes - high_so_far, 0))
+  low_part = min(bytes, max(low.early_bytes - low_so_far, 0))
+  prove high.total(high_so_far + bytes) - high.total(high_so_far)
+    == high_part * high.early + (bytes - high_part) * high.late
+  prove low.total(low_so_far + bytes) - low.total(low_so_far)
+    == low_part * low.early + (bytes - low_part) * low.late
+  prove high_part * high.early >= high_part * low.early
+  prove (bytes - high_part) * high.late >= (bytes - high_part) * low.late
+  prove (low_part - high_part) * low.late >= (low_part - high_part) * low.early
 }
 
 pub type Pacer {
@@ -114,15 +141,13 @@ fn Pacer.longest_runway(self) -> Size {
 // Sets the prices for a cycle that starts with these objects in the heap.
 pub fn Pacer.prices(self, used: Totals) -> Prices {
   // The runway ends within the goal, unless the heap is nearly there already.
-  claim if leaves_room(used.bytes, @goal) { used.bytes + result.runway <= @goal }
+  claim used.bytes + result.runway <= promised_size(used.bytes, @goal)
 
   // Using up the runway costs enough to mark every object, reachable or not.
   claim result.early_bytes * result.early + (result.runway - result.early_bytes) * result.late
     >= used.work * fractions_per_unit
 
-  claim if used.work > 0 and leaves_room(used.bytes, @goal) {
-    result.pay_for(used.work, @goal - used.bytes)
-  }
+  claim if used.work > 0 { result.exceed(used.work * fractions_per_unit, so_far: 0) }
 
   room = min(@goal - used.bytes, @longest_runway())
   runway = max(room, max(used.bytes / shortest_runway_divisor, 1))

@@ -127,6 +127,7 @@ pub fn Space.allocate(edit self, slots: Count, payload: Count) -> Ref fails Prob
 
   claim if succeeds and @is_marking { @protects([result]) }
   claim @used.bytes == old @used.bytes + if succeeds { 16 + 8 * slots + payload } else { 0 }
+  claim @used.work >= old @used.work
   claim if succeeds {
     @targets(result).size == slots and every slot in 0..slots { @slot_is(result, slot, none) }
   }
@@ -153,6 +154,7 @@ inline fn Space.occupy(edit self, cell: u32, slots: Count, payload: Count) -> Re
   claim result.cell == cell and @is_alive(result) and not (old @cells).has_issued(result)
   claim @targets(result).size == slots
   claim @used.bytes == old @used.bytes + 16 + 8 * slots + payload
+  claim @used.work >= old @used.work
   claim if @is_marking { @work_left() == (old self).work_left() }
 
   object = @cells.put(cell, slots, payload)
@@ -373,7 +375,7 @@ pub fn Space.mark(edit self, budget: Size) -> Size {
   claim if @is_marking { result == budget }
   claim if @is_marking { @work_left() == (old self).work_left() - result }
   claim @finished_cycles == old @finished_cycles + Int(not @is_marking)
-  claim @used.bytes <= old @used.bytes
+  claim @used.bytes <= old @used.bytes and if not @is_marking { @last_peak == old @used.bytes }
   claim every object: Ref {
     if @is_marking { @is_alive(object) == (old self).is_alive(object) }
   }
