@@ -209,7 +209,11 @@ that span many calls, for any calls in any order.
   That's also the number that `pay` and `idle` return.
 - Between cycles, no allocation takes the heap past 15/16 of the goal (rounded up) without starting one.
 - If a cycle starts within that size, and below the goal, then until it ends, `size()` is within that
-  goal whenever no task is in debt.
+  goal whenever no task is in debt. One that starts nearer, or above it, grows by a sixteenth at most
+  beyond its first size, or to the goal if that's more.
+- A cycle whose goal drops keeps those promises from the size at that moment, and its earlier ones too.
+  The change moves no debt or credit.
+- If the heap is over its goal and a slot has been written since the last cycle started, `idle` marks.
 
 **The limit**
 - `size()` never exceeds the limit. `set_limit` refuses just the limits that are below the size, and
@@ -218,12 +222,17 @@ that span many calls, for any calls in any order.
   task was waiting for another size, it's only tested that an object that fits is granted.
 - A task that keeps asking, while nothing else happens, is never told to wait once two cycles have
   ended.
+- Whatever other tasks do, the one that has waited longest is never told to wait once four cycles have
+  ended, if it asks again between each end and the next, and the limit isn't changed.
 - Each `:wait` has run a slice with the whole budget, which drew no credit and paid no debt.
-- `:out_of_memory` is only given in the two cases under "A hard limit". The proved part is that the object
-  doesn't fit now. The choice between `:out_of_memory` and `:wait` is only tested.
-- Only a task's own `allocate` or `give_up` starts or ends its wait. Once room is kept for a task, no
-  other task can take it, and its next request for those bytes is granted, unless the limit has been
-  changed or the heap has 2^32 - 1 objects.
+- Unless the roots leave too little room, `:out_of_memory` takes a finished cycle that started during the
+  wait, and that wasn't the first to if a slot has been written since it started. What that cycle found,
+  the object, and that of any other task which has waited longest then exceed the limit. Nothing that was
+  allocated during the cycle counts as found. The roots' size is only tested, and so is that the other
+  task's object only counts while room is kept for it.
+- Only a task's own `allocate` or `give_up` starts or ends its wait. Once the object of the task that has
+  waited longest would fit, no other task can take that room, and its next request for those bytes is
+  granted, unless the limit has been changed or the heap has 2^32 - 1 objects.
 
 **Where the proofs stop**
 - The rules about sizes, the goal and the limit use the payloads and the goal that the heap has recorded.
@@ -238,6 +247,7 @@ that span many calls, for any calls in any order.
   goal.
 - That the task that room is kept for is the one that began to wait first, and that a hopeless request
   is refused at once.
+- That once `idle` has nothing to do, the heap is within its goal or has no garbage.
 - That freed arrays give back their real memory.
 - Which problem `get` or `set` fails with.
 - That a copy to or from garbage keeps only what its runs held, and not the rest of that garbage.

@@ -123,7 +123,9 @@ pub type Heap {
     }
   }
   claim every method except [allocate] {
-    if @finished_cycles != old @finished_cycles {
+    if @finished_cycles == old @finished_cycles {
+      @objects.used.bytes == old @objects.used.bytes
+    } else {
       @found_bytes + (old self).grown_by() == @objects.used.bytes
     }
   }
@@ -137,7 +139,10 @@ pub type Heap {
   claim every method except [set, copy_slots] { @objects.keeps_slots(old @objects) }
   claim every method except [set, copy_slots] { @objects.frees_garbage(old @objects) }
 
-  claim every method { @finished_cycles <= old @finished_cycles + 1 }
+  claim every method {
+    @finished_cycles == old @finished_cycles
+      or (@finished_cycles == old @finished_cycles + 1 and not @objects.is_marking)
+  }
   claim every pub method { @slice_budget == old @slice_budget }
   claim every pub method except [allocate, pay, idle] { Space.mark never called }
   claim every pub method except [idle] { Ledger.earn never called }
@@ -161,6 +166,11 @@ pub type Heap {
   }
   claim every method {
     if old @objects.is_marking and @objects.is_marking { @ceiling() <= (old self).ceiling() }
+  }
+
+  // A new goal or limit moves no debt or credit.
+  claim every method except [allocate, charge, wait_for_room, pay, idle, run_slice] {
+    if old @cycle is some(same) { @cycle is some(cycle) and identical(cycle.books, same.books) }
   }
 
   // Its bills only grow by the price of the bytes that it counts.
@@ -196,6 +206,17 @@ internal spec fn Heap.expects_room(self, task: Task, bytes: Int) -> Bool {
     and @found_bytes + bytes <= limit
 }
 
+// Room is kept for an object that doesn't fit yet, and the cycle under way will leave nothing new.
+internal spec fn Heap.holds_others_up(self, task: Task, bytes: Int) -> Bool {
+  @expects_room(task, bytes) and not @keeps_room(task, bytes) and @grown_by() == 0
+}
+
+// The task has waited longest, and its object fits, or else wouldn't beside what the latest cycle
+// found.
+internal spec fn Heap.is_settled(self, task: Task, bytes: Int) -> Bool {
+  @keeps_room(task, bytes) or not @expects_room(task, bytes)
+}
+
 // The object is within the limit, along with any room that's kept for another task.
 internal spec fn Heap.has_room(self, task: Task, bytes: Int) -> Bool {
   if @hard_limit is some(limit) {
@@ -213,6 +234,9 @@ internal spec fn Heap.has_room(self, task: Task, bytes: Int) -> Bool {
 internal spec fn Heap.grown_by(self) -> Int {
   if @cycle is some(cycle) { @objects.used.bytes - cycle.start_bytes } else { 0 }
 }
+
+// A slot has been written since the last cycle started.
+spec fn Heap.is_written(self) -> Bool { @last_write == @finished_cycles + Int(@objects.is_marking) }
 
 // The latest finished cycle started during the wait. If it was the first to, no slot has been
 // written since it started.
@@ -297,6 +321,7 @@ pub fn Heap.allocate(edit self, task: Task, slots: Count, payload: Count = 0) ->
   }
 
   claim if fails :wait or fails :out_of_memory { Space.allocate never called }
+  claim if fails and @finished_cycles == old @finished_cycles { @size() == (old self).size() }
   claim if not fails :full { @is_waiting(task) == (fails :wait) }
   claim if fails :wait { Space.mark called }
   claim if fails :wait { @has_waited(task, 16 + 8 * slots + payload, old self) }
@@ -307,6 +332,28 @@ pub fn Heap.allocate(edit self, task: Task, slots: Count, payload: Count = 0) ->
     every kept: Size {
       if leader != task and (old self).keeps_room(leader, kept) { @keeps_room(leader, kept) }
     }
+  }
+
+  // While others are held up, they get nothing until the cycle ends, and that settles the wait.
+  claim every leader: Task {
+    every kept: Size {
+      if leader != task and (old self).holds_others_up(leader, kept) {
+        if @finished_cycles == old @finished_cycles {
+          @size() == (old self).size()
+        } else {
+          @is_settled(leader, kept)
+        }
+      }
+    }
+  }
+
+  // Once a cycle can judge the longest wait, that only goes on if room is expected.
+  claim if fails :wait and (old self).waiting.is_led_by(task, 16 + 8 * slots + payload) {
+    bytes = 16 + 8 * slots + payload
+    @waiting.is_led_by(task, bytes)
+      and @waiting.wait_of(task) is some(wait)
+      and (if (old self).can_judge(wait) { not (old self).is_settled(task, bytes) })
+      and if @can_judge(wait) { not @is_settled(task, bytes) }
   }
 
   // Between cycles, it can't pass 15/16 of the goal without starting one.
@@ -403,6 +450,20 @@ fn Heap.wait_for_room(edit self, task: Task, bytes: Size) fails Problem {
       })
   }
 
+  // Nor is one refused by a cycle that can't judge its wait, or for more than that cycle found.
+  claim if fails :out_of_memory
+      and @hard_limit is some(limit)
+      and @objects.roots_bytes() + bytes <= limit {
+    (if (old @waiting).wait_of(task) is some(wait) { @can_judge(wait) })
+      and (@found_bytes + bytes > limit or any leader: Task {
+        any kept: Size {
+          leader != task
+            and (old @waiting).is_led_by(leader, kept)
+            and @found_bytes + kept + bytes > limit
+        }
+      })
+  }
+
   // Only the end of a cycle makes room, so the object isn't missing from any cycle's books.
   claim if succeeds { @has_room(task, bytes) and not @is_marking() }
   claim if succeeds { @finished_cycles > old @finished_cycles }
@@ -470,6 +531,8 @@ pub inline fn Heap.get(self, object: Ref, slot: Int) -> Ref? fails Problem {
 
 // Stores a reference in one of the object's slots, or empties it. This never runs a slice.
 pub inline fn Heap.set(edit self, object: Ref, slot: Int, value: Ref?) fails Problem {
+  claim if succeeds { @is_written() } else { @last_write == old @last_write }
+
   @objects.set(object, slot, value)
   @last_write = @started_cycles()
 }
@@ -484,6 +547,7 @@ pub fn Heap.copy_slots(edit self, source: Ref, from: Int, target: Ref, to: Int, 
   // It starts no cycle and charges nobody.
   claim identical(self, Heap { ..old self, objects: @objects, last_write: @last_write })
   claim @size() == (old self).size()
+  claim if succeeds and count > 0 { @is_written() } else { @last_write == old @last_write }
 
   @objects.copy_slots(source, from, target, to, count)
   if count > 0 { @last_write = @started_cycles() }
@@ -565,6 +629,7 @@ pub fn Heap.idle(edit self) -> ignorable Size {
   claim Space.mark.calls.size <= 1
   claim before Space.mark(_, budget) { budget <= old @slice_budget }
   claim if (old self).is_marking() { Space.mark called }
+  claim if (old self).size() > @goal_or_limit() and (old self).is_written() { Space.mark called }
 
   // Credit is only earned by work that was just done, and that work pays no debt as well.
   claim before Ledger.earn(_, earned) { last Space.mark returned done and earned == done }

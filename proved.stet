@@ -208,6 +208,34 @@ pub fn cycle_keeps_to_goal(edit heap: Heap, calls: [Call]) {
   }
 }
 
+// The first call may start a cycle or lower its goal. From then on, whenever no task is in debt,
+// the heap is within that goal, or else has grown by a sixteenth at most, whatever the goal does
+// next.
+pub fn cycle_keeps_to_each_goal(edit heap: Heap, first: Call, calls: [Call]) -> Size {
+  spec size = (old heap).size()
+  spec is_new = if (old heap).cycle_goal() is some(earlier) { result < earlier }
+
+  claim if is_new and heap.is_marking() and (every task: Task { heap.debt(task) == 0 }) {
+    heap.size() <= max(result, size + max(size / 16, 1))
+  } by {
+    marker.paid_up_heap_is_within_ceiling(heap)
+  }
+
+  make(edit heap, first)
+  goal = min(heap.goal(), heap.limit() else heap.goal())
+  for call in calls {
+    invariant if heap.is_marking()
+        and (if (old heap).cycle_goal() is some(earlier) { goal < earlier }) {
+      heap.ceiling() <= max(goal, size + max(size / 16, 1))
+    }
+
+    if not heap.is_marking() { break }
+    make(edit heap, call)
+  }
+
+  goal
+}
+
 // A task that keeps asking, while nothing else happens, is never told to wait once two cycles have
 // ended. Each time that it is, it has run a slice with the whole budget.
 pub fn waiting_comes_to_an_end(edit heap: Heap, task: Task, slots: Count, payload: Count) -> Ref {
@@ -236,6 +264,60 @@ spec fn spares(call: Call, waiter: Task) -> Bool {
     :set_limit(_) => false
     else => true
   }
+}
+
+// Whatever others do, the task that has waited longest is never told to wait once four cycles have
+// ended, if it asks at some time between each end and the next. It asks on the turns that have no
+// call. Returns how many cycles had ended when it was last told to wait.
+pub fn longest_wait_comes_to_an_end(
+  edit heap: Heap,
+  task: Task,
+  slots: Count,
+  payload: Count,
+  turns: [Call?],
+) -> Int {
+  spec bytes = 16 + 8 * slots + payload
+  spec cycles = old heap.finished_cycles
+  spec is_longest = (old heap).waiting.is_led_by(task, bytes) and every turn in turns {
+    if turn is some(call) { spares(call, task) }
+  }
+
+  claim if is_longest { result < cycles + 4 }
+
+  var told_at = heap.finished_cycles
+  for turn in turns {
+    invariant if is_longest {
+      heap.waiting.is_led_by(task, bytes)
+        and heap.waiting.wait_of(task) is some(wait)
+        and wait.first_cycle <= cycles + 2
+        and told_at <= cycles + 3
+        and told_at <= heap.finished_cycles <= told_at + 1
+    }
+
+    // The third cycle can judge the wait. If that doesn't settle it, the fourth has nothing new.
+    invariant if is_longest and heap.finished_cycles >= cycles + 3 {
+      if heap.is_settled(task, bytes) {
+        told_at < heap.finished_cycles
+      } else {
+        heap.finished_cycles == cycles + 3 and heap.holds_others_up(task, bytes)
+      }
+    }
+
+    if turn is some(call) {
+      make(edit heap, call)
+      if heap.finished_cycles > told_at + 1 { break }
+    } else {
+      _ = heap.allocate(task, slots, payload) catch problem {
+        if problem is not :wait { break }
+        told_at = heap.finished_cycles
+        continue
+      }
+
+      break
+    }
+  }
+
+  told_at
 }
 
 // Once room is kept for a task, nothing that others do can take it, short of changing the limit.
