@@ -73,16 +73,6 @@ proof fn costs_no_less(high: Prices, high_so_far: Int, low: Prices, low_so_far: 
   require high.early_bytes - high_so_far <= low.early_bytes - low_so_far
   claim high.total(high_so_far + bytes) - high.total(high_so_far)
     >= low.total(low_so_far + bytes) - low.total(low_so_far)
-
-  high_part = min(bytes, max(high.early_bytes - high_so_far, 0))
-  low_part = min(bytes, max(low.early_bytes - low_so_far, 0))
-  prove high.total(high_so_far + bytes) - high.total(high_so_far)
-    == high_part * high.early + (bytes - high_part) * high.late
-  prove low.total(low_so_far + bytes) - low.total(low_so_far)
-    == low_part * low.early + (bytes - low_part) * low.late
-  prove high_part * high.early >= high_part * low.early
-  prove (bytes - high_part) * high.late >= (bytes - high_part) * low.late
-  prove (low_part - high_part) * low.late >= (low_part - high_part) * low.early
 }
 
 pub type Pacer {
