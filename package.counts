@@ -48,11 +48,11 @@
 =Heap_allocate#90ff719f bbcfe4df 33554432 825180a3b801585b013e80803e8080585b80abc3010001018251802a3280000001000001000001
 =Heap_charge#757ee249 79f43e92 33554432 030d80585b7d10dd80d15a7da3e87d6f947d00000100000100007e
 =Heap_debt#f4efa210 52a0584b 1048576 10dd802a327e00007e
-=Heap_fits#d095b5ce 7de49d04 33554432 10dd805fbd01000080
-=Heap_idle#f4161946 77481899 131072 7c32809ad480585b7e3e80802a327e00007e000001
+=Heap_fits#d095b5ce 0e9031d7 33554432 10dd80de3901000080
+=Heap_idle#f4161946 f5e8ac28 131072 702780828401000280d15a809ad480585b7e3e80802a327e00007e000001
 =Heap_is_marking#edff587c 8af4d7c1 16777216 fcdf80
 =Heap_pay#eee9f468 7961dd5f 16777216 10dd80abc38000007d9a557f6f947f000001000001
-=Heap_run_slice#83bda1e1 440904ac 8388608 10dd807e3480053980585b72400e80585b0100028010dd59abf659000101000080000001000001000001
+=Heap_run_slice#83bda1e1 aedd33a5 8388608 10dd807e3480053980585b72400e80585b0100028010dd59605759000101000080000001000001000001
 =Heap_size#9432a735 00000000 33554432 000080
 =Heap_start_cycle#ecd7188d ffb4e985 16777216 3e8080000080d15a58e74b58000001
 =Heap_take_reports#013849d1 00000000 16384 000080
