@@ -11,8 +11,8 @@ None.
 4. A task that never asks for an object is never made to help, and none does more than it was charged.
 5. Credit is never spent twice.
 6. Garbage is freed by the first cycle that starts after it became unreachable, if I leave it alone.
-7. While no task is left in debt, a cycle that starts within 15/16 of the goal stays within the goal.
-   A cycle whose goal drops keeps this promise as if it had started then, as well as those it had already.
+7. While no task is left in debt, a cycle that starts within 15/16 of the goal stays within the goal. A
+   cycle whose goal drops keeps this promise as if it had started then, as well as those it had already.
 8. The heap's size never exceeds its limit.
 9. A task that keeps asking, while nothing else happens, gets its object or `:out_of_memory` by the
    time two cycles have ended.
@@ -22,7 +22,8 @@ None.
 12. The task that has waited longest gets its object or `:out_of_memory` by the time four cycles have
     ended, whatever other tasks do, if it asks again after each ends and the limit isn't changed. They're
     counted from when it became the one that has waited longest.
-13. When a cycle shows that a request is hopeless, nothing allocated during that cycle was counted against it.
+13. When a cycle shows that a request is hopeless, nothing allocated during that cycle was counted
+    against it.
 
 ## Other rules
 - The slice budget wins over the goal: a call runs at most one slice, and the rest is the task's debt.
@@ -43,14 +44,15 @@ None.
   the goal and 15/16 of the goal, and the more spare time there has been, the later.
 - Spare time starts a cycle early if another burst of allocation like the last would start it, unless
   nothing was allocated, and the goal hasn't changed, since the last one started.
-- Spare time also starts a cycle if the heap is above its goal, and a slot has been *written* since the last
-  one started, or at all if none has. That's any `set` that succeeds, whatever it stores, or a copy of one
-  slot or more.
+- Spare time also starts a cycle if the heap is above its goal, and a slot has been *written* since the
+  last one started, or at all if none has. That's any `set` that succeeds, whatever it stores, or a copy
+  of one slot or more.
 - If the live objects outgrow the goal, cycles run back to back, and the prices are set so that each
   ends before the heap has grown by a sixteenth.
-- When the goal drops below that of the cycle under way, the cycle takes it, and reports its lowest. From
-  then on no byte costs less than it would have, or than in a cycle that started at that moment. The change
-  itself does no marking, and moves no debt or credit. A raised goal waits for the next cycle.
+- When the goal drops below that of the cycle under way, the cycle takes it, and reports its lowest.
+  From then on no byte costs less than it would have, or than in a cycle that started at that moment.
+  The change itself does no marking, and moves no debt or credit. A raised goal waits for the next
+  cycle.
 - An object has at most 2^32 - 1 slots, and as many bytes of payload. `allocate` fails with `:full`
   past 2^32 - 1 objects or 2^56 bytes. At 2^56 bytes it marks nothing, so it takes `pay` or `idle` to
   make room. A limit doesn't change that, and `:full` doesn't end a wait for that many bytes.

@@ -63,9 +63,9 @@ again, it can pass the goal by one object for each task. A task that allocates l
 never calls `pay` can take the heap far beyond it, unless there's a limit. An allocation that ends a
 cycle gets its memory afterward, so it can pass the goal and leave no debt.
 
-If the goal drops below that of the cycle under way, the cycle keeps those promises as if it had started at
-that moment, as well as the ones that it had already. Only later allocations cost more: the change itself
-does no marking, and moves no debt or credit. The report gives the cycle's lowest goal.
+If the goal drops below that of the cycle under way, the cycle keeps those promises as if it had started
+at that moment, as well as the ones that it had already. Only later allocations cost more: the change
+itself does no marking, and moves no debt or credit. The report gives the cycle's lowest goal.
 
 While the heap is over its goal, `idle` starts a cycle if any slot has been written since the last one
 started, so a resting program gets back what it drops. Garbage in a heap that's within its goal can stay
@@ -80,10 +80,10 @@ with one of these, and makes no object:
   or what a cycle that started during the wait *found* does, along with any room that's kept for another
   task. What a cycle found is the bytes that were in the heap when it started, and survived it.
 
-A task that's told to wait can drop data to make room. The first cycle to start during its wait can't lead
-to `:out_of_memory` if any slot has been written since that cycle started. A later cycle can, whatever was
-written. So a task that drops data later than that, once a second cycle has started, should `give_up` and
-ask afresh.
+A task that's told to wait can drop data to make room. The first cycle to start during its wait can't
+lead to `:out_of_memory` if any slot has been written since that cycle started. A later cycle can,
+whatever was written. So a task that drops data later than that, once a second cycle has started,
+should `give_up` and ask afresh.
 
 A scheduler puts a task that's told to wait at the back of its queue:
 
@@ -126,10 +126,10 @@ fn main() {
 ```
 
 Whenever the object of the task that has waited longest would fit, that much room is kept for it. While
-it wouldn't, smaller objects go ahead at first, as the icon does here. But once a cycle that started during
-the wait has found little enough, room is kept even though the object doesn't fit yet. That holds up the
-other tasks' allocations for a cycle, and `give_up` releases them. Always call it for a task that won't
-ask again.
+it wouldn't, smaller objects go ahead at first, as the icon does here. But once a cycle that started
+during the wait has found little enough, room is kept even though the object doesn't fit yet. That holds
+up the other tasks' allocations for a cycle, and `give_up` releases them. Always call it for a task that
+won't ask again.
 
 In return, the task that has waited longest gets its object or `:out_of_memory` by the time four cycles
 have ended, if it asks again after each and the limit isn't changed. A waiting task's slices don't use
@@ -209,8 +209,8 @@ that span many calls, for any calls in any order.
   That's also the number that `pay` and `idle` return.
 - Between cycles, no allocation takes the heap past 15/16 of the goal (rounded up) without starting one.
 - If a cycle starts within that size, and below the goal, then until it ends, `size()` is within that
-  goal whenever no task is in debt. One that starts nearer, or above it, grows by a sixteenth at most
-  beyond its first size, or to the goal if that's more.
+  goal whenever no task is in debt. One that starts above that size is then within the goal, or a
+  sixteenth more than it started with if that's larger.
 - A cycle whose goal drops keeps those promises from the size at that moment, and its earlier ones too.
   The change moves no debt or credit.
 - If the heap is over its goal and a slot has been written since the last cycle started, `idle` marks.
