@@ -50,10 +50,10 @@ take it for one of its own objects.
 | `get(object, slot)`, `set(object, slot, value)` | Read and write a slot. They fail with `:freed` or `:no_such_slot`. |
 | `copy_slots(source, from, target, to, count)` | Copies a run of slots, within one object or between two. It fails in the same two ways, and then changes nothing. |
 | `idle()` | Spends spare time on one slice, which earns credit. Returns the work done, or 0 if there's none to do. |
-| `debt(task)`, `pay(task)` | What the task owes, and one more slice toward it. A scheduler can run other tasks in between. |
+| `debt(task)`, `pay(task)` | What the task owes, and one more slice toward it. A scheduler can run other tasks in between. When a cycle ends, its debts and credit are reported, and then dropped. |
 | `take_reports()` | Each finished cycle's peak, slice sizes, credit, and what each task was charged, paid, did `while_waiting` and still owed. Reports pile up until you take them. |
 | `start_cycle()`, `set_goal(bytes)` | Start a cycle now, and change the goal. A cycle that's under way takes a lower goal at once, and a higher one waits for the next. |
-| `set_limit(bytes)`, `limit()` | Set and read the hard limit, which is `none` for no limit. One below the heap's size fails with `:limit_too_low`. |
+| `set_limit(bytes)`, `limit()` | Set and read the hard limit, which is `none` for no limit, as in a new heap. One below the heap's size fails with `:limit_too_low`, and any other binds at once. |
 | `is_waiting(task)`, `give_up(task)` | Whether the task is waiting for room, and end its wait. |
 | `has(object)`, `slot_count(object)`, `size()`, `goal()`, `is_marking()`, `finished_cycles` | Look at the heap. |
 
