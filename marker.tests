@@ -1,5 +1,4 @@
-const ann = Task(1)
-const bo = Task(2)
+import ./tests/helpers { ann, bo, collect, finish_cycle }
 
 // A heap of 8,024 bytes that takes 1,000 units to mark, and whose first cycle has just started. Its
 // goal makes the runway 21,333 bytes, of which the first 15,999 cost a unit for every 16.
@@ -8,12 +7,6 @@ fn marking_heap() -> Heap {
   heap.set(heap.roots(), 0, heap.allocate(ann, 997, payload: 8))
   heap.start_cycle()
   heap
-}
-
-fn Heap.finish_cycle(edit self) -> Report {
-  while @is_marking() { @idle() }
-  [report] = @take_reports() else panic("exactly one cycle should have ended")
-  report
 }
 
 test "a cycle starts when an allocation would pass the trigger, and frees the garbage" {
@@ -25,7 +18,7 @@ test "a cycle starts when an allocation would pass the trigger, and frees the ga
 
   fresh = heap.allocate(ann, 0)
   expect heap.is_marking()
-  report = heap.finish_cycle()
+  report = finish_cycle(edit heap)
   expect heap.has(kept) and heap.has(fresh) and not heap.has(garbage)
   expect (report.start_bytes, report.peak_bytes, report.survived_bytes) == (1000, 1016, 56)
   expect report.number == 1 and report.goal == 2000 and heap.take_reports().is_empty()
@@ -39,7 +32,7 @@ test "each task is charged in proportion to what it allocates" {
   }
 
   // Each is rounded up.
-  accounts = heap.finish_cycle().accounts
+  accounts = finish_cycle(edit heap).accounts
   expect accounts.get(ann)?.allocated == 2880 and accounts.get(ann)?.worked == 181
   expect accounts.get(bo)?.allocated == 320 and accounts.get(bo)?.worked == 21
 }
@@ -50,7 +43,7 @@ test "spare time's credit spares a task from helping, but only once" {
   _ = heap.allocate(ann, 0, payload: 1100)
   _ = heap.allocate(bo, 0, payload: 1100)
 
-  report = heap.finish_cycle()
+  report = finish_cycle(edit heap)
   expect report.accounts.get(ann)?.from_credit == 70 and report.accounts.get(ann)?.worked == 0
   expect report.accounts.get(bo)?.from_credit == 30 and report.accounts.get(bo)?.worked == 40
   expect report.slice_sizes == Map.of_pairs([(100, 9), (40, 1), (60, 1)])
@@ -60,10 +53,10 @@ test "spare time's credit spares a task from helping, but only once" {
 
 test "credit isn't carried into the next cycle" {
   var heap = marking_heap()
-  expect heap.finish_cycle().unspent_credit == 1000
+  expect finish_cycle(edit heap).unspent_credit == 1000
   heap.start_cycle()
   _ = heap.allocate(ann, 0, payload: 100)
-  expect heap.finish_cycle().accounts.get(ann)?.from_credit == 0
+  expect finish_cycle(edit heap).accounts.get(ann)?.from_credit == 0
 }
 
 test "a large allocation runs one slice, and only its own task can be made to pay the rest" {
@@ -72,13 +65,13 @@ test "a large allocation runs one slice, and only its own task can be made to pa
   expect heap.debt(ann) == 150 and heap.debt(bo) == 0
   expect heap.pay(bo) == 0
   expect heap.pay(ann) == 100 and heap.pay(ann) == 50 and heap.pay(ann) == 0
-  expect heap.finish_cycle().accounts.keys() == [ann]
+  expect finish_cycle(edit heap).accounts.keys() == [ann]
 }
 
 test "a debt that's left when the cycle ends is reported, and forgiven" {
   var heap = marking_heap()
   _ = heap.allocate(ann, 0, payload: 3980)
-  expect heap.finish_cycle().accounts.get(ann)?.debt == 150
+  expect finish_cycle(edit heap).accounts.get(ann)?.debt == 150
   heap.start_cycle()
   expect heap.debt(ann) == 0
 }
@@ -87,16 +80,16 @@ test "writing does no marking work" {
   var heap = marking_heap()
   array = heap.get(heap.roots(), 0) else panic("it was stored")
   for slot in 0..heap.slot_count(array) { heap.set(array, slot, array) }
-  report = heap.finish_cycle()
+  report = finish_cycle(edit heap)
   expect report.spare_work == report.work and report.accounts.is_empty()
 }
 
 test "a lower goal applies to the cycle that's under way, and to the next" {
   var heap = marking_heap()
   heap.set_goal(9000)
-  expect heap.goal() == 9000 and heap.finish_cycle().goal == 9000
+  expect heap.goal() == 9000 and finish_cycle(edit heap).goal == 9000
   _ = heap.allocate(ann, 0, payload: 500)
-  expect heap.finish_cycle().goal == 9000
+  expect finish_cycle(edit heap).goal == 9000
 }
 
 test "lowering the goal does no marking, and moves no debt or credit" {
@@ -106,7 +99,7 @@ test "lowering the goal does no marking, and moves no debt or credit" {
   heap.set_goal(9000)
   expect heap.debt(ann) == 150
 
-  report = heap.finish_cycle()
+  report = finish_cycle(edit heap)
   expect (report.work, report.spare_work, report.unspent_credit) == (1000, 900, 900)
   expect report.slice_sizes == Map.of_pairs([(100, 10)]) and report.accounts[ann].debt == 150
 }
@@ -129,7 +122,7 @@ test "spare time remembers all of a burst that was larger than the goal at the t
 
 test "a resting heap that's over its goal is marked once, and then left alone" {
   var heap = marking_heap()
-  _ = heap.finish_cycle()
+  finish_cycle(edit heap)
   heap.set_goal(100)
   for _ in 0..10 { expect heap.idle() == 100 }
   expect heap.idle() == 0 and heap.finished_cycles == 2
@@ -144,8 +137,7 @@ test "the extreme goals and budgets work with the largest payloads" {
 
   while heap.is_marking() { heap.idle() }
   _ = heap.take_reports()
-  heap.start_cycle()
-  expect heap.finish_cycle().survived_bytes == 24 + 24 + 0xffff_ffff
+  expect collect(edit heap).survived_bytes == 24 + 24 + 0xffff_ffff
 }
 
 // A resting heap with a goal of 1,000,000, whose only root holds an object with this payload.

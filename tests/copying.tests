@@ -1,10 +1,10 @@
 // Copying runs of slots, through the package's public calls.
 
-import marker { Heap, Ref, Task }
+import marker { Heap, Ref }
+import ./helpers { ann, collect }
 
-const ann = Task(1)
-
-// The ticket's heap of 248 bytes. `full` is its A, and holds the five letters. `empty` is its B.
+// A heap of 248 bytes whose roots hold two lists. `full` has five slots, which hold the objects
+// that stand for the letters a to e. `empty` has eight empty slots.
 type Lists { heap: Heap, full: Ref, empty: Ref, letters: List<Ref> }
 
 fn Lists.new(slice_budget: Size = 1000) -> Lists {
@@ -41,12 +41,6 @@ fn Lists.live_letters(self) -> Text {
 fn Lists.is_untouched(self) -> Bool { @show(@full) == "abcde" and @show(@empty) == "--------" }
 
 fn has_never_marked(heap: Heap) -> Bool { not heap.is_marking() and heap.finished_cycles == 0 }
-
-// Finishes the cycle that's under way, or else a new one.
-fn collect(edit heap: Heap) {
-  heap.start_cycle()
-  while heap.is_marking() { heap.idle() }
-}
 
 test "a run is copied from one object to another" {
   var lists = Lists.new()
@@ -158,7 +152,6 @@ test "a million slots are shifted in one call, which runs no slice and charges n
   heap.copy_slots(array, 0, array, 1, count: slots - 1)
   for slot in 0..slots { expect heap.get(array, slot) == items[max(slot - 1, 0)] }
 
-  collect(edit heap)
-  [report] = heap.take_reports() else panic("exactly one cycle should have ended")
+  report = collect(edit heap)
   expect report.spare_work == report.work and report.accounts.is_empty()
 }

@@ -1,9 +1,7 @@
 // The hard limit, and tasks that wait for room, through the package's public calls.
 
-import marker { Heap, Ref, Report, Task }
-
-const ann = Task(1)
-const bo = Task(2)
+import marker { Heap, Ref, Task }
+import ./helpers { ann, bo, collect, finish_cycle, only_report }
 
 // A heap of 816 bytes with a limit of 1,000. An array of 184 bytes is reachable, 600 bytes are
 // garbage, and marking takes 25 units.
@@ -17,16 +15,6 @@ fn tight_heap() -> Heap {
 }
 
 fn ask(edit heap: Heap, task: Task, bytes: Int) -> Ref { heap.allocate(task, 0, bytes - 16) }
-
-fn only_report(edit heap: Heap) -> Report {
-  [report] = heap.take_reports() else panic("exactly one cycle should have ended")
-  report
-}
-
-fn finish_cycle(edit heap: Heap) -> Report {
-  while heap.is_marking() { heap.idle() }
-  only_report(edit heap)
-}
 
 test "a new heap has no limit, and one below the heap's size is refused" {
   expect Heap.new(goal: 100, root_slots: 0).limit() is none
@@ -64,13 +52,11 @@ test "the smaller of the goal and the limit is the goal of each cycle that start
   for (goal, limit, expected) in [(5000, 2000, 2000), (900, 2000, 900), (900, 800, 800)] {
     heap.set_limit(limit)
     heap.set_goal(goal)
-    heap.start_cycle()
-    expect finish_cycle(edit heap).goal == expected and heap.goal() == goal
+    expect collect(edit heap).goal == expected and heap.goal() == goal
   }
 
   heap.set_limit(none)
-  heap.start_cycle()
-  expect finish_cycle(edit heap).goal == 900
+  expect collect(edit heap).goal == 900
 }
 
 test "a limit below the goal starts the first cycle at half of the limit" {
@@ -129,7 +115,7 @@ test "a cycle that started before the wait never makes it hopeless" {
 test "a cycle that others finish during the wait can make it hopeless, with no more marking" {
   var heap = tight_heap()
   expect ask(edit heap, ann, 785) fails :wait
-  _ = finish_cycle(edit heap)
+  finish_cycle(edit heap)
   expect ask(edit heap, ann, 785) fails :out_of_memory
   expect not heap.is_marking() and heap.finished_cycles == 1
 }
