@@ -2,7 +2,27 @@
 
 import marker { Heap, Report }
 import random
-import ./helpers { ann, bo, only_report }
+import ./helpers { ann, bo, finish_cycle, marking_heap, only_report }
+
+test "a lower goal applies to the cycle that's under way, and to the next" {
+  var heap = marking_heap()
+  heap.set_goal(9000)
+  expect heap.goal() == 9000 and finish_cycle(edit heap).goal == 9000
+  _ = heap.allocate(ann, 0, payload: 500)
+  expect finish_cycle(edit heap).goal == 9000
+}
+
+test "lowering the goal does no marking, and moves no debt or credit" {
+  var heap = marking_heap()
+  _ = heap.allocate(ann, 0, payload: 3980)
+  heap.idle()
+  heap.set_goal(9000)
+  expect heap.debt(ann) == 150
+
+  report = finish_cycle(edit heap)
+  expect (report.work, report.spare_work, report.unspent_credit) == (1000, 900, 900)
+  expect report.slice_sizes == Map.of_pairs([(100, 10)]) and report.accounts[ann].debt == 150
+}
 
 // A heap of 800,016 bytes whose first cycle has just started.
 fn heap_of_empty_roots(goal: Int) -> Heap {

@@ -1,6 +1,7 @@
 // The tasks, heaps and steps that several files of tests share. They only make public calls.
 
-import marker { Heap, Report, Task }
+import marker { Heap, Ref, Report, Task }
+import random
 
 pub const ann = Task(1)
 pub const bo = Task(2)
@@ -19,4 +20,37 @@ pub fn finish_cycle(edit heap: Heap) -> ignorable Report {
 pub fn collect(edit heap: Heap) -> ignorable Report {
   heap.start_cycle()
   finish_cycle(edit heap)
+}
+
+// A heap of 8,024 bytes that takes 1,000 units to mark, and whose first cycle has just started. Its
+// goal makes the runway 21,333 bytes, of which the first 15,999 cost a unit for every 16.
+pub fn marking_heap() -> Heap {
+  var heap = Heap.new(goal: 42_666, root_slots: 1, slice_budget: 100)
+  heap.set(heap.roots(), 0, heap.allocate(ann, 997, payload: 8))
+  heap.start_cycle()
+  heap
+}
+
+pub fn reachable(heap: Heap) -> List<Ref> {
+  var found = Set.of([heap.roots()]), pending = [heap.roots()] + List<Ref>()
+  while pending.pop() is some(object) {
+    for slot in 0..heap.slot_count(object) {
+      if heap.get(object, slot) is some(target) and not found.has(target) {
+        found.add(target)
+        pending.push(target)
+      }
+    }
+  }
+
+  found.keys()
+}
+
+pub fn reachable_bytes(heap: Heap, payloads: Map<Ref, Int>) -> Int {
+  reachable(heap).sum(object => 16 + 8 * heap.slot_count(object) + (payloads.get(object) else 0))
+}
+
+pub fn store_somewhere(edit heap: Heap, edit rng: random.Rng, objects: [Ref], value: Ref?) {
+  object = rng.choice(objects) else panic("the roots are always there")
+  count = heap.slot_count(object)
+  if count > 0 { heap.set(object, rng.below(count), value) }
 }

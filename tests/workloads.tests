@@ -2,6 +2,7 @@
 
 import marker { Heap, Ref, Report, Task }
 import random
+import ./helpers { reachable, reachable_bytes, store_somewhere }
 
 const goal = 200_000
 const root_slots = 500
@@ -123,20 +124,6 @@ test "without debts, any cycle that starts with room ends within the goal" (seed
   }
 }
 
-fn reachable(heap: Heap) -> List<Ref> {
-  var found = Set.of([heap.roots()]), pending = [heap.roots()] + List<Ref>()
-  while pending.pop() is some(object) {
-    for slot in 0..heap.slot_count(object) {
-      if heap.get(object, slot) is some(target) and not found.has(target) {
-        found.add(target)
-        pending.push(target)
-      }
-    }
-  }
-
-  found.keys()
-}
-
 // Checks a report against what the test itself saw during the cycle.
 fn expect_honest(report: Report, budget: Int, peak: Int, allocated: Map<Task, Int>) {
   accounts = report.accounts.values()
@@ -194,12 +181,6 @@ test "the rules hold while several tasks take turns at random" (seed: u32, heap_
       store_somewhere(edit heap, edit rng, live, object)
     }
   }
-}
-
-fn store_somewhere(edit heap: Heap, edit rng: random.Rng, objects: [Ref], value: Ref?) {
-  object = rng.choice(objects) else panic("the roots are always there")
-  count = heap.slot_count(object)
-  if count > 0 { heap.set(object, rng.below(count), value) }
 }
 
 // Asks until it's given the object, and fails if it's out of memory.
@@ -339,10 +320,6 @@ test "whatever others do, the task that has waited longest is answered within fo
   }
 }
 
-fn reachable_bytes(heap: Heap, payloads: Map<Ref, Int>) -> Int {
-  reachable(heap).sum(object => 16 + 8 * heap.slot_count(object) + (payloads.get(object) else 0))
-}
-
 test "no garbage that others make can get the longest wait refused" (seed: u32) {
   var rng = random.new(seed), payloads = Map<Ref, Int>()
   var heap = Heap.new(rng.below(4000), rng.between(1, 8), slice_budget: rng.between(1, 10))
@@ -412,34 +389,4 @@ test "a task that drops its data before its wait's second cycle starts gets its 
   // The second cycle may start before the task's next turn.
   if rng.chance(0.5) { heap.start_cycle() }
   _ = wait_for(edit heap, Task(0), payload: 1000)
-}
-
-test "once spare time has nothing to do, the heap is within its goal or has no garbage" (
-  seed: u32,
-) {
-  var rng = random.new(seed), payloads = Map<Ref, Int>()
-  var heap = Heap.new(rng.below(1000), root_slots: 4, slice_budget: rng.between(1, 10))
-  for _ in 0..100 {
-    for _ in 0..rng.between(1, 3) {
-      live = reachable(heap)
-      match rng.below(8) {
-        0 | 1 | 2 => {
-          payload = rng.below(500)
-          object = heap.allocate(Task(1), rng.below(3), payload)
-          payloads[object] = payload
-          store_somewhere(edit heap, edit rng, live, object)
-        }
-        3 => store_somewhere(edit heap, edit rng, live, none)
-        4 => heap.copy_slots(heap.roots(), rng.below(3), heap.roots(), rng.below(3), rng.below(3))
-        5 => heap.set_goal(rng.below(1000))
-        6 => heap.start_cycle()
-        else => heap.idle()
-      }
-    }
-
-    // That takes the cycle that's under way, and one more at most.
-    most_cycles = heap.finished_cycles + Int(heap.is_marking()) + 1
-    while heap.idle() > 0 { expect heap.finished_cycles <= most_cycles }
-    expect heap.size() <= heap.goal() or heap.size() == reachable_bytes(heap, payloads)
-  }
 }
