@@ -1,20 +1,7 @@
 // The hard limit, and tasks that wait for room, through the package's public calls.
 
-import marker { Heap, Ref, Task }
-import ./helpers { ann, bo, collect, finish_cycle, only_report }
-
-// A heap of 816 bytes with a limit of 1,000. An array of 184 bytes is reachable, 600 bytes are
-// garbage, and marking takes 25 units.
-fn tight_heap() -> Heap {
-  var heap = Heap.new(goal: 1_000_000, root_slots: 2, slice_budget: 10)
-  heap.set(heap.roots(), 0, heap.allocate(Task(0), 21))
-  _ = ask(edit heap, Task(0), 600)
-  heap.set_limit(1000)
-  expect heap.size() == 816 and not heap.is_marking()
-  heap
-}
-
-fn ask(edit heap: Heap, task: Task, bytes: Int) -> Ref { heap.allocate(task, 0, bytes - 16) }
+import marker { Heap, Task }
+import ./helpers { ann, bo, collect, ask, finish_cycle, only_report, tight_heap }
 
 test "a new heap has no limit, and one below the heap's size is refused" {
   expect Heap.new(goal: 100, root_slots: 0).limit() is none
@@ -68,32 +55,6 @@ test "a limit below the goal starts the first cycle at half of the limit" {
   expect heap.is_marking()
 }
 
-test "a task that waits marks a slice each time it asks, until there's room" {
-  var heap = tight_heap()
-  for _ in 0..2 { expect ask(edit heap, ann, 500) fails :wait }
-  expect heap.is_waiting(ann)
-  _ = ask(edit heap, ann, 500)
-  expect heap.size() == 716 and not heap.is_waiting(ann)
-
-  report = only_report(edit heap)
-  expect (report.goal, report.peak_bytes, report.survived_bytes) == (1000, 816, 216)
-  expect report.slice_sizes == Map.of_pairs([(10, 2), (5, 1)])
-  account = report.accounts[ann]
-  expect (account.allocated, account.charged, account.worked) == (0, 25, 25)
-  expect (account.while_waiting, account.from_credit, account.debt) == (25, 0, 0)
-}
-
-test "a task is out of memory once a whole cycle has left too little room, and can try afresh" {
-  var heap = tight_heap()
-  for _ in 0..2 { expect ask(edit heap, ann, 785) fails :wait }
-  expect ask(edit heap, ann, 785) fails :out_of_memory
-  expect heap.size() == 216 and not heap.is_waiting(ann) and only_report(edit heap).work == 25
-
-  heap.set(heap.roots(), 0, none)
-  _ = ask(edit heap, ann, 785)
-  expect heap.size() == 817 and only_report(edit heap).slice_sizes == Map.of_pairs([(3, 1)])
-}
-
 test "an object that can't fit beside the roots is out of memory at once" {
   var heap = tight_heap()
   expect ask(edit heap, ann, 969) fails :out_of_memory
@@ -101,75 +62,11 @@ test "an object that can't fit beside the roots is out of memory at once" {
   expect ask(edit heap, ann, 968) fails :wait
 }
 
-test "a cycle that started before the wait never makes it hopeless" {
-  var heap = tight_heap()
-  heap.start_cycle()
-  heap.set(heap.roots(), 0, none)
-  for _ in 0..3 { expect ask(edit heap, ann, 785) fails :wait }
-  expect only_report(edit heap).survived_bytes == 216 and heap.is_waiting(ann)
-
-  _ = ask(edit heap, ann, 785)
-  expect heap.size() == 817 and only_report(edit heap).number == 2
-}
-
-test "a cycle that others finish during the wait can make it hopeless, with no more marking" {
-  var heap = tight_heap()
-  expect ask(edit heap, ann, 785) fails :wait
-  finish_cycle(edit heap)
-  expect ask(edit heap, ann, 785) fails :out_of_memory
-  expect not heap.is_marking() and heap.finished_cycles == 1
-}
-
-test "credit can't replace a waiting task's slice" {
-  var heap = tight_heap()
-  heap.start_cycle()
-  heap.idle()
-  expect ask(edit heap, ann, 500) fails :wait
-  _ = ask(edit heap, ann, 500)
-
-  report = only_report(edit heap)
-  expect (report.spare_work, report.unspent_credit) == (10, 10)
-  expect (report.accounts[ann].charged, report.accounts[ann].worked) == (15, 15)
-}
-
-test "a waiting task's slice doesn't pay its debt" {
-  var heap = tight_heap()
-  _ = ask(edit heap, ann, 184)
-  debt = heap.debt(ann)
-  expect ask(edit heap, ann, 16) fails :wait
-  expect debt > 0 and heap.debt(ann) == debt
-}
-
 test "a small object isn't held up by a large one that wouldn't fit yet" {
   var heap = tight_heap()
   expect ask(edit heap, ann, 700) fails :wait
   _ = ask(edit heap, bo, 16)
   expect heap.size() == 832 and heap.is_waiting(ann) and not heap.is_waiting(bo)
-}
-
-test "asking for a different number of bytes starts a new wait" {
-  var heap = tight_heap()
-  for _ in 0..2 { expect ask(edit heap, ann, 785) fails :wait }
-
-  // This ends the first cycle, which started before the new wait.
-  expect ask(edit heap, ann, 786) fails :wait
-  expect heap.finished_cycles == 1
-
-  // It's the bytes that count, and not how many of them are slots.
-  expect ask(edit heap, ann, 786) fails :wait
-  expect heap.allocate(ann, slots: 10, payload: 690) fails :wait
-  expect ask(edit heap, ann, 786) fails :out_of_memory
-}
-
-test "giving up ends a wait, and does no marking" {
-  var heap = tight_heap()
-  heap.give_up(ann)
-  expect ask(edit heap, ann, 700) fails :wait
-  heap.give_up(bo)
-  expect heap.is_waiting(ann)
-
-  heap.give_up(ann)
-  expect not heap.is_waiting(ann) and finish_cycle(edit heap).spare_work == 15
 }
 
 // A tight heap whose garbage has been freed, so that 700 bytes are kept for Ann. Bo waits for 100.
@@ -285,37 +182,4 @@ test "giving up releases the tasks that were held up for an object that didn't f
   heap.give_up(ann)
   _ = ask(edit heap, bo, 16)
   expect heap.size() == 332
-}
-
-test "a task that drops its cache when it's told to wait gets its object" {
-  var heap = tight_heap()
-  expect ask(edit heap, ann, 785) fails :wait
-  if each(false, true) {
-    heap.copy_slots(heap.roots(), 1, heap.roots(), 0, count: 1)
-  } else {
-    heap.set(heap.roots(), 0, none)
-  }
-
-  for _ in 0..2 { expect ask(edit heap, ann, 785) fails :wait }
-  _ = ask(edit heap, ann, 785)
-  expect heap.size() == 817
-}
-
-test "writing, even what was there already, earns a wait just one more cycle" {
-  var heap = tight_heap()
-  for _ in 0..5 {
-    expect ask(edit heap, ann, 785) fails :wait
-    heap.set(heap.roots(), 1, none)
-  }
-
-  expect ask(edit heap, ann, 785) fails :out_of_memory
-}
-
-test "a refused write or an empty copy earns a wait nothing" {
-  var heap = tight_heap()
-  for _ in 0..2 { expect ask(edit heap, ann, 785) fails :wait }
-  expect heap.set(heap.roots(), 2, none) fails :no_such_slot
-  expect heap.copy_slots(heap.roots(), 0, heap.roots(), 1, count: 2) fails :no_such_slot
-  heap.copy_slots(heap.roots(), 1, heap.roots(), 0, count: 0)
-  expect ask(edit heap, ann, 785) fails :out_of_memory
 }

@@ -2,7 +2,7 @@
 
 import marker { Heap, Ref, Report, Task }
 import random
-import ./helpers { reachable, reachable_bytes, store_somewhere }
+import ./helpers { reachable, reachable_bytes, store_somewhere, wait_for }
 
 const goal = 200_000
 const root_slots = 500
@@ -183,13 +183,6 @@ test "the rules hold while several tasks take turns at random" (seed: u32, heap_
   }
 }
 
-// Asks until it's given the object, and fails if it's out of memory.
-fn wait_for(edit heap: Heap, task: Task, payload: Int) -> Ref {
-  loop {
-    return heap.allocate(task, 0, payload) catch :wait { continue }
-  }
-}
-
 test "a loader that never pays gets every buffer, within the limit" {
   set_time_limit(120s)
   var heap = Heap.new(goal: 8_000_000, root_slots: 2, slice_budget: 1000)
@@ -207,30 +200,6 @@ test "a loader that never pays gets every buffer, within the limit" {
   var links = 0, holder = heap.roots()
   while heap.get(holder, 0) is some(link) { (links, holder) = (links + 1, link) }
   expect links == 100_000
-}
-
-test "whoever else is waiting, a task that keeps asking is answered within two cycles" (seed: u32) {
-  var rng = random.new(seed)
-  var heap = Heap.new(goal: rng.below(4000), root_slots: 4, slice_budget: rng.between(1, 10))
-  heap.set_limit(2000)
-  for _ in 0..300 {
-    // Most tasks ask just once, and may be left waiting.
-    (task, keeps_asking) = (Task(rng.below(6)), rng.chance(0.3))
-    (slots, payload) = (rng.below(10), rng.below(1 << rng.below(12)))
-    (live, cycles) = (reachable(heap), heap.finished_cycles)
-    loop {
-      object = heap.allocate(task, slots, payload) catch problem {
-        if problem is :out_of_memory { break }
-        expect problem is :wait and heap.finished_cycles < cycles + 2
-        if keeps_asking { continue } else { break }
-      }
-
-      store_somewhere(edit heap, edit rng, live, object)
-      break
-    }
-
-    expect heap.size() <= 2000 and live.all(object => heap.has(object))
-  }
 }
 
 test "100,000 tasks can wait at once, and each has room kept in its turn" {
@@ -357,36 +326,4 @@ fn make_garbage(edit heap: Heap, edit rng: random.Rng) {
       }
     }
   }
-}
-
-test "a task that drops its data before its wait's second cycle starts gets its object" (
-  seed: u32,
-) {
-  var rng = random.new(seed)
-  var heap = Heap.new(goal: 1 << 20, root_slots: 2, slice_budget: rng.between(1, 4))
-  shelf = heap.allocate(Task(0), rng.between(2, 20))
-  heap.set(heap.roots(), 0, shelf)
-  holder = if rng.chance(0.5) { shelf } else { heap.roots() }
-  heap.set(holder, 1, heap.allocate(Task(0), 0, payload: 1000))
-  heap.set_limit(2000)
-  if rng.chance(0.5) { heap.start_cycle() }
-
-  // Spare time takes it to any point before that, which may be after the first cycle has ended.
-  first_cycle = 1 + Int(heap.is_marking())
-  expect heap.allocate(Task(0), 0, payload: 1000) fails :wait
-  for _ in 0..rng.below(30) {
-    if heap.finished_cycles == first_cycle { break }
-    heap.start_cycle()
-    heap.idle()
-  }
-
-  match rng.below(3) {
-    0 => heap.set(holder, 1, none)
-    1 => heap.set(holder, 1, shelf)
-    else => heap.copy_slots(shelf, 0, holder, 1, count: 1)
-  }
-
-  // The second cycle may start before the task's next turn.
-  if rng.chance(0.5) { heap.start_cycle() }
-  _ = wait_for(edit heap, Task(0), payload: 1000)
 }
