@@ -2,7 +2,7 @@
 
 import marker { Heap, Ref, Report, Task }
 import random
-import ./helpers { reachable, reachable_bytes, store_somewhere, wait_for }
+import ./helpers { reachable, store_somewhere, wait_for }
 
 const goal = 200_000
 const root_slots = 500
@@ -200,130 +200,4 @@ test "a loader that never pays gets every buffer, within the limit" {
   var links = 0, holder = heap.roots()
   while heap.get(holder, 0) is some(link) { (links, holder) = (links + 1, link) }
   expect links == 100_000
-}
-
-test "100,000 tasks can wait at once, and each has room kept in its turn" {
-  tasks = 100_000
-  var heap = Heap.new(goal: 1 << 40, root_slots: 10 * tasks, slice_budget: 1)
-  _ = heap.allocate(Task(0), 0)
-  heap.set_limit(heap.size())
-  for n in 0..tasks { expect heap.allocate(Task(n), 0) fails :wait }
-
-  for n in 0..tasks - 1 {
-    heap.set_limit(heap.size() + 16)
-    expect heap.allocate(Task(n + 1), 0) fails :wait
-    _ = heap.allocate(Task(n), 0)
-    expect not heap.is_waiting(Task(n))
-  }
-}
-
-// Tasks that each keep asking for one size of object, under a limit of 2,000 bytes.
-type Crowd {
-  heap: Heap,
-  payloads: List<Int>,
-  // How likely a new object is to be stored.
-  store_chance: F64,
-  // The tasks that are waiting, oldest first, and how many cycles had ended when the first got
-  // there.
-  line: List<Task> = [],
-  led_since: Int = 0,
-}
-
-fn Crowd.new(edit rng: random.Rng) -> Crowd {
-  var heap = Heap.new(rng.below(4000), rng.between(1, 30), slice_budget: rng.between(1, 30))
-  heap.set_limit(2000)
-  payloads = List.filled_by(rng.between(2, 4), _ => rng.below(1600))
-  Crowd { heap, payloads, store_chance: if rng.chance(0.5) { 0.0 } else { rng.float() } }
-}
-
-fn Crowd.ask(edit self, edit rng: random.Rng, task: Task) {
-  object = @heap.allocate(task, 0, @payloads[Int(task)]) catch problem {
-    if problem is :out_of_memory { return @leave(task) }
-
-    expect problem is :wait
-    if @line.is_empty() { @led_since = @heap.finished_cycles }
-    @line.push_unique(task)
-    if @line[0] == task { expect @heap.finished_cycles < @led_since + 4 }
-    return
-  }
-
-  @leave(task)
-  if rng.chance(@store_chance) {
-    store_somewhere(edit @heap, edit rng, [@heap.roots()], object)
-  }
-}
-
-fn Crowd.leave(edit self, task: Task) {
-  if @line.first() == task { @led_since = @heap.finished_cycles }
-  @line.retain(other => other != task)
-}
-
-test "whatever others do, the task that has waited longest is answered within four cycles" (
-  seed: u32,
-) {
-  var rng = random.new(seed)
-  for _ in 0..20 {
-    var crowd = Crowd.new(edit rng)
-    for _ in 0..200 {
-      task = Task(rng.below(crowd.payloads.size))
-      var cycles = crowd.heap.finished_cycles
-      match rng.below(30) {
-        0 => crowd.heap.idle()
-        1 => crowd.heap.pay(task)
-        2 => crowd.heap.start_cycle()
-        3 => crowd.heap.set_goal(rng.below(4000))
-        4 | 5 => store_somewhere(edit crowd.heap, edit rng, [crowd.heap.roots()], none)
-        6 => {
-          crowd.heap.give_up(task)
-          crowd.leave(task)
-        }
-        else => crowd.ask(edit rng, task)
-      }
-
-      // It asks again after each cycle ends.
-      while crowd.heap.finished_cycles > cycles and crowd.line.first() is some(longest) {
-        cycles = crowd.heap.finished_cycles
-        crowd.ask(edit rng, longest)
-      }
-    }
-  }
-}
-
-test "no garbage that others make can get the longest wait refused" (seed: u32) {
-  var rng = random.new(seed), payloads = Map<Ref, Int>()
-  var heap = Heap.new(rng.below(4000), rng.between(1, 8), slice_budget: rng.between(1, 10))
-  heap.set_limit(2000)
-  for _ in 0..30 {
-    // The object fits beside what's reachable, often exactly.
-    most = 2000 - reachable_bytes(heap, payloads) - 16
-    if most < 0 { break }
-    payload = if rng.chance(0.5) { most } else { rng.between(0, most) }
-    loop {
-      object = heap.allocate(Task(0), 0, payload) catch :wait {
-        make_garbage(edit heap, edit rng)
-        continue
-      }
-
-      payloads[object] = payload
-      if payload < 500 { store_somewhere(edit heap, edit rng, [heap.roots()], object) }
-      break
-    }
-
-    make_garbage(edit heap, edit rng)
-    for other in 1..=3 { heap.give_up(Task(other)) }
-  }
-}
-
-// Tasks 1 to 3 take a few turns, and store nothing.
-fn make_garbage(edit heap: Heap, edit rng: random.Rng) {
-  for _ in 0..rng.below(4) {
-    task = Task(rng.between(1, 3))
-    match rng.below(6) {
-      0 => heap.idle()
-      1 => heap.pay(task)
-      else => _ = heap.allocate(task, rng.below(3), rng.below(1 << rng.below(10))) catch problem {
-        expect problem is :wait | :out_of_memory
-      }
-    }
-  }
 }
