@@ -30,6 +30,21 @@ fn Pair.allocate(edit self, task: Int, slots: Size, payload: Size) -> Int {
   object
 }
 
+fn Pair.give_up(edit self, task: Int) {
+  @heap.give_up(Task(task))
+  @model.give_up(task)
+}
+
+fn Pair.start_cycle(edit self) {
+  @heap.start_cycle()
+  @model.start_cycle()
+}
+
+fn Pair.set_goal(edit self, goal: Size) {
+  @heap.set_goal(goal)
+  @model.set_goal(goal)
+}
+
 fn Pair.set_limit(edit self, limit: Size?) {
   if @model.set_limit(limit) {
     @heap.set_limit(limit)
@@ -187,12 +202,9 @@ test "any calls get the plain heap's answers" (seed: u32) {
       6 => pair.idle()
       7 => pair.pay(task)
       8 => if rng.chance(0.2) {
-        pair.heap.start_cycle()
-        pair.model.start_cycle()
+        pair.start_cycle()
       } else if rng.chance(0.1) {
-        goal = rng.below(50_000)
-        pair.heap.set_goal(goal)
-        pair.model.set_goal(goal)
+        pair.set_goal(rng.below(50_000))
       }
       9 => pair.store_anywhere(edit rng, none)
       10 | 11 => pair.copy_anywhere(edit rng)
@@ -224,19 +236,13 @@ test "tasks that take turns under a tight limit get the plain heap's answers" (s
       }
       12 => pair.idle()
       13 => pair.pay(task)
-      14 => if rng.chance(0.3) {
-        pair.heap.give_up(Task(task))
-        pair.model.give_up(task)
-      }
+      14 => if rng.chance(0.3) { pair.give_up(task) }
       15 => if rng.chance(0.5) {
         pair.set_limit(if rng.chance(0.1) { none } else { 8 * rng.below(300) })
       } else if rng.chance(0.5) {
-        pair.heap.start_cycle()
-        pair.model.start_cycle()
+        pair.start_cycle()
       } else {
-        goal = rng.below(4000)
-        pair.heap.set_goal(goal)
-        pair.model.set_goal(goal)
+        pair.set_goal(rng.below(4000))
       }
       16 | 17 => pair.store_anywhere(edit rng, none)
       18 => pair.copy_anywhere(edit rng)
@@ -265,8 +271,7 @@ test "long runs that are copied in the middle of cycles get the plain heap's ans
 
     // A list that has been replaced can still be used, until it's freed.
     lists.push(list)
-    pair.heap.start_cycle()
-    pair.model.start_cycle()
+    pair.start_cycle()
     for _ in 0..6 {
       pair.idle()
       source = rng.choice(lists.last_items(5)) else panic("there's a list")
