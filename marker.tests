@@ -1,4 +1,6 @@
-import ./tests/helpers { ann, bo, collect, finish_cycle, marking_heap }
+import ./tests/helpers {
+  ann, ask, bo, collect, finish_cycle, marking_heap, only_report, tight_heap_and_garbage,
+}
 
 test "a cycle starts when an allocation would pass the trigger, and frees the garbage" {
   var heap = Heap.new(goal: 2000, root_slots: 1, slice_budget: 1)
@@ -67,6 +69,23 @@ test "a debt that's left when the cycle ends is reported, and forgiven" {
   expect heap.debt(ann) == 0
 }
 
+test "an allocation that starts and ends a cycle is in its accounts, but in the next one's sizes" {
+  var heap = Heap.new(goal: 1000, root_slots: 0)
+  _ = ask(edit heap, ann, 600)
+  expect heap.size() == 616 and not heap.is_marking() and heap.debt(ann) == 0
+
+  first = only_report(edit heap)
+  expect (first.start_bytes, first.peak_bytes, first.survived_bytes) == (16, 16, 16)
+  account = first.accounts[ann]
+  expect (account.allocated, account.charged, account.worked, account.debt) == (600, 2, 1, 1)
+
+  heap.start_cycle()
+  heap.idle()
+  second = only_report(edit heap)
+  expect (second.start_bytes, second.peak_bytes, second.survived_bytes) == (616, 616, 16)
+  expect second.accounts.is_empty()
+}
+
 test "writing does no marking work" {
   var heap = marking_heap()
   array = heap.get(heap.roots(), 0) else panic("it was stored")
@@ -85,4 +104,27 @@ test "the extreme goals and budgets work with the largest payloads" {
   while heap.is_marking() { heap.idle() }
   _ = heap.take_reports()
   expect collect(edit heap).survived_bytes == 24 + 24 + 0xffff_ffff
+}
+
+// What the call's refusal prints as.
+fn refusal(call: fn() fails Problem) -> Text {
+  call() catch problem { return "{problem}" }
+  panic("the call should have been refused")
+}
+
+test "each refusal prints as a sentence" {
+  (start, garbage) = tight_heap_and_garbage()
+  var heap = start
+  expect refusal(() => heap.set_limit(815)) == "the heap is already larger than that limit"
+  expect refusal(() => { _ = ask(edit heap, ann, 969) })
+    == "the object can't fit within the heap's limit"
+  for _ in 0..2 {
+    expect refusal(() => { _ = ask(edit heap, ann, 500) })
+      == "there's no room for the object yet, so ask again"
+  }
+
+  _ = ask(edit heap, ann, 500)
+  expect refusal(() => { _ = heap.get(heap.roots(), 2) }) == "the object has no such slot"
+  expect refusal(() => { _ = heap.get(garbage, 0) }) == "the object has been freed"
+  expect "{Problem.full}" == "the heap can't hold more than 2^32 - 1 objects or 2^56 bytes"
 }

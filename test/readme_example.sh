@@ -27,7 +27,12 @@ try_example() {
 }
 
 try_example 1
-grep -q '^peak [0-9]*, largest slice 200$' printed.txt
+diff - printed.txt <<END
+peak 52920, largest slice 200
+peak 94416, largest slice 200
+peak 94416, largest slice 200
+peak 94416, largest slice 200
+END
 
 try_example 2
 diff - printed.txt <<END

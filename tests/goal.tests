@@ -2,7 +2,7 @@
 
 import marker { Heap, Report }
 import random
-import ./helpers { ann, bo, finish_cycle, marking_heap, only_report }
+import ./helpers { ann, bo, collect, finish_cycle, marking_heap, only_report, tight_heap }
 
 test "a lower goal applies to the cycle that's under way, and to the next" {
   var heap = marking_heap()
@@ -64,6 +64,14 @@ test "a raised goal waits for the next cycle" {
   var heap = heap_of_empty_roots(goal: 2_000_000)
   heap.set_goal(100_000_000)
   expect finish_within(edit heap, 2_010_016).goal == 2_000_000
+}
+
+test "a cycle whose limit is removed keeps it as its goal, and the next one doesn't" {
+  var heap = tight_heap()
+  heap.start_cycle()
+  heap.set_limit(none)
+  expect finish_cycle(edit heap).goal == 1000
+  expect collect(edit heap).goal == 1_000_000
 }
 
 // The size that a cycle which started now with this goal would promise to keep within.

@@ -57,16 +57,18 @@ pub fn store_somewhere(edit heap: Heap, edit rng: random.Rng, objects: [Ref], va
 
 pub fn ask(edit heap: Heap, task: Task, bytes: Int) -> Ref { heap.allocate(task, 0, bytes - 16) }
 
-// A heap of 816 bytes with a limit of 1,000. An array of 184 bytes is reachable, 600 bytes are
-// garbage, and marking takes 25 units.
-pub fn tight_heap() -> Heap {
+// A heap of 816 bytes with a limit of 1,000. An array of 184 bytes is reachable, the object of 600
+// bytes that's also returned is garbage, and marking takes 25 units.
+pub fn tight_heap_and_garbage() -> (Heap, Ref) {
   var heap = Heap.new(goal: 1_000_000, root_slots: 2, slice_budget: 10)
   heap.set(heap.roots(), 0, heap.allocate(Task(0), 21))
-  _ = ask(edit heap, Task(0), 600)
+  garbage = ask(edit heap, Task(0), 600)
   heap.set_limit(1000)
   expect heap.size() == 816 and not heap.is_marking()
-  heap
+  (heap, garbage)
 }
+
+pub fn tight_heap() -> Heap { tight_heap_and_garbage().0 }
 
 // Asks until it's given the object, and fails if it's out of memory.
 pub fn wait_for(edit heap: Heap, task: Task, payload: Int) -> Ref {

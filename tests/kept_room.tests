@@ -119,6 +119,20 @@ test "room is kept for an object that would fit beside what a cycle found" {
   expect heap.size() == 916
 }
 
+test "room that's kept for an object that didn't fit yet can make another wait hopeless" {
+  var heap = tight_heap()
+  expect ask(edit heap, ann, 700) fails :wait
+  _ = ask(edit heap, bo, 100)
+  heap.idle()
+  expect heap.size() == 316 and not heap.is_marking()
+
+  for _ in 0..2 { expect ask(edit heap, bo, 100) fails :wait }
+  expect ask(edit heap, bo, 100) fails :out_of_memory
+  expect heap.size() == 216 and heap.is_waiting(ann)
+  _ = ask(edit heap, ann, 700)
+  expect heap.size() == 916
+}
+
 test "giving up releases the tasks that were held up for an object that didn't fit yet" {
   var heap = heap_with_expected_room()
   heap.give_up(ann)

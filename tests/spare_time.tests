@@ -46,6 +46,14 @@ test "spare time frees what's dropped while the heap is over its goal, and then 
   expect heap.idle() == 0 and not heap.is_marking() and heap.finished_cycles == cycles
 }
 
+test "a new heap that's over its goal rests until its first write, and is then marked once" {
+  var heap = Heap.new(goal: 10, root_slots: 1)
+  expect heap.size() == 24 and heap.idle() == 0
+  heap.set(heap.roots(), 0, none)
+  expect heap.idle() == 2 and heap.finished_cycles == 1
+  expect heap.idle() == 0
+}
+
 test "a write starts no cycle in spare time while the heap is within its goal" {
   payload = each(600_000, 999_960)
   var heap = resting_heap(payload)

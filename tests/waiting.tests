@@ -144,6 +144,32 @@ test "writing, even what was there already, earns a wait just one more cycle" {
   expect ask(edit heap, ann, 785) fails :out_of_memory
 }
 
+// A tight heap in which Ann's wait for 785 bytes has had one more cycle for a write. She dropped
+// the array just after that second cycle started.
+fn heap_with_late_drop() -> Heap {
+  var heap = tight_heap()
+  expect ask(edit heap, ann, 785) fails :wait
+  heap.set(heap.roots(), 1, none)
+  for _ in 0..3 { expect ask(edit heap, ann, 785) fails :wait }
+  expect heap.finished_cycles == 1 and heap.is_marking()
+  heap.set(heap.roots(), 0, none)
+  heap
+}
+
+test "data that's dropped once a wait's second cycle has started is too late for that wait" {
+  var heap = heap_with_late_drop()
+  expect ask(edit heap, ann, 785) fails :wait
+  expect ask(edit heap, ann, 785) fails :out_of_memory
+}
+
+test "a task that drops its data too late gets its object if it gives up and asks afresh" {
+  var heap = heap_with_late_drop()
+  heap.give_up(ann)
+  for _ in 0..2 { expect ask(edit heap, ann, 785) fails :wait }
+  _ = ask(edit heap, ann, 785)
+  expect heap.size() == 817
+}
+
 test "a refused write or an empty copy earns a wait nothing" {
   var heap = tight_heap()
   for _ in 0..2 { expect ask(edit heap, ann, 785) fails :wait }
