@@ -10,6 +10,7 @@ pub module
 import ./collector/ledger { Ledger }
 import ./collector/line { Line, Wait }
 import ./collector/pacer { Outcome, Pacer, Prices }
+import ./collector/problem
 import ./collector/space { Space }
 import ./collector/store
 
@@ -25,7 +26,11 @@ pub type Task = ledger.Task
 // `while_waiting` for room is part of both `charged` and `worked`.
 pub type Account = ledger.Account
 
-pub type Problem = space.Problem
+// Why a call was refused: `:freed`, `:no_such_slot`, `:full`, `:wait`, `:out_of_memory` or
+// `:limit_too_low`. Each prints as a sentence.
+pub type Problem = problem.Problem
+
+// A number of slots, or of bytes of payload.
 pub type Count = store.Count
 
 // The most units of work that one slice may do.

@@ -8,6 +8,7 @@ part space_spec
 
 import ./cell_set { CellSet }
 import ./marking { Trace, roots_cell }
+import ./problem { Problem }
 import ./store { Count, Ref, Store, Totals, inline_slots, last_noted_cycle, no_cell }
 
 // At this rate, the arrays that are allocated during one pass over the boxes take less real memory
@@ -17,21 +18,6 @@ const slots_per_tidied_box = 8
 // An array that fits in a freed one's place takes no more memory, and the boxes that tidying gives
 // back would mostly be needed again. So only one such array in this many tidies.
 const arrays_per_tidy = 16
-
-pub type Problem = freed | no_such_slot | full | wait | out_of_memory | limit_too_low
-
-pub Problem is Shown {
-  fn text(self) -> Text {
-    match self {
-      :freed => "the object has been freed"
-      :no_such_slot => "the object has no such slot"
-      :full => "the heap can't hold more than 2^32 - 1 objects or 2^56 bytes"
-      :wait => "there's no room for the object yet, so ask again"
-      :out_of_memory => "the object can't fit within the heap's limit"
-      :limit_too_low => "the heap is already larger than that limit"
-    }
-  }
-}
 
 pub type Space {
   cells: Store,
