@@ -7,6 +7,9 @@
 
 pub module
 
+// This file has the calls. Its parts have the `Heap` type itself, and the rules behind them.
+part heap/state, heap/spec
+
 import ./collector/ledger { Ledger }
 import ./collector/line { Line, Wait }
 import ./collector/pacer { Outcome, Pacer, Prices }
@@ -80,215 +83,6 @@ spec fn Cycle.is_on_pace(self, objects: Space) -> Bool {
   most_work <= objects.used.work
     and objects.used.work > 0
     and @prices.exceed(most_work * ledger.fractions_per_unit - @books.billed(), so_far: @allocated)
-}
-
-pub type Heap {
-  pub readonly slice_budget: Budget,
-  pub readonly finished_cycles: Int = 0,
-  internal readonly objects: Space,
-  // The goal as it was set. The pacer's is the limit instead, if that's smaller.
-  soft_goal: Size,
-  hard_limit: Size? = none,
-  pace: Pacer,
-  cycle: Cycle? = none,
-  internal readonly waiting: Line = Line.new(),
-  // What the latest finished cycle found: the bytes that were there when it started, and survived.
-  internal readonly found_bytes: Int = 0,
-  // How many cycles had started when a slot was last written.
-  internal readonly last_write: Int? = none,
-  reports: List<Report> = [],
-}
-  claim (@cycle is not none) == @objects.is_marking and @finished_cycles == @objects.finished_cycles
-  claim if @cycle is some(cycle) { cycle.is_on_pace(@objects) and cycle.goal <= @pace.goal }
-
-  // The heap's size never exceeds its limit.
-  claim if @hard_limit is some(limit) { @objects.used.bytes <= limit }
-  claim every method except [allocate] { @objects.used.bytes <= old @objects.used.bytes }
-  claim every method except [set_limit] { @hard_limit == old @hard_limit }
-  claim every method except [set_goal] { @soft_goal == old @soft_goal }
-  claim @pace.goal == min(@soft_goal, @hard_limit else @soft_goal)
-
-  // A wait only starts or ends when its task asks or gives up, and it outlasts a cycle's end.
-  claim every method except [allocate, wait_for_room, give_up] { identical(@waiting, old @waiting) }
-
-  // Each task is waiting for the next cycle to start, or for one that already has.
-  claim every task: Task {
-    if @waiting.wait_of(task) is some(wait) {
-      wait.first_cycle <= @finished_cycles + Int(@objects.is_marking) + 1
-    }
-  }
-
-  // What a cycle found leaves out all that was allocated during it.
-  claim @grown_by() >= 0 and @found_bytes <= @objects.used.bytes
-  claim every method {
-    if @finished_cycles == old @finished_cycles {
-      @found_bytes == old @found_bytes
-    } else {
-      @found_bytes + (old self).grown_by() <= @objects.used.bytes
-    }
-  }
-  claim every method except [allocate] {
-    if @finished_cycles == old @finished_cycles {
-      @objects.used.bytes == old @objects.used.bytes
-    } else {
-      @found_bytes + (old self).grown_by() == @objects.used.bytes
-    }
-  }
-
-  claim if @last_write is some(at) { at <= @finished_cycles + Int(@objects.is_marking) }
-  claim every method except [set, copy_slots] { @last_write == old @last_write }
-
-  // proved.stet builds its rules about what survives and what's freed from these.
-  claim every method { @objects.keeps_protected(old @objects) }
-  claim every method { @objects.frees_for_good(old @objects) }
-  claim every method except [set, copy_slots] { @objects.keeps_slots(old @objects) }
-  claim every method except [set, copy_slots] { @objects.frees_garbage(old @objects) }
-
-  claim every method {
-    @finished_cycles == old @finished_cycles
-      or (@finished_cycles == old @finished_cycles + 1 and not @objects.is_marking)
-  }
-  claim every pub method { @slice_budget == old @slice_budget }
-  claim every pub method except [allocate, pay, idle] { Space.mark never called }
-  claim every pub method except [idle] { Ledger.earn never called }
-
-  // A cycle keeps the size that it started with, and the lowest goal since then.
-  claim every method {
-    if @cycle is some(cycle) {
-      match old @cycle {
-        some(same) =>
-          cycle.goal == min(same.goal, @pace.goal) and cycle.start_bytes == same.start_bytes
-        none => cycle.goal == old @pace.goal and cycle.start_bytes == old @objects.used.bytes
-      }
-    }
-  }
-
-  // It makes a promise about the heap's size with each goal that it takes, and keeps them all.
-  claim every method {
-    if @cycle_goal() is some(goal) and (old self).cycle_goal() != goal {
-      @ceiling() <= pacer.promised_size(old @objects.used.bytes, goal)
-    }
-  }
-  claim every method {
-    if old @objects.is_marking and @objects.is_marking { @ceiling() <= (old self).ceiling() }
-  }
-
-  // A new goal or limit moves no debt or credit.
-  claim every method except [allocate, charge, wait_for_room, pay, idle, run_slice] {
-    if old @cycle is some(same) { @cycle is some(cycle) and identical(cycle.books, same.books) }
-  }
-
-  // Its bills only grow by the price of the bytes that it counts.
-  claim every method except [set_goal, set_limit] {
-    if @objects.is_marking { @billed_beyond_prices() == (old self).billed_beyond_prices() }
-  }
-
-  // Nothing but a task's own allocation puts it in debt.
-  claim every method except [allocate, charge] {
-    every task: Task { @debt(task) <= (old self).debt(task) }
-  }
-
-spec fn Heap.credit(self) -> Int {
-  if @cycle is some(cycle) { cycle.books.credit } else { 0 }
-}
-
-internal spec fn Heap.goal_or_limit(self) -> Int { min(@soft_goal, @hard_limit else @soft_goal) }
-
-// The task has waited longest, and its object would fit.
-internal spec fn Heap.keeps_room(self, task: Task, bytes: Int) -> Bool {
-  @waiting.is_led_by(task, bytes)
-    and @hard_limit is some(limit)
-    and @objects.used.bytes + bytes <= limit
-}
-
-// The task has waited longest, and a cycle that started during its wait found little enough for its
-// object to fit. What was allocated during that cycle may still be in the way.
-internal spec fn Heap.expects_room(self, task: Task, bytes: Int) -> Bool {
-  @waiting.is_led_by(task, bytes)
-    and @waiting.wait_of(task) is some(wait)
-    and @finished_cycles >= wait.first_cycle
-    and @hard_limit is some(limit)
-    and @found_bytes + bytes <= limit
-}
-
-// Room is kept for an object that doesn't fit yet, and the cycle under way will leave nothing new.
-internal spec fn Heap.holds_others_up(self, task: Task, bytes: Int) -> Bool {
-  @expects_room(task, bytes) and not @keeps_room(task, bytes) and @grown_by() == 0
-}
-
-// The task has waited longest, and its object fits, or else wouldn't beside what the latest cycle
-// found.
-internal spec fn Heap.is_settled(self, task: Task, bytes: Int) -> Bool {
-  @keeps_room(task, bytes) or not @expects_room(task, bytes)
-}
-
-// The object is within the limit, along with any room that's kept for another task.
-internal spec fn Heap.has_room(self, task: Task, bytes: Int) -> Bool {
-  if @hard_limit is some(limit) {
-    @objects.used.bytes + bytes <= limit and every leader: Task {
-      every kept: Size {
-        if leader != task and (@keeps_room(leader, kept) or @expects_room(leader, kept)) {
-          @objects.used.bytes + kept + bytes <= limit
-        }
-      }
-    }
-  }
-}
-
-// The bytes that have been allocated during the cycle that's under way.
-internal spec fn Heap.grown_by(self) -> Int {
-  if @cycle is some(cycle) { @objects.used.bytes - cycle.start_bytes } else { 0 }
-}
-
-// A slot has been written since the last cycle started.
-spec fn Heap.is_written(self) -> Bool { @last_write == @finished_cycles + Int(@objects.is_marking) }
-
-// The latest finished cycle started during the wait. If it was the first to, no slot has been
-// written since it started.
-internal spec fn Heap.can_judge(self, wait: Wait) -> Bool {
-  @finished_cycles > wait.first_cycle
-    or (@finished_cycles == wait.first_cycle
-      and if @last_write is some(at) { at < wait.first_cycle })
-}
-
-// The task has gone on with any wait that it had for these bytes, or else has begun one. If a cycle
-// has just ended, it can't judge that wait, or else something was allocated during it.
-spec fn Heap.has_waited(self, task: Task, bytes: Int, before: Heap) -> Bool {
-  @waiting.wait_of(task) is some(wait)
-    and wait.bytes == bytes
-    and (if before.waiting.wait_of(task) is some(same) and same.bytes == bytes {
-      wait == same
-    } else {
-      wait.first_cycle == before.finished_cycles + Int(before.objects.is_marking) + 1
-    })
-    and if @finished_cycles > before.finished_cycles {
-      not @can_judge(wait) or before.grown_by() > 0
-    }
-}
-
-internal spec fn Heap.cycle_goal(self) -> Int? {
-  if @cycle is some(cycle) { cycle.goal } else { none }
-}
-
-// The size that the heap would have at the end of the cycle's runway.
-internal spec fn Heap.ceiling(self) -> Int {
-  @objects.used.bytes
-    + if @cycle is some(cycle) { cycle.prices.runway - cycle.allocated } else { 0 }
-}
-
-// This is 0 until a lower goal raises the prices.
-spec fn Heap.billed_beyond_prices(self) -> Int {
-  if @cycle is some(cycle) { cycle.books.billed() - cycle.prices.total(cycle.allocated) } else { 0 }
-}
-
-internal proof fn paid_up_heap_is_within_ceiling(heap: Heap) {
-  require heap.is_marking(), every task: Task { heap.debt(task) == 0 }
-  claim heap.size() <= heap.ceiling()
-
-  if heap.cycle is some(cycle) {
-    space.work_left_is_not_negative(heap.objects)
-    ledger.work_covers_paid_bills(cycle.books)
-  }
 }
 
 // `goal` is the size in bytes that the heap should stay within.

@@ -1,0 +1,107 @@
+// The terms in which the heap states its claims. None of this is compiled. Some of it looks like
+// the code that it checks, and has to stay apart from that, or one slip would change both.
+
+part of marker
+
+spec fn Heap.credit(self) -> Int {
+  if @cycle is some(cycle) { cycle.books.credit } else { 0 }
+}
+
+internal spec fn Heap.goal_or_limit(self) -> Int { min(@soft_goal, @hard_limit else @soft_goal) }
+
+// The task has waited longest, and its object would fit.
+internal spec fn Heap.keeps_room(self, task: Task, bytes: Int) -> Bool {
+  @waiting.is_led_by(task, bytes)
+    and @hard_limit is some(limit)
+    and @objects.used.bytes + bytes <= limit
+}
+
+// The task has waited longest, and a cycle that started during its wait found little enough for its
+// object to fit. What was allocated during that cycle may still be in the way.
+internal spec fn Heap.expects_room(self, task: Task, bytes: Int) -> Bool {
+  @waiting.is_led_by(task, bytes)
+    and @waiting.wait_of(task) is some(wait)
+    and @finished_cycles >= wait.first_cycle
+    and @hard_limit is some(limit)
+    and @found_bytes + bytes <= limit
+}
+
+// Room is kept for an object that doesn't fit yet, and the cycle under way will leave nothing new.
+internal spec fn Heap.holds_others_up(self, task: Task, bytes: Int) -> Bool {
+  @expects_room(task, bytes) and not @keeps_room(task, bytes) and @grown_by() == 0
+}
+
+// The task has waited longest, and its object fits, or else wouldn't beside what the latest cycle
+// found.
+internal spec fn Heap.is_settled(self, task: Task, bytes: Int) -> Bool {
+  @keeps_room(task, bytes) or not @expects_room(task, bytes)
+}
+
+// The object is within the limit, along with any room that's kept for another task.
+internal spec fn Heap.has_room(self, task: Task, bytes: Int) -> Bool {
+  if @hard_limit is some(limit) {
+    @objects.used.bytes + bytes <= limit and every leader: Task {
+      every kept: Size {
+        if leader != task and (@keeps_room(leader, kept) or @expects_room(leader, kept)) {
+          @objects.used.bytes + kept + bytes <= limit
+        }
+      }
+    }
+  }
+}
+
+// The bytes that have been allocated during the cycle that's under way.
+internal spec fn Heap.grown_by(self) -> Int {
+  if @cycle is some(cycle) { @objects.used.bytes - cycle.start_bytes } else { 0 }
+}
+
+// A slot has been written since the last cycle started.
+spec fn Heap.is_written(self) -> Bool { @last_write == @finished_cycles + Int(@objects.is_marking) }
+
+// The latest finished cycle started during the wait. If it was the first to, no slot has been
+// written since it started.
+internal spec fn Heap.can_judge(self, wait: Wait) -> Bool {
+  @finished_cycles > wait.first_cycle
+    or (@finished_cycles == wait.first_cycle
+      and if @last_write is some(at) { at < wait.first_cycle })
+}
+
+// The task has gone on with any wait that it had for these bytes, or else has begun one. If a cycle
+// has just ended, it can't judge that wait, or else something was allocated during it.
+spec fn Heap.has_waited(self, task: Task, bytes: Int, before: Heap) -> Bool {
+  @waiting.wait_of(task) is some(wait)
+    and wait.bytes == bytes
+    and (if before.waiting.wait_of(task) is some(same) and same.bytes == bytes {
+      wait == same
+    } else {
+      wait.first_cycle == before.finished_cycles + Int(before.objects.is_marking) + 1
+    })
+    and if @finished_cycles > before.finished_cycles {
+      not @can_judge(wait) or before.grown_by() > 0
+    }
+}
+
+internal spec fn Heap.cycle_goal(self) -> Int? {
+  if @cycle is some(cycle) { cycle.goal } else { none }
+}
+
+// The size that the heap would have at the end of the cycle's runway.
+internal spec fn Heap.ceiling(self) -> Int {
+  @objects.used.bytes
+    + if @cycle is some(cycle) { cycle.prices.runway - cycle.allocated } else { 0 }
+}
+
+// This is 0 until a lower goal raises the prices.
+spec fn Heap.billed_beyond_prices(self) -> Int {
+  if @cycle is some(cycle) { cycle.books.billed() - cycle.prices.total(cycle.allocated) } else { 0 }
+}
+
+internal proof fn paid_up_heap_is_within_ceiling(heap: Heap) {
+  require heap.is_marking(), every task: Task { heap.debt(task) == 0 }
+  claim heap.size() <= heap.ceiling()
+
+  if heap.cycle is some(cycle) {
+    space.work_left_is_not_negative(heap.objects)
+    ledger.work_covers_paid_bills(cycle.books)
+  }
+}
