@@ -8,7 +8,7 @@
 pub module
 
 // This file has the calls. Its parts have the `Heap` type itself, and the rules behind them.
-part heap/state, heap/spec
+part heap/state, heap/cycle, heap/pacing, heap/waiting, heap/spec
 
 import ./collector/ledger { Ledger }
 import ./collector/line { Line, Wait }
@@ -61,29 +61,6 @@ pub data Report {
 
 pub fn Report.largest_slice(self) -> Int { @slice_sizes.keys().max() else 0 }
 pub fn Report.slice_count(self) -> Int { @slice_sizes.values().sum() }
-
-// The cycle that's under way.
-type Cycle {
-  goal: Size,
-  start_bytes: Size,
-  prices: Prices,
-  books: Ledger,
-  allocated: Size = 0,
-  work: Size = 0,
-  slice_sizes: Map<Int, Int> = Map(),
-}
-  claim @books.billed() >= 0 and @books.work() == @work
-
-// Who runs a slice, and why.
-type Worker = spare_time | paying(Task) | waiting(Task)
-
-// Passing the end of the runway would take the bills past all the work that the cycle could take.
-spec fn Cycle.is_on_pace(self, objects: Space) -> Bool {
-  most_work = @work + objects.work_left()
-  most_work <= objects.used.work
-    and objects.used.work > 0
-    and @prices.exceed(most_work * ledger.fractions_per_unit - @books.billed(), so_far: @allocated)
-}
 
 // `goal` is the size in bytes that the heap should stay within.
 pub fn Heap.new(goal: Size, root_slots: Count, slice_budget: Budget = 1000) -> Heap {
@@ -196,116 +173,6 @@ pub fn Heap.allocate(edit self, task: Task, slots: Count, payload: Count = 0) ->
   object
 }
 
-// Has the task pay for an object that fits, in a new cycle if one is due.
-fn Heap.charge(edit self, task: Task, bytes: Size) {
-  claim Space.mark.calls.size <= 1 and Ledger.repay.calls.size == Space.mark.calls.size
-  claim Ledger.book_waiting never called and Heap.wait_for_room never called
-  claim Ledger.charge.calls.size <= 1
-  claim if (old self).is_marking() or @is_marking() { Ledger.charge(task: task) called }
-  claim after Ledger.charge(_, payer, _, _) returned _ { Heap.pay(task: payer) called }
-  claim every other: Task { other == task or @debt(other) <= (old self).debt(other) }
-
-  // So the object keeps the heap on pace.
-  claim if @is_marking() {
-    @ceiling() + bytes
-      <= if (old self).is_marking() {
-        (old self).ceiling()
-      } else {
-        pacer.promised_size(@size(), @pace.goal)
-      }
-  }
-
-  claim if not @is_marking() and @finished_cycles == old @finished_cycles {
-    @size() + bytes <= @pace.goal - @pace.goal / 16
-  }
-
-  if @size() + bytes > @pace.trigger() { @start_cycle() }
-
-  edit cycle = @cycle else return
-  cycle.books.charge(task, bytes, cycle.prices.cost(cycle.allocated, bytes))
-  cycle.allocated += bytes
-  @pay(task)
-}
-
-// Runs one slice for an object that doesn't fit, unless that's hopeless. Returns if it then fits.
-fn Heap.wait_for_room(edit self, task: Task, bytes: Size) fails Problem {
-  proved require not @has_room(task, bytes)
-  proved require if @waiting.wait_of(task) is some(wait) { wait.bytes == bytes }
-  claim Space.mark.calls.size <= 1 and Ledger.book_waiting.calls.size == Space.mark.calls.size
-  claim before Space.mark(_, budget) { budget == old @slice_budget }
-  claim if succeeds or fails :wait { Space.mark called }
-  claim if fails :wait { @has_waited(task, bytes, old self) }
-  claim @waiting.only_moved(task, old @waiting)
-  claim Ledger.charge never called
-    and Ledger.spend_credit never called
-    and Ledger.repay never called
-
-  // Unless the roots leave it no room, no object is refused until a whole cycle has been tried.
-  claim if fails :out_of_memory {
-    @hard_limit is some(limit)
-      and (@objects.roots_bytes() + bytes > limit or match (old @waiting).wait_of(task) {
-        some(wait) => @finished_cycles >= wait.first_cycle
-        none => not (old self).is_marking() and @finished_cycles > old @finished_cycles
-      })
-  }
-
-  // Nor is one refused by a cycle that can't judge its wait, or for more than that cycle found.
-  claim if fails :out_of_memory
-      and @hard_limit is some(limit)
-      and @objects.roots_bytes() + bytes <= limit {
-    (if (old @waiting).wait_of(task) is some(wait) { @can_judge(wait) })
-      and (@found_bytes + bytes > limit or any leader: Task {
-        any kept: Size {
-          leader != task
-            and (old @waiting).is_led_by(leader, kept)
-            and @found_bytes + kept + bytes > limit
-        }
-      })
-  }
-
-  // Only the end of a cycle makes room, so the object isn't missing from any cycle's books.
-  claim if succeeds { @has_room(task, bytes) and not @is_marking() }
-  claim if succeeds { @finished_cycles > old @finished_cycles }
-
-  if not @is_hopeless(task, bytes) {
-    @waiting.join(task, bytes, first_cycle: @started_cycles() + 1)
-    @start_cycle()
-    _ = @run_slice(@slice_budget, :waiting(task))
-    if @fits(task, bytes) { return }
-    if not @is_hopeless(task, bytes) { fail :wait }
-  }
-
-  @waiting.leave(task)
-  fail :out_of_memory
-}
-
-fn Heap.fits(self, task: Task, bytes: Size) -> Bool {
-  claim result == @has_room(task, bytes)
-
-  limit = @hard_limit else return true
-  @size() + @room_kept_from(task, limit) + bytes <= limit
-}
-
-// Room is kept for the task that has waited longest if its object fits, or would but for what was
-// allocated since the latest finished cycle started. Otherwise others could refill it every cycle.
-fn Heap.room_kept_from(self, task: Task, limit: Size) -> Size {
-  wait = @waiting.leader_ahead_of(task) else return 0
-  is_expected = @finished_cycles >= wait.first_cycle and @found_bytes + wait.bytes <= limit
-  if @size() + wait.bytes <= limit or is_expected { wait.bytes } else { 0 }
-}
-
-// A cycle keeps what has died since it began. So one that started before the wait shows nothing,
-// and nor does the first to start during it, if the task may have dropped something since. Any
-// later one counts, or writes could make a wait last for ever.
-fn Heap.is_hopeless(self, task: Task, bytes: Size) -> Bool {
-  limit = @hard_limit else return false
-  if @objects.roots_bytes() + bytes > limit { return true }
-
-  wait = @waiting.wait_of(task) else return false
-  deciding_cycle = wait.first_cycle + Int(@was_written_since(wait.first_cycle))
-  @finished_cycles >= deciding_cycle and @found_bytes + @room_kept_from(task, limit) + bytes > limit
-}
-
 inline fn Heap.started_cycles(self) -> Int { @objects.finished_cycles + Int(@objects.is_marking) }
 
 // Whether a slot has been written since the cycle with this number started.
@@ -391,15 +258,6 @@ pub fn Heap.set_limit(edit self, limit: Size?) fails Problem {
   @hard_limit = limit
   @pace.set_goal(goal_within(@soft_goal, limit))
   if edit @cycle is some(cycle) { cycle.take_lower_goal(@pace, @objects) }
-}
-
-fn Cycle.take_lower_goal(edit self, pace: Pacer, objects: Space) {
-  if pace.goal >= @goal { return }
-
-  // The fresh prices pay for marking the whole heap, and not just the rest, since credit from the
-  // work that's been done may yet be spent. They may still be lower than the ones that it had.
-  @prices = @prices.raised_to(pace.prices(objects.used), so_far: @allocated)
-  @goal = pace.goal
 }
 
 fn goal_within(goal: Size, limit: Size?) -> Size { min(goal, limit else goal) }
@@ -488,56 +346,3 @@ pub fn Heap.pay(edit self, task: Task) -> ignorable Size {
 
 // Returns the reports of the cycles that have ended since the last call, oldest first.
 pub fn Heap.take_reports(edit self) -> List<Report> { replace(edit @reports, []) }
-
-// Runs one slice, and ends the cycle if that completes it.
-fn Heap.run_slice(edit self, budget: Size, worker: Worker) -> Size {
-  edit cycle = @cycle else panic("only a cycle runs slices")
-  work = @objects.mark(budget)
-  cycle.work += work
-  cycle.slice_sizes.increment(work)
-  match worker {
-    :spare_time => cycle.books.earn(work)
-    :paying(task) => cycle.books.repay(task, work)
-    :waiting(task) => cycle.books.book_waiting(task, work)
-  }
-
-  if not @objects.is_marking and @cycle.take() is some(ended) {
-    @finished_cycles += 1
-    @found_bytes = ended.found_bytes(@objects)
-    @pace.learn(ended.outcome(@objects))
-    @reports.push(ended.report(@finished_cycles, @objects))
-  }
-
-  work
-}
-
-// All that a cycle frees was there when it started. `allocated` wouldn't do for this, since it has
-// bytes that were charged for and aren't in the heap yet.
-fn Cycle.found_bytes(self, objects: Space) -> Int {
-  freed = objects.last_peak - objects.used.bytes
-  @start_bytes - freed
-}
-
-fn Cycle.outcome(self, objects: Space) -> Outcome {
-  Outcome {
-    work: @work,
-    spare_work: @books.earned,
-    allocated: @allocated,
-    survived: objects.used.bytes,
-  }
-}
-
-fn Cycle.report(take self, number: Int, objects: Space) -> Report {
-  Report {
-    number,
-    goal: @goal,
-    start_bytes: @start_bytes,
-    peak_bytes: objects.last_peak,
-    survived_bytes: objects.used.bytes,
-    work: @work,
-    spare_work: @books.earned,
-    unspent_credit: @books.credit,
-    slice_sizes: @slice_sizes,
-    accounts: @books.accounts,
-  }
-}
