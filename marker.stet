@@ -238,11 +238,7 @@ pub fn Heap.size(self) -> Int { @objects.used.bytes }
 pub fn Heap.goal(self) -> Size { @soft_goal }
 
 // A cycle that's under way takes the goal at once if it's lower than its own. This does no marking.
-pub fn Heap.set_goal(edit self, goal: Size) {
-  @soft_goal = goal
-  @pace.set_goal(goal_within(goal, @hard_limit))
-  if edit @cycle is some(cycle) { cycle.take_lower_goal(@pace, @objects) }
-}
+pub fn Heap.set_goal(edit self, goal: Size) { @set_bounds(goal, @hard_limit) }
 
 // The size that the heap never exceeds, or none if it has no limit.
 pub fn Heap.limit(self) -> Size? { @hard_limit }
@@ -254,13 +250,8 @@ pub fn Heap.set_limit(edit self, limit: Size?) fails Problem {
   claim if succeeds { @limit() == limit } else { identical(self, old self) }
 
   if limit is some(bytes) and bytes < @size() { fail :limit_too_low }
-
-  @hard_limit = limit
-  @pace.set_goal(goal_within(@soft_goal, limit))
-  if edit @cycle is some(cycle) { cycle.take_lower_goal(@pace, @objects) }
+  @set_bounds(@soft_goal, limit)
 }
-
-fn goal_within(goal: Size, limit: Size?) -> Size { min(goal, limit else goal) }
 
 pub fn Heap.is_marking(self) -> Bool { @cycle is not none }
 

@@ -1,9 +1,19 @@
-// Charging tasks for their objects, and running the slices that move a cycle on.
+// Keeping the heap to its goal: telling the pacer what that is, charging tasks for their objects,
+// and running the slices that move a cycle on.
 
 part of marker
 
 // Who runs a slice, and why.
 type Worker = spare_time | paying(Task) | waiting(Task)
+
+// The pacer, and any cycle that's under way, work to the smaller of the goal and the limit.
+fn Heap.set_bounds(edit self, goal: Size, limit: Size?) {
+  proved require if limit is some(bytes) { @size() <= bytes }
+
+  (@soft_goal, @hard_limit) = (goal, limit)
+  @pace.set_goal(min(goal, limit else goal))
+  if edit @cycle is some(cycle) { cycle.take_lower_goal(@pace, @objects) }
+}
 
 // Has the task pay for an object that fits, in a new cycle if one is due.
 fn Heap.charge(edit self, task: Task, bytes: Size) {

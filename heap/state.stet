@@ -24,8 +24,8 @@ pub type Heap {
   // The heap's size never exceeds its limit.
   claim if @hard_limit is some(limit) { @objects.used.bytes <= limit }
   claim every method except [allocate] { @objects.used.bytes <= old @objects.used.bytes }
-  claim every method except [set_limit] { @hard_limit == old @hard_limit }
-  claim every method except [set_goal] { @soft_goal == old @soft_goal }
+  claim every method except [set_limit, set_bounds] { @hard_limit == old @hard_limit }
+  claim every method except [set_goal, set_bounds] { @soft_goal == old @soft_goal }
   claim @pace.goal == min(@soft_goal, @hard_limit else @soft_goal)
 
   // A wait only starts or ends when its task asks or gives up, and it outlasts a cycle's end.
@@ -99,7 +99,7 @@ pub type Heap {
   }
 
   // Its bills only grow by the price of the bytes that it counts.
-  claim every method except [set_goal, set_limit] {
+  claim every method except [set_goal, set_limit, set_bounds] {
     if @objects.is_marking { @billed_beyond_prices() == (old self).billed_beyond_prices() }
   }
 
