@@ -173,11 +173,6 @@ pub fn Heap.allocate(edit self, task: Task, slots: Count, payload: Count = 0) ->
   object
 }
 
-inline fn Heap.started_cycles(self) -> Int { @objects.finished_cycles + Int(@objects.is_marking) }
-
-// Whether a slot has been written since the cycle with this number started.
-fn Heap.was_written_since(self, cycle: Int) -> Bool { @last_write is some(at) and at >= cycle }
-
 // A wait lasts until the task gets its object or `:out_of_memory`, or gives up.
 pub fn Heap.is_waiting(self, task: Task) -> Bool { @waiting.wait_of(task) is not none }
 
@@ -197,10 +192,10 @@ pub inline fn Heap.get(self, object: Ref, slot: Int) -> Ref? fails Problem {
 
 // Stores a reference in one of the object's slots, or empties it. This never runs a slice.
 pub inline fn Heap.set(edit self, object: Ref, slot: Int, value: Ref?) fails Problem {
-  claim if succeeds { @is_written() } else { @last_write == old @last_write }
+  claim if succeeds { @is_written() } else { @has_no_new_write(old self) }
 
   @objects.set(object, slot, value)
-  @last_write = @started_cycles()
+  @pace.note_write()
 }
 
 // Gives `count` of the target's slots, starting at `to`, what the source's held, starting at
@@ -211,12 +206,13 @@ pub inline fn Heap.set(edit self, object: Ref, slot: Int, value: Ref?) fails Pro
 pub fn Heap.copy_slots(edit self, source: Ref, from: Int, target: Ref, to: Int, count: Int)
     fails Problem {
   // It starts no cycle and charges nobody.
-  claim identical(self, Heap { ..old self, objects: @objects, last_write: @last_write })
+  claim identical(self, Heap { ..old self, objects: @objects, pace: @pace })
+  claim @pace.differs_only_in_writes(old @pace)
   claim @size() == (old self).size()
-  claim if succeeds and count > 0 { @is_written() } else { @last_write == old @last_write }
+  claim if succeeds and count > 0 { @is_written() } else { @has_no_new_write(old self) }
 
   @objects.copy_slots(source, from, target, to, count)
-  if count > 0 { @last_write = @started_cycles() }
+  if count > 0 { @pace.note_write() }
 }
 
 // Returns false once the object has been freed.
@@ -289,8 +285,7 @@ pub fn Heap.idle(edit self) -> ignorable Size {
   }
 
   @pace.note_spare_time()
-  may_shrink = @size() > @pace.goal and @was_written_since(@started_cycles())
-  if may_shrink or @pace.is_due_in_spare_time(@size()) { @start_cycle() }
+  if @pace.is_due_in_spare_time(@size()) { @start_cycle() }
 
   if @is_marking() { @run_slice(@slice_budget, :spare_time) } else { 0 }
 }

@@ -251,7 +251,7 @@ pub fn waiting_comes_to_an_end(edit heap: Heap, task: Task, slots: Count, payloa
         and wait.bytes == 16 + 8 * slots + payload
         and wait.first_cycle <= cycles + 2
         and heap.grown_by() == 0
-        and if heap.last_write is some(at) { at <= cycles + 1 }
+        and heap.pace.first_cycle_after_write <= cycles + 2
     }
 
     return heap.allocate(task, slots, payload) catch :wait { continue }

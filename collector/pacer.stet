@@ -85,34 +85,49 @@ pub type Pacer {
   // A burst is the bytes that are allocated between one spell of spare time and the next.
   this_burst: Size = 0,
   last_burst: Size = 0,
-  // Whether anything was allocated, or the goal was changed, since the last cycle started. Without
-  // this, a heap that's near its goal would be marked over and over while the program rests.
-  has_changed: Bool = false,
+  // The number of the next cycle to start.
+  pub readonly next_cycle: Int = 1,
+  // What `next_cycle` was when an object was last allocated or the goal changed, and when a slot
+  // was last written. Each is 0 until that has happened.
+  first_cycle_after_change: Int = 0,
+  pub readonly first_cycle_after_write: Int = 0,
+}
+
+pub spec fn Pacer.differs_only_in_writes(self, before: Pacer) -> Bool {
+  identical(self, Pacer { ..before, first_cycle_after_write: @first_cycle_after_write })
 }
 
 pub fn Pacer.new(goal: Size) -> Pacer { Pacer { goal } }
 
 pub fn Pacer.set_goal(edit self, goal: Size) {
-  if goal != @goal { @has_changed = true }
+  if goal != @goal { @first_cycle_after_change = @next_cycle }
   @goal = goal
 }
 
 pub fn Pacer.note_allocation(edit self, bytes: Size) {
   // A program may never have spare time, and so never end its burst.
   @this_burst = min(@this_burst + bytes, largest_goal)
-  @has_changed = true
+  @first_cycle_after_change = @next_cycle
 }
+
+pub inline fn Pacer.note_write(edit self) { @first_cycle_after_write = @next_cycle }
 
 pub fn Pacer.note_spare_time(edit self) {
   if @this_burst > 0 { @last_burst = replace(edit @this_burst, 0) }
 }
 
-pub fn Pacer.note_cycle_start(edit self) { @has_changed = false }
+pub fn Pacer.note_cycle_start(edit self) { @next_cycle += 1 }
+
+// Whether a slot has been written since the cycle with this number started.
+pub fn Pacer.was_written_since(self, cycle: Int) -> Bool { @first_cycle_after_write > cycle }
 
 // Spare time starts a cycle that the next burst would start anyway, so that the burst finds credit
-// waiting for it.
+// ready. It also starts one that may bring the heap back within its goal, since a write may have
+// left garbage. Each takes something that no cycle has seen yet, or a heap that's near its goal or
+// over it would be marked again and again while the program rests.
 pub fn Pacer.is_due_in_spare_time(self, heap_bytes: Size) -> Bool {
-  @has_changed and heap_bytes + @last_burst > @trigger()
+  (@first_cycle_after_change == @next_cycle and heap_bytes + @last_burst > @trigger())
+    or (@first_cycle_after_write == @next_cycle and heap_bytes > @goal)
 }
 
 // A cycle should start before the heap grows past this size.

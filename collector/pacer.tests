@@ -56,6 +56,18 @@ test "a program with no spare time can allocate for ever" {
   expect pacer.is_due_in_spare_time(16)
 }
 
+test "a write makes a cycle due in spare time while the heap is over its goal, until one starts" {
+  var pacer = Pacer.new(16_000)
+  for _ in 0..3 {
+    expect not pacer.is_due_in_spare_time(16_001)
+    pacer.note_write()
+    expect pacer.is_due_in_spare_time(16_001) and not pacer.is_due_in_spare_time(16_000)
+    pacer.note_cycle_start()
+  }
+
+  expect pacer.was_written_since(2) and not pacer.was_written_since(3)
+}
+
 type Event = set_goal(u16) | cycle(work_by_tasks: u8, spare_work: u8, allocated: u16, survived: u16)
 
 test "whatever the goal has been, a cycle only starts late if spare time can do its work" (
@@ -90,7 +102,7 @@ test "whatever the goal has been, a cycle only starts late if spare time can do 
   }
 }
 
-test "whatever the goal has been, spare time starts a cycle just if the last burst would" (
+test "with any goals and no writes, spare time starts a cycle just if the last burst would" (
   goals_and_bytes: List<(u16, u16)>,
   goal: u16,
   heap_bytes: u16,

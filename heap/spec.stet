@@ -3,6 +3,8 @@
 
 part of marker
 
+spec fn Heap.started_cycles(self) -> Int { @finished_cycles + Int(@objects.is_marking) }
+
 spec fn Heap.credit(self) -> Int {
   if @cycle is some(cycle) { cycle.books.credit } else { 0 }
 }
@@ -56,14 +58,17 @@ internal spec fn Heap.grown_by(self) -> Int {
 }
 
 // A slot has been written since the last cycle started.
-spec fn Heap.is_written(self) -> Bool { @last_write == @finished_cycles + Int(@objects.is_marking) }
+spec fn Heap.is_written(self) -> Bool { @pace.first_cycle_after_write > @started_cycles() }
+
+spec fn Heap.has_no_new_write(self, before: Heap) -> Bool {
+  @pace.first_cycle_after_write == before.pace.first_cycle_after_write
+}
 
 // The latest finished cycle started during the wait. If it was the first to, no slot has been
 // written since it started.
 internal spec fn Heap.can_judge(self, wait: Wait) -> Bool {
   @finished_cycles > wait.first_cycle
-    or (@finished_cycles == wait.first_cycle
-      and if @last_write is some(at) { at < wait.first_cycle })
+    or (@finished_cycles == wait.first_cycle and @pace.first_cycle_after_write <= wait.first_cycle)
 }
 
 // The task has gone on with any wait that it had for these bytes, or else has begun one. If a cycle
@@ -74,7 +79,7 @@ spec fn Heap.has_waited(self, task: Task, bytes: Int, before: Heap) -> Bool {
     and (if before.waiting.wait_of(task) is some(same) and same.bytes == bytes {
       wait == same
     } else {
-      wait.first_cycle == before.finished_cycles + Int(before.objects.is_marking) + 1
+      wait.first_cycle == before.started_cycles() + 1
     })
     and if @finished_cycles > before.finished_cycles {
       not @can_judge(wait) or before.grown_by() > 0

@@ -9,13 +9,11 @@ pub type Heap {
   // The goal as it was set. The pacer's is the limit instead, if that's smaller.
   soft_goal: Size,
   hard_limit: Size? = none,
-  pace: Pacer,
+  internal readonly pace: Pacer,
   cycle: Cycle? = none,
   internal readonly waiting: Line = Line.new(),
   // What the latest finished cycle found: the bytes that were there when it started, and survived.
   internal readonly found_bytes: Int = 0,
-  // How many cycles had started when a slot was last written.
-  internal readonly last_write: Int? = none,
   reports: List<Report> = [],
 }
   claim (@cycle is not none) == @objects.is_marking and @finished_cycles == @objects.finished_cycles
@@ -33,9 +31,7 @@ pub type Heap {
 
   // Each task is waiting for the next cycle to start, or for one that already has.
   claim every task: Task {
-    if @waiting.wait_of(task) is some(wait) {
-      wait.first_cycle <= @finished_cycles + Int(@objects.is_marking) + 1
-    }
+    if @waiting.wait_of(task) is some(wait) { wait.first_cycle <= @started_cycles() + 1 }
   }
 
   // What a cycle found leaves out all that was allocated during it.
@@ -55,8 +51,9 @@ pub type Heap {
     }
   }
 
-  claim if @last_write is some(at) { at <= @finished_cycles + Int(@objects.is_marking) }
-  claim every method except [set, copy_slots] { @last_write == old @last_write }
+  // The pacer is told of each cycle that starts, and of no write that didn't happen.
+  claim @pace.first_cycle_after_write <= @pace.next_cycle == @started_cycles() + 1
+  claim every method except [set, copy_slots] { @has_no_new_write(old self) }
 
   // proved.stet builds its rules about what survives and what's freed from these.
   claim every method { @objects.keeps_protected(old @objects) }

@@ -44,7 +44,7 @@ fn Heap.wait_for_room(edit self, task: Task, bytes: Size) fails Problem {
   claim if succeeds { @finished_cycles > old @finished_cycles }
 
   if not @is_hopeless(task, bytes) {
-    @waiting.join(task, bytes, first_cycle: @started_cycles() + 1)
+    @waiting.join(task, bytes, first_cycle: @pace.next_cycle)
     @start_cycle()
     _ = @run_slice(@slice_budget, :waiting(task))
     if @fits(task, bytes) { return }
@@ -78,6 +78,6 @@ fn Heap.is_hopeless(self, task: Task, bytes: Size) -> Bool {
   if @objects.roots_bytes() + bytes > limit { return true }
 
   wait = @waiting.wait_of(task) else return false
-  deciding_cycle = wait.first_cycle + Int(@was_written_since(wait.first_cycle))
+  deciding_cycle = wait.first_cycle + Int(@pace.was_written_since(wait.first_cycle))
   @finished_cycles >= deciding_cycle and @found_bytes + @room_kept_from(task, limit) + bytes > limit
 }

@@ -1,6 +1,7 @@
 // A plain heap, which gives the answers that the real one has to. It numbers objects in order of
 // allocation, never reuses one, and marks them a unit at a time, first come first served. Only the
-// pacer is shared with the package.
+// pacer is shared with the package. It's never told of a write, so that the rules about those are
+// checked against this heap's own.
 
 import ../collector/pacer { Outcome, Pacer, Prices }
 import ../collector/store { Totals }
