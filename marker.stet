@@ -100,7 +100,9 @@ pub fn Heap.allocate(edit self, task: Task, slots: Count, payload: Count = 0) ->
   claim if fails and @finished_cycles == old @finished_cycles { @size() == (old self).size() }
   claim if not fails :full { @is_waiting(task) == (fails :wait) }
   claim if fails :wait { Space.mark called }
-  claim if fails :wait { @has_waited(task, 16 + 8 * slots + payload, old self) }
+  claim if fails :wait {
+    @was_right_to_say_wait(task, 16 + 8 * slots + payload, old self)
+  }
 
   // It takes neither another task's place in the line, nor the room that's kept for it.
   claim @waiting.only_moved(task, old @waiting)
@@ -117,7 +119,7 @@ pub fn Heap.allocate(edit self, task: Task, slots: Count, payload: Count = 0) ->
         if @finished_cycles == old @finished_cycles {
           @size() == (old self).size()
         } else {
-          @is_settled(leader, kept)
+          not @is_blocked_by_newer_objects(leader, kept)
         }
       }
     }
@@ -128,8 +130,8 @@ pub fn Heap.allocate(edit self, task: Task, slots: Count, payload: Count = 0) ->
     bytes = 16 + 8 * slots + payload
     @waiting.is_led_by(task, bytes)
       and @waiting.wait_of(task) is some(wait)
-      and (if (old self).can_judge(wait) { not (old self).is_settled(task, bytes) })
-      and if @can_judge(wait) { not @is_settled(task, bytes) }
+      and (if (old self).can_judge(wait) { (old self).is_blocked_by_newer_objects(task, bytes) })
+      and if @can_judge(wait) { @is_blocked_by_newer_objects(task, bytes) }
   }
 
   // Between cycles, it can't pass 15/16 of the goal without starting one.

@@ -296,7 +296,7 @@ pub fn longest_wait_comes_to_an_end(
 
     // The third cycle can judge the wait. If that doesn't settle it, the fourth has nothing new.
     invariant if is_longest and heap.finished_cycles >= cycles + 3 {
-      if heap.is_settled(task, bytes) {
+      if not heap.is_blocked_by_newer_objects(task, bytes) {
         told_at < heap.finished_cycles
       } else {
         heap.finished_cycles == cycles + 3 and heap.holds_others_up(task, bytes)

@@ -29,8 +29,10 @@ pub spec fn Prices.total(self, bytes: Int) -> Int {
   @early_bytes * @early + (bytes - @early_bytes) * @late
 }
 
-// Going from `so_far` bytes to any number that's past the runway costs more than this.
-pub spec fn Prices.exceed(self, cost: Int, so_far: Int) -> Bool {
+// A cycle that has charged for `so_far` bytes can't get past the end of its runway without billing
+// more than `cost`. If that's the cost of all the marking that's left, tasks that pay finish it
+// first.
+pub spec fn Prices.overrun_costs_more_than(self, cost: Int, so_far: Int) -> Bool {
   (so_far <= @runway or cost < 0) and every bytes: Int {
     if bytes > so_far and bytes > @runway { @total(bytes) - @total(so_far) > cost }
   }
@@ -152,7 +154,9 @@ pub fn Pacer.prices(self, used: Totals) -> Prices {
   claim result.early_bytes * result.early + (result.runway - result.early_bytes) * result.late
     >= used.work * fractions_per_unit
 
-  claim if used.work > 0 { result.exceed(used.work * fractions_per_unit, so_far: 0) }
+  claim if used.work > 0 {
+    result.overrun_costs_more_than(used.work * fractions_per_unit, so_far: 0)
+  }
 
   room = min(@goal - used.bytes, @longest_runway())
   runway = max(room, max(used.bytes / shortest_runway_divisor, 1))

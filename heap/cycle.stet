@@ -16,9 +16,10 @@ type Cycle {
 // Passing the end of the runway would take the bills past all the work that the cycle could take.
 spec fn Cycle.is_on_pace(self, objects: Space) -> Bool {
   most_work = @work + objects.work_left()
+  unbilled = most_work * ledger.fractions_per_unit - @books.billed()
   most_work <= objects.used.work
     and objects.used.work > 0
-    and @prices.exceed(most_work * ledger.fractions_per_unit - @books.billed(), so_far: @allocated)
+    and @prices.overrun_costs_more_than(unbilled, so_far: @allocated)
 }
 
 fn Cycle.take_lower_goal(edit self, pace: Pacer, objects: Space) {

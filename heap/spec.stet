@@ -28,15 +28,15 @@ internal spec fn Heap.expects_room(self, task: Task, bytes: Int) -> Bool {
     and @found_bytes + bytes <= limit
 }
 
-// Room is kept for an object that doesn't fit yet, and the cycle under way will leave nothing new.
-internal spec fn Heap.holds_others_up(self, task: Task, bytes: Int) -> Bool {
-  @expects_room(task, bytes) and not @keeps_room(task, bytes) and @grown_by() == 0
+// Room is expected for the task's object, but what was allocated since that cycle started is still
+// in the way. Once a cycle can judge the longest wait, nothing else lets it go on.
+internal spec fn Heap.is_blocked_by_newer_objects(self, task: Task, bytes: Int) -> Bool {
+  @expects_room(task, bytes) and not @keeps_room(task, bytes)
 }
 
-// The task has waited longest, and its object fits, or else wouldn't beside what the latest cycle
-// found.
-internal spec fn Heap.is_settled(self, task: Task, bytes: Int) -> Bool {
-  @keeps_room(task, bytes) or not @expects_room(task, bytes)
+// The task is blocked in that way, and the cycle under way will leave nothing newer.
+internal spec fn Heap.holds_others_up(self, task: Task, bytes: Int) -> Bool {
+  @is_blocked_by_newer_objects(task, bytes) and @grown_by() == 0
 }
 
 // The object is within the limit, along with any room that's kept for another task.
@@ -71,16 +71,23 @@ internal spec fn Heap.can_judge(self, wait: Wait) -> Bool {
     or (@finished_cycles == wait.first_cycle and @pace.first_cycle_after_write <= wait.first_cycle)
 }
 
-// The task has gone on with any wait that it had for these bytes, or else has begun one. If a cycle
-// has just ended, it can't judge that wait, or else something was allocated during it.
-spec fn Heap.has_waited(self, task: Task, bytes: Int, before: Heap) -> Bool {
+// The task has the wait that it had for these bytes, or else one that has only just begun. So
+// asking again never puts off the cycle that will judge it.
+spec fn Heap.has_kept_or_begun_wait(self, task: Task, bytes: Int, before: Heap) -> Bool {
   @waiting.wait_of(task) is some(wait)
     and wait.bytes == bytes
-    and (if before.waiting.wait_of(task) is some(same) and same.bytes == bytes {
+    and if before.waiting.wait_of(task) is some(same) and same.bytes == bytes {
       wait == same
     } else {
       wait.first_cycle == before.started_cycles() + 1
-    })
+    }
+}
+
+// What `:wait` means. If the task's slice ended a cycle, that had a reason not to give it an
+// answer: it can't judge the wait, or else something was allocated during it.
+spec fn Heap.was_right_to_say_wait(self, task: Task, bytes: Int, before: Heap) -> Bool {
+  @has_kept_or_begun_wait(task, bytes, before)
+    and @waiting.wait_of(task) is some(wait)
     and if @finished_cycles > before.finished_cycles {
       not @can_judge(wait) or before.grown_by() > 0
     }
@@ -96,9 +103,10 @@ internal spec fn Heap.ceiling(self) -> Int {
     + if @cycle is some(cycle) { cycle.prices.runway - cycle.allocated } else { 0 }
 }
 
-// This is 0 until a lower goal raises the prices.
-spec fn Heap.billed_beyond_prices(self) -> Int {
-  if @cycle is some(cycle) { cycle.books.billed() - cycle.prices.total(cycle.allocated) } else { 0 }
+// A lower goal raises the cycle's prices, but its earlier bytes aren't billed again. This is what
+// they were spared. While it stays the same, each new byte is billed at exactly its price.
+spec fn Heap.unbilled_price_rise(self) -> Int {
+  if @cycle is some(cycle) { cycle.prices.total(cycle.allocated) - cycle.books.billed() } else { 0 }
 }
 
 internal proof fn paid_up_heap_is_within_ceiling(heap: Heap) {

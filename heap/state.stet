@@ -97,7 +97,7 @@ pub type Heap {
 
   // Its bills only grow by the price of the bytes that it counts.
   claim every method except [set_goal, set_limit, set_bounds] {
-    if @objects.is_marking { @billed_beyond_prices() == (old self).billed_beyond_prices() }
+    if @objects.is_marking { @unbilled_price_rise() == (old self).unbilled_price_rise() }
   }
 
   // Nothing but a task's own allocation puts it in debt.

@@ -10,7 +10,7 @@ fn Heap.wait_for_room(edit self, task: Task, bytes: Size) fails Problem {
   claim Space.mark.calls.size <= 1 and Ledger.book_waiting.calls.size == Space.mark.calls.size
   claim before Space.mark(_, budget) { budget == old @slice_budget }
   claim if succeeds or fails :wait { Space.mark called }
-  claim if fails :wait { @has_waited(task, bytes, old self) }
+  claim if fails :wait { @was_right_to_say_wait(task, bytes, old self) }
   claim @waiting.only_moved(task, old @waiting)
   claim Ledger.charge never called
     and Ledger.spend_credit never called
