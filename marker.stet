@@ -85,8 +85,6 @@ pub fn Heap.roots(self) -> Ref {
 // If the object doesn't fit within the limit, the task runs one slice to make room. The call may
 // then fail with `:wait`, which means ask again or `give_up`, or with `:out_of_memory`.
 pub fn Heap.allocate(edit self, task: Task, slots: Count, payload: Count = 0) -> Ref fails Problem {
-  claim Space.mark.calls.size <= 1
-  claim before Space.mark(_, budget) { budget <= old @slice_budget }
   claim if succeeds {
     @has(result) and if @is_marking() { @objects.protects([result]) }
   }
@@ -272,8 +270,6 @@ pub fn Heap.start_cycle(edit self) {
 // It starts a cycle if one is nearly due, or if the heap is over its goal and a write may have left
 // garbage. Returns the work that it did, which is 0 only if there's nothing to do.
 pub fn Heap.idle(edit self) -> ignorable Size {
-  claim Space.mark.calls.size <= 1
-  claim before Space.mark(_, budget) { budget <= old @slice_budget }
   claim if (old self).is_marking() { Space.mark called }
   claim if (old self).size() > @goal_or_limit() and (old self).is_written() { Space.mark called }
 
@@ -300,10 +296,6 @@ pub fn Heap.debt(self, task: Task) -> Int {
 // Pays toward the task's debt, first from credit and then with at most one slice. Returns the work
 // that the task did.
 pub fn Heap.pay(edit self, task: Task) -> ignorable Size {
-  claim Space.mark.calls.size <= 1
-  claim before Space.mark(_, budget) { budget <= old @slice_budget }
-  claim before Space.mark(_, budget) { 0 < budget <= (old self).debt(task) }
-
   // The task marks just if the credit doesn't cover its debt, and then for as much of the rest as
   // one slice may do.
   spec uncovered = (old self).debt(task) - (old self).credit()

@@ -93,6 +93,26 @@ spec fn Heap.was_right_to_say_wait(self, task: Task, bytes: Int, before: Heap) -
     }
 }
 
+// What `:out_of_memory` means. Unless the roots leave the object no room, a whole cycle has been
+// tried that can judge the wait, and what it found leaves none, beside any longer wait's object.
+spec fn Heap.was_right_to_refuse(self, task: Task, bytes: Int, before: Heap) -> Bool {
+  limit = @hard_limit else return false
+  is_judged = match before.waiting.wait_of(task) {
+    some(wait) => @can_judge(wait)
+    none => not before.is_marking() and @finished_cycles > before.finished_cycles
+  }
+
+  found_too_much = @found_bytes + bytes > limit or any leader: Task {
+    any kept: Size {
+      leader != task
+        and before.waiting.is_led_by(leader, kept)
+        and @found_bytes + kept + bytes > limit
+    }
+  }
+
+  @objects.roots_bytes() + bytes > limit or (is_judged and found_too_much)
+}
+
 internal spec fn Heap.cycle_goal(self) -> Int? {
   if @cycle is some(cycle) { cycle.goal } else { none }
 }

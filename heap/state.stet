@@ -65,7 +65,14 @@ pub type Heap {
     @finished_cycles == old @finished_cycles
       or (@finished_cycles == old @finished_cycles + 1 and not @objects.is_marking)
   }
-  claim every pub method { @slice_budget == old @slice_budget }
+
+  // A call runs one slice at most, and that's within the budget.
+  claim every pub method {
+    Space.mark.calls.size <= 1 and @slice_budget == old @slice_budget
+  }
+  claim every pub method {
+    before Space.mark(_, budget) { budget <= old @slice_budget }
+  }
   claim every pub method except [allocate, pay, idle] { Space.mark never called }
   claim every pub method except [idle] { Ledger.earn never called }
 

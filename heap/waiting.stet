@@ -11,33 +11,11 @@ fn Heap.wait_for_room(edit self, task: Task, bytes: Size) fails Problem {
   claim before Space.mark(_, budget) { budget == old @slice_budget }
   claim if succeeds or fails :wait { Space.mark called }
   claim if fails :wait { @was_right_to_say_wait(task, bytes, old self) }
+  claim if fails :out_of_memory { @was_right_to_refuse(task, bytes, old self) }
   claim @waiting.only_moved(task, old @waiting)
   claim Ledger.charge never called
     and Ledger.spend_credit never called
     and Ledger.repay never called
-
-  // Unless the roots leave it no room, no object is refused until a whole cycle has been tried.
-  claim if fails :out_of_memory {
-    @hard_limit is some(limit)
-      and (@objects.roots_bytes() + bytes > limit or match (old @waiting).wait_of(task) {
-        some(wait) => @finished_cycles >= wait.first_cycle
-        none => not (old self).is_marking() and @finished_cycles > old @finished_cycles
-      })
-  }
-
-  // Nor is one refused by a cycle that can't judge its wait, or for more than that cycle found.
-  claim if fails :out_of_memory
-      and @hard_limit is some(limit)
-      and @objects.roots_bytes() + bytes <= limit {
-    (if (old @waiting).wait_of(task) is some(wait) { @can_judge(wait) })
-      and (@found_bytes + bytes > limit or any leader: Task {
-        any kept: Size {
-          leader != task
-            and (old @waiting).is_led_by(leader, kept)
-            and @found_bytes + kept + bytes > limit
-        }
-      })
-  }
 
   // Only the end of a cycle makes room, so the object isn't missing from any cycle's books.
   claim if succeeds { @has_room(task, bytes) and not @is_marking() }
