@@ -8,7 +8,7 @@
 pub module
 
 // This file has the calls. Its parts have the `Heap` type itself, and the rules behind them.
-part heap/state, heap/cycle, heap/pacing, heap/waiting, heap/spec
+part heap/state, heap/cycle, heap/pacing, heap/waiting, heap/spec, heap/waiting_spec
 
 import ./collector/ledger { Ledger }
 import ./collector/line { Line, Wait }
@@ -85,81 +85,37 @@ pub fn Heap.roots(self) -> Ref {
 // If the object doesn't fit within the limit, the task runs one slice to make room. The call may
 // then fail with `:wait`, which means ask again or `give_up`, or with `:out_of_memory`.
 pub fn Heap.allocate(edit self, task: Task, slots: Count, payload: Count = 0) -> Ref fails Problem {
+  spec asked = 16 + 8 * slots + payload
+
   claim if succeeds {
     @has(result) and if @is_marking() { @objects.protects([result]) }
   }
 
-  // A task is either charged for an object that fits, or waits for one that doesn't.
-  claim if succeeds and ((old self).is_marking() or @is_marking()) {
-    (Ledger.charge(task: task) called) != (Heap.wait_for_room(task: task) called)
-  }
-
   claim if fails :wait or fails :out_of_memory { Space.allocate never called }
   claim if fails and @finished_cycles == old @finished_cycles { @size() == (old self).size() }
-  claim if not fails :full { @is_waiting(task) == (fails :wait) }
-  claim if fails :wait { Space.mark called }
-  claim if fails :wait {
-    @was_right_to_say_wait(task, 16 + 8 * slots + payload, old self)
-  }
+  claim if succeeds { @started_any_cycle_that_was_due(old self) }
 
-  // It takes neither another task's place in the line, nor the room that's kept for it.
-  claim @waiting.only_moved(task, old @waiting)
-  claim every leader: Task {
-    every kept: Size {
-      if leader != task and (old self).keeps_room(leader, kept) { @keeps_room(leader, kept) }
-    }
-  }
-
-  // While others are held up, they get nothing until the cycle ends, and that settles the wait.
-  claim every leader: Task {
-    every kept: Size {
-      if leader != task and (old self).holds_others_up(leader, kept) {
-        if @finished_cycles == old @finished_cycles {
-          @size() == (old self).size()
-        } else {
-          not @is_blocked_by_newer_objects(leader, kept)
-        }
-      }
-    }
-  }
-
-  // Once a cycle can judge the longest wait, that only goes on if room is expected.
-  claim if fails :wait and (old self).waiting.is_led_by(task, 16 + 8 * slots + payload) {
-    bytes = 16 + 8 * slots + payload
-    @waiting.is_led_by(task, bytes)
-      and @waiting.wait_of(task) is some(wait)
-      and (if (old self).can_judge(wait) { (old self).is_blocked_by_newer_objects(task, bytes) })
-      and if @can_judge(wait) { @is_blocked_by_newer_objects(task, bytes) }
-  }
-
-  // Between cycles, it can't pass 15/16 of the goal without starting one.
-  claim if succeeds and not @is_marking() and @finished_cycles == old @finished_cycles {
-    @size() <= @pace.goal - @pace.goal / 16
-  }
-
-  claim every other: Task { other == task or @debt(other) <= (old self).debt(other) }
-
-  // The task is charged once, and at the cycle's price for the object's bytes.
-  claim Ledger.charge.calls.size <= 1
+  // The task is charged once, at the cycle's price, and then pays just as `pay` would.
+  claim if succeeds and ((old self).is_marking() or @is_marking()) { was_charged_or_waited(task) }
+  claim Ledger.charge.calls.size <= 1 and @put_no_other_task_in_debt(task, old self)
   claim before Ledger.charge(_, payer, size, cost) {
-    payer == task
-      and size == 16 + 8 * slots + payload
-      and last Prices.cost(bytes: size) returned price
-      and cost == price
+    payer == task and size == asked and is_price_of(size, cost)
   }
 
-  // It then pays, just as `pay` would.
   claim after Ledger.charge(_, payer, _, _) returned _ { Heap.pay(task: payer) called }
 
   // Its slice is booked once, in full, and to this task.
   claim Ledger.repay.calls.size + Ledger.book_waiting.calls.size == Space.mark.calls.size
-  claim before Ledger.repay(_, payer, work) {
-    payer == task and last Space.mark returned done and work == done
-  }
+  claim before Ledger.repay(_, payer, work) { payer == task and is_last_slice(work) }
+  claim before Ledger.book_waiting(_, payer, work) { payer == task and is_last_slice(work) }
 
-  claim before Ledger.book_waiting(_, payer, work) {
-    payer == task and last Space.mark returned done and work == done
-  }
+  // It's only told to wait for a good reason, and it takes nothing that another task is waiting
+  // for.
+  claim if not fails :full { @is_waiting(task) == (fails :wait) }
+  claim if fails :wait { Space.mark called }
+  claim if fails :wait { @was_right_to_say_wait(task, asked, old self) }
+  claim if fails :wait { @had_to_prolong_any_longest_wait(task, asked, old self) }
+  claim @respected_other_waits(task, old self)
 
   bytes = store.object_bytes(slots, payload)
   if @waiting.wait_of(task) is some(wait) and wait.bytes != bytes { @give_up(task) }
@@ -274,13 +230,9 @@ pub fn Heap.idle(edit self) -> ignorable Size {
   claim if (old self).size() > @goal_or_limit() and (old self).is_written() { Space.mark called }
 
   // Credit is only earned by work that was just done, and that work pays no debt as well.
-  claim before Ledger.earn(_, earned) { last Space.mark returned done and earned == done }
+  claim before Ledger.earn(_, earned) { is_last_slice(earned) }
   claim Ledger.earn.calls.size == Space.mark.calls.size and Ledger.repay never called
-  claim if Space.mark called {
-    last Space.mark returned done and result == done
-  } else {
-    result == 0
-  }
+  claim if Space.mark called { is_last_slice(result) } else { result == 0 }
 
   @pace.note_spare_time()
   if @pace.is_due_in_spare_time(@size()) { @start_cycle() }
@@ -304,15 +256,8 @@ pub fn Heap.pay(edit self, task: Task) -> ignorable Size {
 
   // The slice's work is booked once, in full, and to this task.
   claim Ledger.repay.calls.size == Space.mark.calls.size
-  claim before Ledger.repay(_, payer, work) {
-    payer == task and last Space.mark returned done and work == done
-  }
-
-  claim if Space.mark called {
-    last Space.mark returned done and result == done
-  } else {
-    result == 0
-  }
+  claim before Ledger.repay(_, payer, work) { payer == task and is_last_slice(work) }
+  claim if Space.mark called { is_last_slice(result) } else { result == 0 }
 
   // So a loop that pays until nothing is owed comes to an end.
   claim if (old self).debt(task) > 0 { @debt(task) < (old self).debt(task) }

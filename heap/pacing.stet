@@ -22,7 +22,7 @@ fn Heap.charge(edit self, task: Task, bytes: Size) {
   claim Ledger.charge.calls.size <= 1
   claim if (old self).is_marking() or @is_marking() { Ledger.charge(task: task) called }
   claim after Ledger.charge(_, payer, _, _) returned _ { Heap.pay(task: payer) called }
-  claim every other: Task { other == task or @debt(other) <= (old self).debt(other) }
+  claim @put_no_other_task_in_debt(task, old self)
 
   // So the object keeps the heap on pace.
   claim if @is_marking() {

@@ -5,53 +5,6 @@ part of marker
 
 spec fn Heap.started_cycles(self) -> Int { @finished_cycles + Int(@objects.is_marking) }
 
-spec fn Heap.credit(self) -> Int {
-  if @cycle is some(cycle) { cycle.books.credit } else { 0 }
-}
-
-internal spec fn Heap.goal_or_limit(self) -> Int { min(@soft_goal, @hard_limit else @soft_goal) }
-
-// The task has waited longest, and its object would fit.
-internal spec fn Heap.keeps_room(self, task: Task, bytes: Int) -> Bool {
-  @waiting.is_led_by(task, bytes)
-    and @hard_limit is some(limit)
-    and @objects.used.bytes + bytes <= limit
-}
-
-// The task has waited longest, and a cycle that started during its wait found little enough for its
-// object to fit. What was allocated during that cycle may still be in the way.
-internal spec fn Heap.expects_room(self, task: Task, bytes: Int) -> Bool {
-  @waiting.is_led_by(task, bytes)
-    and @waiting.wait_of(task) is some(wait)
-    and @finished_cycles >= wait.first_cycle
-    and @hard_limit is some(limit)
-    and @found_bytes + bytes <= limit
-}
-
-// Room is expected for the task's object, but what was allocated since that cycle started is still
-// in the way. Once a cycle can judge the longest wait, nothing else lets it go on.
-internal spec fn Heap.is_blocked_by_newer_objects(self, task: Task, bytes: Int) -> Bool {
-  @expects_room(task, bytes) and not @keeps_room(task, bytes)
-}
-
-// The task is blocked in that way, and the cycle under way will leave nothing newer.
-internal spec fn Heap.holds_others_up(self, task: Task, bytes: Int) -> Bool {
-  @is_blocked_by_newer_objects(task, bytes) and @grown_by() == 0
-}
-
-// The object is within the limit, along with any room that's kept for another task.
-internal spec fn Heap.has_room(self, task: Task, bytes: Int) -> Bool {
-  if @hard_limit is some(limit) {
-    @objects.used.bytes + bytes <= limit and every leader: Task {
-      every kept: Size {
-        if leader != task and (@keeps_room(leader, kept) or @expects_room(leader, kept)) {
-          @objects.used.bytes + kept + bytes <= limit
-        }
-      }
-    }
-  }
-}
-
 // The bytes that have been allocated during the cycle that's under way.
 internal spec fn Heap.grown_by(self) -> Int {
   if @cycle is some(cycle) { @objects.used.bytes - cycle.start_bytes } else { 0 }
@@ -64,69 +17,23 @@ spec fn Heap.has_no_new_write(self, before: Heap) -> Bool {
   @pace.first_cycle_after_write == before.pace.first_cycle_after_write
 }
 
-// The latest finished cycle started during the wait. If it was the first to, no slot has been
-// written since it started.
-internal spec fn Heap.can_judge(self, wait: Wait) -> Bool {
-  @finished_cycles > wait.first_cycle
-    or (@finished_cycles == wait.first_cycle and @pace.first_cycle_after_write <= wait.first_cycle)
-}
-
-// The task has the wait that it had for these bytes, or else one that has only just begun. So
-// asking again never puts off the cycle that will judge it.
-spec fn Heap.has_kept_or_begun_wait(self, task: Task, bytes: Int, before: Heap) -> Bool {
-  @waiting.wait_of(task) is some(wait)
-    and wait.bytes == bytes
-    and if before.waiting.wait_of(task) is some(same) and same.bytes == bytes {
-      wait == same
-    } else {
-      wait.first_cycle == before.started_cycles() + 1
-    }
-}
-
-// What `:wait` means. If the task's slice ended a cycle, that had a reason not to give it an
-// answer: it can't judge the wait, or else something was allocated during it.
-spec fn Heap.was_right_to_say_wait(self, task: Task, bytes: Int, before: Heap) -> Bool {
-  @has_kept_or_begun_wait(task, bytes, before)
-    and @waiting.wait_of(task) is some(wait)
-    and if @finished_cycles > before.finished_cycles {
-      not @can_judge(wait) or before.grown_by() > 0
-    }
-}
-
-// What `:out_of_memory` means. Unless the roots leave the object no room, a whole cycle has been
-// tried that can judge the wait, and what it found leaves none, beside any longer wait's object.
-spec fn Heap.was_right_to_refuse(self, task: Task, bytes: Int, before: Heap) -> Bool {
-  limit = @hard_limit else return false
-  is_judged = match before.waiting.wait_of(task) {
-    some(wait) => @can_judge(wait)
-    none => not before.is_marking() and @finished_cycles > before.finished_cycles
-  }
-
-  found_too_much = @found_bytes + bytes > limit or any leader: Task {
-    any kept: Size {
-      leader != task
-        and before.waiting.is_led_by(leader, kept)
-        and @found_bytes + kept + bytes > limit
-    }
-  }
-
-  @objects.roots_bytes() + bytes > limit or (is_judged and found_too_much)
-}
+internal spec fn Heap.goal_or_limit(self) -> Int { min(@soft_goal, @hard_limit else @soft_goal) }
 
 internal spec fn Heap.cycle_goal(self) -> Int? {
   if @cycle is some(cycle) { cycle.goal } else { none }
+}
+
+// Between cycles, the heap can't pass 15/16 of the goal without starting one.
+spec fn Heap.started_any_cycle_that_was_due(self, before: Heap) -> Bool {
+  if not @is_marking() and @finished_cycles == before.finished_cycles {
+    @size() <= @pace.goal - @pace.goal / 16
+  }
 }
 
 // The size that the heap would have at the end of the cycle's runway.
 internal spec fn Heap.ceiling(self) -> Int {
   @objects.used.bytes
     + if @cycle is some(cycle) { cycle.prices.runway - cycle.allocated } else { 0 }
-}
-
-// A lower goal raises the cycle's prices, but its earlier bytes aren't billed again. This is what
-// they were spared. While it stays the same, each new byte is billed at exactly its price.
-spec fn Heap.unbilled_price_rise(self) -> Int {
-  if @cycle is some(cycle) { cycle.prices.total(cycle.allocated) - cycle.books.billed() } else { 0 }
 }
 
 internal proof fn paid_up_heap_is_within_ceiling(heap: Heap) {
@@ -137,4 +44,25 @@ internal proof fn paid_up_heap_is_within_ceiling(heap: Heap) {
     space.work_left_is_not_negative(heap.objects)
     ledger.work_covers_paid_bills(cycle.books)
   }
+}
+
+spec fn Heap.credit(self) -> Int {
+  if @cycle is some(cycle) { cycle.books.credit } else { 0 }
+}
+
+// A task is either charged for an object that fits, or waits for one that doesn't.
+spec fn was_charged_or_waited(task: Task) -> Bool {
+  (Ledger.charge(task: task) called) != (Heap.wait_for_room(task: task) called)
+}
+
+// The cost is the one that the cycle's prices have just given for these bytes.
+spec fn is_price_of(bytes: Size, cost: Int) -> Bool {
+  last Prices.cost(bytes: bytes) returned price and cost == price
+}
+
+// This is the work that the latest slice did.
+spec fn is_last_slice(work: Int) -> Bool { last Space.mark returned done and work == done }
+
+spec fn Heap.put_no_other_task_in_debt(self, task: Task, before: Heap) -> Bool {
+  every other: Task { other == task or @debt(other) <= before.debt(other) }
 }

@@ -31,7 +31,7 @@ pub type Heap {
 
   // Each task is waiting for the next cycle to start, or for one that already has.
   claim every task: Task {
-    if @waiting.wait_of(task) is some(wait) { wait.first_cycle <= @started_cycles() + 1 }
+    if @waiting.wait_of(task) is some(wait) { wait.first_cycle <= @pace.next_cycle }
   }
 
   // What a cycle found leaves out all that was allocated during it.
@@ -111,3 +111,9 @@ pub type Heap {
   claim every method except [allocate, charge] {
     every task: Task { @debt(task) <= (old self).debt(task) }
   }
+
+// A lower goal raises the cycle's prices, but its earlier bytes aren't billed again. This is what
+// they were spared. While it stays the same, each new byte is billed at exactly its price.
+spec fn Heap.unbilled_price_rise(self) -> Int {
+  if @cycle is some(cycle) { cycle.prices.total(cycle.allocated) - cycle.books.billed() } else { 0 }
+}
