@@ -24,11 +24,6 @@ pub type Ref = store.Ref
 // A number of the caller's choosing, as in `Task(1)`, that says whom to charge.
 pub type Task = ledger.Task
 
-// The bytes that a task `allocated` during a cycle, and the work that it was `charged` for them.
-// That came `from_credit`, or the task `worked` it off, or it's still `debt`. Work that it did
-// `while_waiting` for room is part of both `charged` and `worked`.
-pub type Account = ledger.Account
-
 // Why a call was refused: `:freed`, `:no_such_slot`, `:full`, `:wait`, `:out_of_memory` or
 // `:limit_too_low`. Each prints as a sentence.
 pub type Problem = problem.Problem
@@ -39,30 +34,8 @@ pub type Count = store.Count
 // The most units of work that one slice may do.
 pub type Budget = Int where 1 <= it <= 1 << 56
 
-// What one cycle did.
-pub data Report {
-  // The first cycle is number 1.
-  number: Int,
-  // The lowest goal that it had.
-  goal: Int,
-  start_bytes: Int,
-  // The largest that the heap has been since the previous cycle ended.
-  peak_bytes: Int,
-  survived_bytes: Int,
-  work: Int,
-  // The part of the work that was done in spare time, which is the credit that was earned.
-  spare_work: Int,
-  unspent_credit: Int,
-  // For each size of slice, in units of work, how many there were.
-  slice_sizes: Map<Int, Int>,
-  // Every task that allocated or marked during the cycle. Any debt that's left has been forgiven.
-  accounts: Map<Task, Account>,
-}
-
-pub fn Report.largest_slice(self) -> Int { @slice_sizes.keys().max() else 0 }
-pub fn Report.slice_count(self) -> Int { @slice_sizes.values().sum() }
-
-// `goal` is the size in bytes that the heap should stay within.
+// `goal` is the size in bytes that the heap should stay within. Besides making the calls below, you
+// can read a heap's `slice_budget` and `finished_cycles`.
 pub fn Heap.new(goal: Size, root_slots: Count, slice_budget: Budget = 1000) -> Heap {
   claim result.slice_budget == slice_budget and result.limit() is none
   claim every task: Task { result.debt(task) == 0 }
@@ -129,16 +102,6 @@ pub fn Heap.allocate(edit self, task: Task, slots: Count, payload: Count = 0) ->
   object
 }
 
-// A wait lasts until the task gets its object or `:out_of_memory`, or gives up.
-pub fn Heap.is_waiting(self, task: Task) -> Bool { @waiting.wait_of(task) is not none }
-
-// Ends the task's wait, if it has one. It does no marking.
-pub fn Heap.give_up(edit self, task: Task) {
-  claim not @is_waiting(task) and @waiting.only_moved(task, old @waiting)
-
-  @waiting.leave(task)
-}
-
 // Returns what's in one of the object's slots, or none if it's empty.
 pub inline fn Heap.get(self, object: Ref, slot: Int) -> Ref? fails Problem {
   claim never panics
@@ -182,44 +145,6 @@ pub inline fn Heap.slot_count(self, object: Ref) -> Count fails Problem {
   claim never panics
 
   @objects.slot_count(object)
-}
-
-// The bytes of all the objects that haven't been freed.
-pub fn Heap.size(self) -> Int { @objects.used.bytes }
-
-pub fn Heap.goal(self) -> Size { @soft_goal }
-
-// A cycle that's under way takes the goal at once if it's lower than its own. This does no marking.
-pub fn Heap.set_goal(edit self, goal: Size) { @set_bounds(goal, @hard_limit) }
-
-// The size that the heap never exceeds, or none if it has no limit.
-pub fn Heap.limit(self) -> Size? { @hard_limit }
-
-// Sets a limit that binds at once, or removes it. A limit that's below the goal serves as the goal
-// too. Fails with `:limit_too_low` if the heap is already larger.
-pub fn Heap.set_limit(edit self, limit: Size?) fails Problem {
-  claim fails == (limit is some(bytes) and bytes < (old self).size())
-  claim if succeeds { @limit() == limit } else { identical(self, old self) }
-
-  if limit is some(bytes) and bytes < @size() { fail :limit_too_low }
-  @set_bounds(@soft_goal, limit)
-}
-
-pub fn Heap.is_marking(self) -> Bool { @cycle is not none }
-
-// Starts a cycle without waiting for the pacer, unless one is under way. It does no marking.
-pub fn Heap.start_cycle(edit self) {
-  if @is_marking() { return }
-
-  @cycle = Cycle {
-    goal: @pace.goal,
-    start_bytes: @size(),
-    prices: @pace.prices(@objects.used),
-    books: Ledger.new(),
-  }
-
-  @pace.note_cycle_start()
-  @objects.start_marking()
 }
 
 // Spends spare time on one slice, which earns credit for tasks that allocate during this cycle.
@@ -269,5 +194,81 @@ pub fn Heap.pay(edit self, task: Task) -> ignorable Size {
   @run_slice(min(owed, @slice_budget), :paying(task))
 }
 
+// Starts a cycle without waiting for the pacer, unless one is under way. It does no marking.
+pub fn Heap.start_cycle(edit self) {
+  if @is_marking() { return }
+
+  @cycle = Cycle {
+    goal: @pace.goal,
+    start_bytes: @size(),
+    prices: @pace.prices(@objects.used),
+    books: Ledger.new(),
+  }
+
+  @pace.note_cycle_start()
+  @objects.start_marking()
+}
+
+pub fn Heap.is_marking(self) -> Bool { @cycle is not none }
+
 // Returns the reports of the cycles that have ended since the last call, oldest first.
 pub fn Heap.take_reports(edit self) -> List<Report> { replace(edit @reports, []) }
+
+// The bytes of all the objects that haven't been freed.
+pub fn Heap.size(self) -> Int { @objects.used.bytes }
+
+pub fn Heap.goal(self) -> Size { @soft_goal }
+
+// A cycle that's under way takes the goal at once if it's lower than its own. This does no marking.
+pub fn Heap.set_goal(edit self, goal: Size) { @set_bounds(goal, @hard_limit) }
+
+// The size that the heap never exceeds, or none if it has no limit.
+pub fn Heap.limit(self) -> Size? { @hard_limit }
+
+// Sets a limit that binds at once, or removes it. A limit that's below the goal serves as the goal
+// too. Fails with `:limit_too_low` if the heap is already larger.
+pub fn Heap.set_limit(edit self, limit: Size?) fails Problem {
+  claim fails == (limit is some(bytes) and bytes < (old self).size())
+  claim if succeeds { @limit() == limit } else { identical(self, old self) }
+
+  if limit is some(bytes) and bytes < @size() { fail :limit_too_low }
+  @set_bounds(@soft_goal, limit)
+}
+
+// A wait lasts until the task gets its object or `:out_of_memory`, or gives up.
+pub fn Heap.is_waiting(self, task: Task) -> Bool { @waiting.wait_of(task) is not none }
+
+// Ends the task's wait, if it has one. It does no marking.
+pub fn Heap.give_up(edit self, task: Task) {
+  claim not @is_waiting(task) and @waiting.only_moved(task, old @waiting)
+
+  @waiting.leave(task)
+}
+
+// The bytes that a task `allocated` during a cycle, and the work that it was `charged` for them.
+// That came `from_credit`, or the task `worked` it off, or it's still `debt`. Work that it did
+// `while_waiting` for room is part of both `charged` and `worked`.
+pub type Account = ledger.Account
+
+// What one cycle did.
+pub data Report {
+  // The first cycle is number 1.
+  number: Int,
+  // The lowest goal that it had.
+  goal: Int,
+  start_bytes: Int,
+  // The largest that the heap has been since the previous cycle ended.
+  peak_bytes: Int,
+  survived_bytes: Int,
+  work: Int,
+  // The part of the work that was done in spare time, which is the credit that was earned.
+  spare_work: Int,
+  unspent_credit: Int,
+  // For each size of slice, in units of work, how many there were.
+  slice_sizes: Map<Int, Int>,
+  // Every task that allocated or marked during the cycle. Any debt that's left has been forgiven.
+  accounts: Map<Task, Account>,
+}
+
+pub fn Report.largest_slice(self) -> Int { @slice_sizes.keys().max() else 0 }
+pub fn Report.slice_count(self) -> Int { @slice_sizes.values().sum() }
