@@ -5,7 +5,7 @@
 // objects are scanned. So the order is the one that waits least for memory, and each stage handles
 // a batch, so that its cache misses overlap:
 //
-//   found or recorded -> marked, and pushed on `gray` -> prefetched, in `loading` -> scanned
+//   discovered or recorded -> marked, and pushed on `gray` -> prefetched, in `loading` -> scanned
 
 part marking_batch, marking_spec
 
@@ -25,9 +25,9 @@ pub type Trace {
   pub marks: CellSet,
   // The objects that have been scanned, or were allocated during the cycle.
   pub kept: Totals = Totals {},
-  // What scanning found, and what the write barrier recorded. They're apart so that a write never
-  // does any of a slice's work.
-  found: Batch = Batch {},
+  // What scanning discovered, and what the write barrier recorded. They're apart so that a write
+  // never does any of a slice's work.
+  discovered: Batch = Batch {},
   recorded: Batch = Batch {},
   gray: List<u32> = [],
   // A ring, of which `loaded - scanned` places are in use.
@@ -49,7 +49,7 @@ internal fn Trace.restart(edit self) {
   proved require @is_drained()
   claim every objects: Store { @is_sound(objects) }
   claim @kept == Totals {}
-    and every work: Weights { @finished_weight(work) == 0 and @progress(work) == 0 }
+    and every weights: Weights { @finished_weight(weights) == 0 and @progress(weights) == 0 }
   claim every cell: u32 {
     @has_reached(cell) == (cell == no_cell or cell == roots_cell)
   }
@@ -90,7 +90,7 @@ internal inline fn Trace.record(edit self, first: u32, second: u32) {
 }
 
 // Sees to it that this cycle keeps all of these objects. Any may be no_cell. A run is a batch
-// already, so it doesn't wait in one.
+// already, so its marks are looked up at once.
 internal fn Trace.record_run(edit self, cells: [u32]) {
   proved require @marks.holds(roots_cell)
   claim looked_up_at_most(cells.size)
@@ -114,7 +114,7 @@ internal fn Trace.record_run(edit self, cells: [u32]) {
 pub fn Trace.is_complete(self) -> Bool {
   claim result == @is_drained()
 
-  not @has_objects_to_scan() and @found.size == 0 and @recorded.size == 0
+  not @has_objects_to_scan() and @discovered.size == 0 and @recorded.size == 0
 }
 
 fn Trace.has_objects_to_scan(self) -> Bool {
@@ -127,7 +127,7 @@ internal fn Trace.scan(edit self, edit objects: Store, budget: Size) -> Size {
   claim @is_sound(objects) and @follows(old self, old objects)
   claim @only_kept_marked(objects, old objects)
   claim @has_advanced(old self, result, old objects)
-  claim looked_up_at_most(result + (old self).waiting() - @waiting())
+  claim looked_up_at_most(result + (old self).batched() - @batched())
   claim result <= budget
   claim result == budget or @is_drained()
 
@@ -142,15 +142,15 @@ internal fn Trace.scan(edit self, edit objects: Store, budget: Size) -> Size {
     // Each round keeps what's claimed of the whole slice, for the work that's been done so far.
     invariant @is_sound(objects) and @follows(old self, old objects)
     invariant @has_advanced(old self, budget - left, old objects)
-    invariant looked_up_at_most(budget - left + (old self).waiting() - @waiting())
+    invariant looked_up_at_most(budget - left + (old self).batched() - @batched())
     invariant @only_kept_marked(objects, old objects)
     invariant Trace.load_more.calls.size <= budget - left + Int(@is_ready())
 
-    if @found.size >= batch_size { @found.shade(edit @marks, edit @gray) }
+    if @discovered.size >= batch_size { @discovered.shade(edit @marks, edit @gray) }
 
     left -= @follow_chain(edit objects, left)
     prove @follows(old self, old objects)  // Each half of a round is far quicker to prove alone.
-    first_found = @found.size
+    first_discovered = @discovered.size
     done = @scan_loaded(edit objects, left)
     left -= done
 
@@ -160,7 +160,10 @@ internal fn Trace.scan(edit self, edit objects: Store, budget: Size) -> Size {
     }
 
     prove @follows(old self, old objects)  // As above.
-    for cell in @found.cells[first_found..@found.size] { @marks.prefetch(or_roots(cell)) }
+    for cell in @discovered.cells[first_discovered..@discovered.size] {
+      @marks.prefetch(or_roots(cell))
+    }
+
     @load_more(objects)
   }
 
@@ -173,7 +176,7 @@ inline fn Trace.follow_chain(edit self, edit objects: Store, budget: Size) -> Si
   claim @is_sound(objects) and @follows(old self, old objects)
   claim @only_kept_marked(objects, old objects)
   claim @has_advanced(old self, result, old objects)
-  claim looked_up_at_most(result + (old self).waiting() - @waiting())
+  claim looked_up_at_most(result + (old self).batched() - @batched())
   claim if result == 0 { identical(self, old self) }
 
   var left: Size = budget
@@ -188,7 +191,7 @@ inline fn Trace.follow_chain(edit self, edit objects: Store, budget: Size) -> Si
   budget - left
 }
 
-// Scans the only loaded object, and loads what it finds at once.
+// Scans the only loaded object, and loads what it points to at once.
 inline fn Trace.scan_link(edit self, edit objects: Store, cell: u32) -> Size {
   proved require @loaded - @scanned == 1 and cell == @loading[@scanned % loading_size]
   proved require not objects.has_box(cell)
@@ -196,7 +199,7 @@ inline fn Trace.scan_link(edit self, edit objects: Store, cell: u32) -> Size {
   claim @is_sound(objects) and @follows(old self, old objects)
   claim @only_kept_marked(objects, old objects)
   claim @has_advanced(old self, result, old objects)
-  claim looked_up_at_most(result + (old self).waiting() - @waiting())
+  claim looked_up_at_most(result + (old self).batched() - @batched())
   claim result > 0
 
   targets = objects.targets(cell)
@@ -230,15 +233,15 @@ inline fn Trace.scan_loaded(edit self, edit objects: Store, budget: Size) -> Siz
   claim @is_sound(objects) and @follows(old self, old objects)
   claim @only_kept_marked(objects, old objects)
   claim @has_advanced(old self, result, old objects)
-  claim @waiting() <= (old self).waiting() + result
+  claim @batched() <= (old self).batched() + result
   claim if result == 0 and (old @scanned < @loaded or old @unfinished.size > 0) {
     @scanned < @loaded or @unfinished.size > 0
   }
 
-  var left: Size = budget, size = @found.size, at = @scanned, kept = @kept
+  var left: Size = budget, size = @discovered.size, at = @scanned, kept = @kept
   end = min(@loaded, at + loading_size / 4)
   while at < end {
-    spec now = Trace { ..self, found: Batch { ..@found, size }, scanned: at, kept }
+    spec now = Trace { ..self, discovered: Batch { ..@discovered, size }, scanned: at, kept }
 
     invariant now.is_sound(objects) and now.follows(old self, old objects)
     invariant @only_kept_marked(objects, old objects)
@@ -253,11 +256,11 @@ inline fn Trace.scan_loaded(edit self, edit objects: Store, budget: Size) -> Siz
     } else {
       slots = objects.targets(cell).size
       if slots >= left { break }
-      spec earlier = @found.cells[..size]
-      @found.cells[size..size + inline_slots].copy_from(objects.padded_targets(cell))
+      spec earlier = @discovered.cells[..size]
+      @discovered.cells[size..size + inline_slots].copy_from(objects.padded_targets(cell))
       kept.add_object(slots, objects.payload(cell))
       objects.keep(cell)
-      prove @found.cells[..size + slots] == earlier + objects.object(cell).targets
+      prove @discovered.cells[..size + slots] == earlier + objects.object(cell).targets
       size += slots
       left -= 1 + slots
     }
@@ -265,7 +268,7 @@ inline fn Trace.scan_loaded(edit self, edit objects: Store, budget: Size) -> Siz
     at += 1
   }
 
-  (@found.size, @scanned, @kept) = (size, at, kept)
+  (@discovered.size, @scanned, @kept) = (size, at, kept)
   budget - left
 }
 
@@ -275,9 +278,9 @@ inline fn Trace.scan_part(edit self, edit objects: Store, budget: Size) -> Size 
   claim @is_sound(objects) and @follows(old self, old objects)
   claim @only_kept_marked(objects, old objects)
   claim @has_advanced(old self, result, old objects)
-  claim @waiting() <= (old self).waiting() + result
+  claim @batched() <= (old self).batched() + result
   claim if budget > 0
-      and old @found.size < batch_room
+      and old @discovered.size < batch_room
       and (old @scanned < @loaded or old @unfinished.size > 0) {
     result > 0
   }
@@ -313,12 +316,12 @@ inline fn Trace.scan_slots(edit self, objects: Store, budget: Size) -> Size {
   proved require @is_sound(objects)
   claim @is_sound(objects) and @follows(old self, objects)
   claim @has_advanced(old self, result, objects)
-  claim @waiting() == (old self).waiting() + result
+  claim @batched() == (old self).batched() + result
 
   edit part = @unfinished[@unfinished.size - 1]
   rest = objects.targets(part.cell)[part.next_slot..]
-  count = min(rest.size, min(budget, batch_room - @found.size))
-  @found.extend(rest[..count])
+  count = min(rest.size, min(budget, batch_room - @discovered.size))
+  @discovered.extend(rest[..count])
   part.next_slot += u32(count)
 
   count
@@ -343,10 +346,10 @@ inline fn Trace.load_more(edit self, objects: Store) {
   proved require @is_sound(objects)
   claim @is_sound(objects) and @follows(old self, objects)
   claim @has_advanced(old self, 0, objects)
-  claim looked_up_at_most((old self).waiting() - @waiting())
+  claim looked_up_at_most((old self).batched() - @batched())
   claim @is_ready()
 
-  if @gray.is_empty() and @scanned >= @loaded { @found.shade(edit @marks, edit @gray) }
+  if @gray.is_empty() and @scanned >= @loaded { @discovered.shade(edit @marks, edit @gray) }
 
   // A cycle has to end on its last unit of work, so this can't be left for the next slice.
   if not @has_objects_to_scan() { @recorded.shade(edit @marks, edit @gray) }
@@ -369,10 +372,10 @@ inline fn Trace.load_gray(edit self, objects: Store) {
       @loading[at % loading_size] == @gray[@gray.size - count + at - @loaded]
     }
 
-    invariant every work: Weights {
-      ring_sum(@loading, @scanned, @loaded + offset, work)
-        == ring_sum(old @loading, @scanned, @loaded, work)
-          + work.sum(@gray[@gray.size - count..][..offset])
+    invariant every weights: Weights {
+      ring_sum(@loading, @scanned, @loaded + offset, weights)
+        == ring_sum(old @loading, @scanned, @loaded, weights)
+          + weights.sum(@gray[@gray.size - count..][..offset])
     }
 
     objects.prefetch(cell)

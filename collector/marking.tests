@@ -22,7 +22,7 @@ test "a slice stops inside a giant array, and the next one resumes there" {
   // The queues show how many slots and objects were really visited, whatever `scan` reports.
   for slices in 1..=21_000 / budget {
     expect marking.scan(edit objects, budget) == budget
-    slots_visited = marking.found.size + marking.gray.size + marking.loaded
+    slots_visited = marking.discovered.size + marking.gray.size + marking.loaded
     objects_visited = 1 + marking.scanned - marking.unfinished.size
     expect slots_visited + objects_visited == slices * budget
   }

@@ -2,7 +2,7 @@
 
 part of marking
 
-// References wait until there are this many before their marks are looked up.
+// References are gathered until there are this many, and then their marks are looked up together.
 const batch_size = 64
 const batch_room = 256
 
@@ -68,8 +68,8 @@ spec fn has_pushed_new_marks(
   (every cell: u32 {
     gray.has(cell) == (old_gray.has(cell) or (marks.holds(cell) and not old_marks.holds(cell)))
   })
-    and every work: Weights {
-      work.sum(gray) - work.sum(old_gray) == marks.weight(work) - old_marks.weight(work)
+    and every weights: Weights {
+      weights.sum(gray) - weights.sum(old_gray) == marks.weight(weights) - old_marks.weight(weights)
     }
 }
 

@@ -4,7 +4,7 @@ part of marking
 
 // The object is marked, or will be once its batch is looked up. So this cycle will keep it.
 pub spec fn Trace.has_reached(self, cell: u32) -> Bool {
-  cell == no_cell or @marks.holds(cell) or @found.holds(cell) or @recorded.holds(cell)
+  cell == no_cell or @marks.holds(cell) or @discovered.holds(cell) or @recorded.holds(cell)
 }
 
 pub spec fn Trace.is_queued(self, cell: u32) -> Bool {
@@ -39,7 +39,7 @@ spec fn Trace.has_passed(self, targets: [u32], count: Int) -> Bool {
 }
 
 pub spec fn Trace.is_drained(self) -> Bool {
-  @scanned >= @loaded and @gray.size + @unfinished.size + @found.size + @recorded.size == 0
+  @scanned >= @loaded and @gray.size + @unfinished.size + @discovered.size + @recorded.size == 0
 }
 
 pub spec fn Trace.is_within(self, region: SpecSet<Int>) -> Bool {
@@ -77,11 +77,11 @@ pub spec fn Trace.only_kept_marked(self, objects: Store, before: Store) -> Bool 
 }
 
 // The weight of the objects that are marked, and are in no queue any more.
-pub spec fn Trace.finished_weight(self, work: Weights) -> Int {
-  @marks.weight(work)
-    - work.sum(@gray)
-    - ring_sum(@loading, @scanned, @loaded, work)
-    - @unfinished.sum(part => work.at(part.cell))
+pub spec fn Trace.finished_weight(self, weights: Weights) -> Int {
+  @marks.weight(weights)
+    - weights.sum(@gray)
+    - ring_sum(@loading, @scanned, @loaded, weights)
+    - @unfinished.sum(part => weights.at(part.cell))
 }
 
 // How many objects and slots marking has got past. This only reads the marks and the queues, and
@@ -106,29 +106,29 @@ pub proof fn only_marked_work_is_done(marking: Trace, objects: Store) {
 pub proof fn unmarked_cell_weighs_nothing(
   marking: Trace,
   objects: Store,
-  old_work: Weights,
-  work: Weights,
+  old_weights: Weights,
+  weights: Weights,
   cell: u32,
 ) {
   require marking.is_sound(objects), not marking.marks.holds(cell)
-  require every other: u32 { other == cell or work.at(other) == old_work.at(other) }
-  claim marking.finished_weight(work) == marking.finished_weight(old_work)
+  require every other: u32 { other == cell or weights.at(other) == old_weights.at(other) }
+  claim marking.finished_weight(weights) == marking.finished_weight(old_weights)
 }
 
-spec fn ring_sum(ring: [u32; loading_size], from: Int, to: Int, work: Weights) -> Int {
+spec fn ring_sum(ring: [u32; loading_size], from: Int, to: Int, weights: Weights) -> Int {
   decreases max(to - from, 0)
   claim result >= 0
 
   if to <= max(from, 0) { return 0 }
-  ring_sum(ring, from, to - 1, work) + work.at(ring[(to - 1) % loading_size])
+  ring_sum(ring, from, to - 1, weights) + weights.at(ring[(to - 1) % loading_size])
 }
 
-proof fn ring_loses_first(ring: [u32; loading_size], from: Int, to: Int, work: Weights) {
+proof fn ring_loses_first(ring: [u32; loading_size], from: Int, to: Int, weights: Weights) {
   require 0 <= from < to
-  claim ring_sum(ring, from, to, work)
-    == work.at(ring[from % loading_size]) + ring_sum(ring, from + 1, to, work)
+  claim ring_sum(ring, from, to, weights)
+    == weights.at(ring[from % loading_size]) + ring_sum(ring, from + 1, to, weights)
 
-  if from + 1 < to { ring_loses_first(ring, from, to - 1, work) }
+  if from + 1 < to { ring_loses_first(ring, from, to - 1, weights) }
 }
 
 proof fn rings_agree(
@@ -136,17 +136,17 @@ proof fn rings_agree(
   other: [u32; loading_size],
   from: Int,
   to: Int,
-  work: Weights,
+  weights: Weights,
 ) {
   require 0 <= from <= to,
     every at in from..to { one[at % loading_size] == other[at % loading_size] }
-  claim ring_sum(one, from, to, work) == ring_sum(other, from, to, work)
+  claim ring_sum(one, from, to, weights) == ring_sum(other, from, to, weights)
 
-  if from < to { rings_agree(one, other, from, to - 1, work) }
+  if from < to { rings_agree(one, other, from, to - 1, weights) }
 }
 
 // How many references have yet to have their marks looked up.
-pub spec fn Trace.waiting(self) -> Int { @found.size + @recorded.size }
+pub spec fn Trace.batched(self) -> Int { @discovered.size + @recorded.size }
 
 // A mark is looked up by testing it, setting it, or both.
 pub spec fn looked_up_at_most(count: Int) -> Bool {
