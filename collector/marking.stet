@@ -18,6 +18,11 @@ pub const roots_cell: u32 = 0
 // How many objects are on their way into the cache.
 const loading_size = 64
 
+// A round only scans the objects that were prefetched earliest, so the others have three more
+// rounds to arrive. The slots of this many also fit in the room that a batch has left, which those
+// of a whole ring wouldn't.
+const scans_per_round = loading_size / 4
+
 // An object whose scan goes on from this slot.
 type Unfinished { cell: u32, next_slot: u32 = 0 }
 
@@ -227,7 +232,7 @@ inline fn Trace.scan_link(edit self, edit objects: Store, cell: u32) -> Size {
   1 + slots
 }
 
-// Scans whole objects, until one doesn't fit the budget or the batch.
+// Scans one round's whole objects, or stops at one that doesn't fit the budget.
 inline fn Trace.scan_loaded(edit self, edit objects: Store, budget: Size) -> Size {
   proved require @is_sound(objects)
   claim @is_sound(objects) and @follows(old self, old objects)
@@ -239,7 +244,7 @@ inline fn Trace.scan_loaded(edit self, edit objects: Store, budget: Size) -> Siz
   }
 
   var left: Size = budget, size = @discovered.size, at = @scanned, kept = @kept
-  end = min(@loaded, at + loading_size / 4)
+  end = min(@loaded, at + scans_per_round)
   while at < end {
     spec now = Trace { ..self, discovered: Batch { ..@discovered, size }, scanned: at, kept }
 

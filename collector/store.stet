@@ -23,6 +23,10 @@ const stamp_bits = 43
 const stamp_mask = (1 << stamp_bits) - 1
 pub const last_noted_cycle = (1 << 20) - 1
 
+// New objects take the lowest free cells, so `put` mostly moves up through the table. It prefetches
+// this far ahead, which is eight cache lines, so that a cell has arrived by the time it's needed.
+const cells_to_look_ahead = 16
+
 pub type Count = Int where 0 <= it <= 0xffff_ffff
 
 const header_bytes = 16
@@ -240,7 +244,7 @@ pub inline fn Store.put(edit self, cell: u32, slots: Count, payload: Count) -> R
   if cell >= @cells.size { @cells.push(Cell {}) }
   had_box = @is_boxed(cell)
 
-  @cells.prefetch(Int(cell) + 16)
+  @cells.prefetch(Int(cell) + cells_to_look_ahead)
   reuses = next_reuses(@cells[cell].header)
   if slots > inline_slots or payload >= payload_limit or reuses == worn_out {
     if not had_box { @add_box(cell) }
