@@ -50,6 +50,12 @@ spec fn Heap.credit(self) -> Int {
   if @cycle is some(cycle) { cycle.books.credit } else { 0 }
 }
 
+// A lower goal raises the cycle's prices, but its earlier bytes aren't billed again. This is what
+// they were spared. While it stays the same, each new byte is billed at exactly its price.
+internal spec fn Heap.unbilled_price_rise(self) -> Int {
+  if @cycle is some(cycle) { cycle.prices.total(cycle.allocated) - cycle.books.billed() } else { 0 }
+}
+
 // A task is either charged for an object that fits, or waits for one that doesn't.
 spec fn was_charged_or_waited(task: Task) -> Bool {
   (Ledger.charge(task: task) called) != (Heap.wait_for_room(task: task) called)

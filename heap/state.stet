@@ -111,9 +111,3 @@ pub type Heap {
   claim every method except [allocate, charge] {
     every task: Task { @debt(task) <= (old self).debt(task) }
   }
-
-// A lower goal raises the cycle's prices, but its earlier bytes aren't billed again. This is what
-// they were spared. While it stays the same, each new byte is billed at exactly its price.
-spec fn Heap.unbilled_price_rise(self) -> Int {
-  if @cycle is some(cycle) { cycle.prices.total(cycle.allocated) - cycle.books.billed() } else { 0 }
-}
