@@ -24,7 +24,7 @@
 =Trace_is_complete#f36fe81e e6f95e71 16777216 3e808010dd59fcdf59000080
 =Trace_scan#e88dd81c 520bc3c5 8388608 0001801b74823e8081cb1081585b7b000181f5788110dd7d6be37d000001e51d7d909d7d000001e51d7dd8a301000001c93b01d8a37d000001a4e57dcb107d909d7d000001e51d7dd8a301000001c93b01d8a37d000001a4e57d00017d1b748110dd80ea747d2e5b5919e37d00017656b47d9e0e6500017d00027dbf437dcdcb7d00000100017fbb348018377d000001e51d7dd8a301000001b1760191e27d1fb47d88b6811b74856be385000001e51d85a15a7a909d85000001e51d85d8a301000001c93b01d8a385000001a4e585cb1085545885000001e51d85d8a301000001b1760191e28505df85bb3485282a8110dd80cb107e10dd8000017b10dd80cb10560001554ef554744180000001e51d80d8a380000001c93b80d8a35a000001a4e55aa9b680000001e51d80d8a380000001c93b80d8a35a000001a4e55a1b748010dd7a00017f74417a000001e51d7ad8a37a000001c93b7ad8a35a000001a4e55a909d7a000001e51d7ad8a37a000001b1767a91e25af1a67af0807a0001011b747a74417a000001e51d7ad8a37a000001c93b7ad8a301000001a4e5019e0e7abb347af080800001811b7489b1078910dd81cb107f585b7c3e8081585b5985f5811b748502628593a281dafb81000181585b0100018100000142c980
 @./collector/pacer
-=Pacer_is_due_in_spare_time#441ac089 c2c9dc8b 131072 0002805c4d8000006b
+=Pacer_is_due_in_spare_time#441ac089 5ae72237 131072 10dd807ef08010dd7e7d977e00017e000080
 =Pacer_longest_runway#99a6b707 f37e4d26 33554432 c42780
 =Pacer_note_allocation#d544bafc 818133fc 33554432 8c8980
 =Pacer_note_spare_time#de7b48ca 2568a21f 131072 1b7480000179000080
@@ -49,7 +49,7 @@
 =Heap_charge#757ee249 79f43e92 33554432 030d80585b7d10dd80d15a7da3e87d6f947d00000100000100007e
 =Heap_debt#f4efa210 52a0584b 1048576 10dd802a327e00007e
 =Heap_fits#d095b5ce 0e9031d7 33554432 10dd80de3901000080
-=Heap_idle#f4161946 f5e8ac28 131072 702780828401000280d15a809ad480585b7e3e80802a327e00007e000001
+=Heap_idle#f4161946 77481899 131072 7c32809ad480585b7e3e80802a327e00007e000001
 =Heap_is_marking#edff587c 8af4d7c1 16777216 fcdf80
 =Heap_pay#eee9f468 7961dd5f 16777216 10dd80abc38000007d9a557f6f947f000001000001
 =Heap_run_slice#83bda1e1 aedd33a5 8388608 10dd807e3480053980585b72400e80585b0100028010dd59605759000101000080000001000001000001
