@@ -1,13 +1,24 @@
 # marker
 
-An incremental garbage collector for a simulated heap. It marks in short slices while your program
-keeps writing, and a write barrier keeps everything that was reachable when the cycle started. A
-pacer learns from earlier cycles when to start, and tasks pay for their allocations with marking
-work, unless spare time has already earned the credit. There's no sweep, and starting or ending a
-cycle takes no longer as the heap grows. A heap can also have a hard limit, and then tasks wait
-for room.
+This package is an incremental garbage collector for a simulated heap. You allocate objects and link
+them together, and it frees the ones that can no longer be reached. It does that in short steps while
+your program keeps writing, so the program never has to stop for a whole collection.
 
-Add it to a program with `stet add DIR local/marker`, where DIR is this folder.
+The heap is simulated in that an object holds only references to other objects. The rest of its size is
+a number that you give, so a heap of gigabytes can take little real memory, and the same calls always
+give the same answers. That's useful if you're designing a language runtime or a game engine, and want
+to see what a heap goal or a pause budget would cost before you build the collector. It also lets you
+test how a scheduler copes when memory is tight, or study how a paced collector works.
+
+## Using it
+You give the heap a *goal*, which is the size that it should stay within. As it grows toward that, a
+*pacer* starts a *cycle*, which marks every object that can be reached from the *roots* and then frees
+the rest. Marking is done in *slices*, each of which has a budget of work. During a cycle, each of your
+*tasks* pays for what it allocates by marking, unless spare time has already earned the *credit*. What
+one slice doesn't cover is the task's *debt*.
+
+Add the package to a program with `stet add DIR local/marker`, where DIR is this folder. This program
+makes 3,000 pairs of objects, and keeps only the latest 100.
 
 ```stet
 import local/marker { Heap, Task }
@@ -32,8 +43,68 @@ fn main() {
 }
 ```
 
+It prints a line for each cycle. The heap stayed within its goal of 100,000 bytes, and no slice did more
+than 200 units of work.
+
+```text
+peak 52920, largest slice 200
+peak 94416, largest slice 200
+peak 94416, largest slice 200
+peak 94416, largest slice 200
+```
+
 demo/main.stet is a longer example, with three tasks. Build it with
 `stet build demo/main.stet -o tmp/demo`, and run tmp/demo.
+
+## What's proved
+These are the main promises. They're proved of the real, tuned code, for any calls in any order.
+
+- **Nothing that you can reach is freed.** Everything that's reachable when a cycle starts, or allocated
+  during it, survives that cycle. No live object points to a freed one, and a freed object is refused for
+  good, even once its memory has been reused.
+- **Garbage is freed** by the next cycle to start, unless you give it, or other garbage that leads to it,
+  to `set` or `copy_slots`.
+- **A slice never exceeds its budget,** even within a giant array, and no call runs more than one.
+- **A task that never calls `allocate` is never made to help,** and credit is never spent twice.
+- **Tasks that pay keep the heap within its goal.** If a cycle starts below the goal and within 15/16 of
+  it, then until it ends, the heap is within the goal whenever no task is in debt.
+- **The heap never exceeds its hard limit,** if you set one.
+- **A wait for room ends.** The task that has waited longest is never told to wait once four cycles have
+  ended, if it asks again between each end and the next, and the limit isn't changed.
+
+"Finer rules that are proved", below, has the rest.
+
+### Where the proofs stop
+- The rules about sizes, the goal and the limit use the payloads and the goal that the heap has recorded.
+  That those are the ones you gave it is only tested.
+- Only `get`, `has`, `slot_count` and `roots` are proved never to panic. The other calls have indexes and
+  sums that are checked at run time, and the rules say nothing of a call that panics.
+- The rules about tasks cover a cycle's own books, and not the report that's made from them.
+- A slice's work is limited, but how long it takes is only measured (see Speed).
+
+### What's only tested
+- Reports are accurate, and credit and debts aren't carried into the next cycle.
+- Cycles start as early as NOTES.md says, the pacer adapts, and its prices aren't too high. How far a task
+  in debt can take the heap past its goal is only tested too.
+- Room is kept for the task that began to wait first, and a hopeless request is refused at once.
+- Once `idle` has nothing to do, the heap is within its goal or has no garbage.
+- Freed arrays give back their real memory.
+- `get` and `set` fail with the right problem.
+- A copy to or from garbage keeps only what its runs held, and not the rest of that garbage.
+- Each call gives the same answer, and each cycle the same report, as the plain heap in
+  tests/plain.tests.
+- The examples on this page run as shown. A program that's just one of them is warned of no unproved
+  guard, and has none of this package's proofs to repeat (test/readme_example.sh).
+
+## Where it falls short
+- **The limit doesn't replace paying.** A task that never pays fills the heap, and then other tasks wait.
+  In one run, a task was told to wait about 2,000 times in a frame, and never once the first task paid.
+- **Just under the limit, a program crawls and isn't refused.** With the heap 99.9% full, allocations have
+  taken over 40 times as long as at 95%.
+- **The goal needs room to spare.** Once live objects fill about 92% of it, it can be missed in nearly
+  every cycle, even if every debt is paid.
+- **A saved copy of a heap is another heap,** as far as references made afterward go. If you go back to
+  the copy, as for undo, drop those references, since it may take them for its own new objects.
 
 ## Calls
 An object has *slots*, which hold references, and a *payload*, which is counted but not stored. It
@@ -133,7 +204,7 @@ won't ask again.
 
 In return, the task that has waited longest gets its object or `:out_of_memory` by the time four cycles
 have ended, if it asks again after each and the limit isn't changed. A waiting task's slices don't use
-credit or pay its debt. NOTES.md has the exact rules.
+credit or pay its debt. NOTES.md has the rest of the rules.
 
 ## Copying slots
 `copy_slots` gives each slot of the target's run what the matching slot of the source's run held before
@@ -161,70 +232,51 @@ If either object has been freed, it fails with `:freed`, whatever the numbers ar
 with `:no_such_slot` if a number is negative, or a run goes past its object's end. So a count of 0 may
 begin just past the last slot.
 
-You can copy at any time. A copy starts no cycle, runs no slice and charges nobody. Its time depends on
-its count and not on the slice budget, so split a very long one if you can't wait for it (see Speed).
+You can copy at any time. A copy starts no cycle, runs no slice and charges nobody. During a cycle it
+keeps what both runs held, but not the source or the target itself. Its time depends on its count and
+not on the slice budget, so split a very long one if you can't wait for it (see Speed).
 
-## What's proved
-These are proved of the real, tuned code, down to its headers and bitmaps. proved.stet states the ones
-that span many calls, for any calls in any order.
+## Finer rules that are proved
+"Where the proofs stop" applies to these too. proved.stet states the rules that span many calls.
 
 **Objects**
-- Everything that's reachable when a cycle starts, or allocated during it, survives that cycle.
-- No live object points to a freed one. A freed object is refused for good, even once its memory has
-  been reused, and nothing is freed except as a cycle ends.
-- Garbage is freed by the next cycle to start, unless you give it, or other garbage that leads to it, to
-  `set` or `copy_slots`.
-- A slot keeps what was stored in it, until it's written again or its object is freed. `get` and `set`
-  accept every slot of a live object, and `set` accepts any live value.
-- After a copy, the target's run holds just what the source's run held before it, and no other slot has
-  changed. A copy is refused just as "Copying slots" says, and then changes nothing.
-- A copy doesn't change the heap's size, start a cycle or charge anybody. During a cycle, what either
-  run held survives that cycle.
 - `allocate` gives a new object with as many empty slots as were asked for. With no limit, it only fails
   with `:full`, past 2^56 bytes or 2^32 - 1 objects.
-- `size()` is always the sum of the bytes of the objects that haven't been freed.
-- `get`, `has`, `slot_count` and `roots` never panic.
+- Nothing is freed except as a cycle ends, and `size()` is always the sum of the bytes of the rest.
+- A slot keeps what was stored in it, until it's written again or its object is freed. `get` and `set`
+  accept every slot of a live object, and `set` accepts any live value.
+- A copy changes just its run, and is refused just as "Copying slots" says. It doesn't change the heap's
+  size, start a cycle or charge anybody. During a cycle, what either run held survives that cycle.
 
 **Slices**
-- A slice never exceeds its budget, even within a giant array, and the work that it counts is exactly
-  the objects and slots that marking gets past. `allocate`, `pay` and `idle` run at most one slice each,
-  and no other call that changes the heap runs any.
+- Only `allocate`, `pay` and `idle` run slices. The work that one counts is exactly the objects and slots
+  that marking gets past. It always ends, and its number of steps is limited by its work.
 - Checking whether an object is marked isn't counted as work, but it's limited too. `set` makes at most
   64 such checks, and a copy two for each slot of its count. A slice makes at most one for each unit of
   its work, and 320 that earlier calls left.
-- A slice's marking always ends, and its number of steps is limited by its work. How long that takes is
-  only measured (see Speed).
+- Each slice's work is booked once and in full, to the task that ran it, or as credit if `idle` did.
+  Nothing else earns credit. That's also the number that `pay` and `idle` return.
 
 **Tasks and the goal** (which here means the limit, if that's smaller)
-- Only a task's own allocation puts it in debt, and `pay` never marks more than the task owes. So a
-  task that never calls `allocate` is never made to help.
-- Credit is never spent twice: what a cycle earned equals what's left plus what tasks drew, and what's
-  left is never negative. Only work that `idle` has just done earns any.
 - During a cycle, `allocate` charges its own task once for an object that fits, at the pacer's price for
-  its bytes. That the price isn't too high is only tested.
-- A task's charges equal the credit that it drew, plus the work that it did, plus its debt.
+  its bytes. Nothing else puts a task in debt.
 - A task pays from credit first, in `allocate` as in `pay`. It marks only if that doesn't cover its debt,
   and then its slice's budget is the rest of the debt, or the heap's budget if that's less.
-- Each slice's work is booked once and in full, to the task that ran it, or as credit if `idle` did.
-  That's also the number that `pay` and `idle` return.
+- A task's charges equal the credit that it drew, plus the work that it did, plus its debt. A cycle's
+  credit is what it earned less what tasks drew, and is never negative.
 - Between cycles, no allocation takes the heap past 15/16 of the goal (rounded up) without starting one.
-- If a cycle starts within that size, and below the goal, then until it ends, `size()` is within that
-  goal whenever no task is in debt. One that starts above that size is then within the goal, or a
-  sixteenth more than it started with if that's larger.
-- A cycle whose goal drops keeps those promises from the size at that moment, and its earlier ones too.
-  The change moves no debt or credit.
+  During a cycle that starts above that size, whenever no task is in debt, the heap is within the goal,
+  or a sixteenth more than it started with if that's larger.
+- A cycle whose goal drops keeps its promises about size from the size at that moment, and its earlier
+  ones too. The change moves no debt or credit.
 - If the heap is over its goal and a slot has been written since the last cycle started, `idle` marks.
 
 **The limit**
-- `size()` never exceeds the limit. `set_limit` refuses just the limits that are below the size, and
-  then changes nothing.
+- `set_limit` refuses just the limits that are below the size, and then changes nothing.
 - Neither `:wait` nor `:out_of_memory` makes an object, and neither is given for one that fits. If the
   task was waiting for another size, it's only tested that an object that fits is granted.
-- A task that keeps asking, while nothing else happens, is never told to wait once two cycles have
-  ended.
-- Whatever other tasks do, the one that has waited longest is never told to wait once four cycles have
-  ended, if it asks again between each end and the next, and the limit isn't changed.
-- Each `:wait` has run a slice with the whole budget, which drew no credit and paid no debt.
+- Each `:wait` has run a slice with the whole budget, which drew no credit and paid no debt. A task that
+  keeps asking, while nothing else happens, is never told to wait once two cycles have ended.
 - Unless the roots leave too little room, `:out_of_memory` takes a finished cycle that started during the
   wait, and that wasn't the first to if a slot has been written since it started. What that cycle found,
   the object, and that of any other task which has waited longest then exceed the limit. Nothing that was
@@ -234,29 +286,9 @@ that span many calls, for any calls in any order.
   waited longest would fit, no other task can take that room, and its next request for those bytes is
   granted, unless the limit has been changed or the heap has 2^32 - 1 objects.
 
-**Where the proofs stop**
-- The rules about sizes, the goal and the limit use the payloads and the goal that the heap has recorded.
-  That those are the ones you gave it is only tested.
-- Only `get`, `has`, `slot_count` and `roots` are proved never to panic. The other calls have indexes and
-  sums that are checked at run time, and the rules say nothing of a call that panics.
-- The rules about tasks cover a cycle's own books, and not the report that's made from them.
-
-## What's only tested
-- That reports are accurate, and that credit and debts aren't carried into the next cycle.
-- How early cycles start, how the pacer adapts, and how far a task in debt can take the heap past its
-  goal.
-- That the task that room is kept for is the one that began to wait first, and that a hopeless request
-  is refused at once.
-- That once `idle` has nothing to do, the heap is within its goal or has no garbage.
-- That freed arrays give back their real memory.
-- Which problem `get` or `set` fails with.
-- That a copy to or from garbage keeps only what its runs held, and not the rest of that garbage.
-- That each call gives the same answer, and each cycle the same report, as the plain heap in
-  tests/plain.tests.
-- That a program which is just one of the examples above is warned of no unproved guard, and has none
-  of this package's proofs to repeat (test/readme_example.sh).
-
 ## Speed
+There's no sweep, and starting or ending a cycle takes no longer as the heap grows.
+
 bench/frames.stet plays 20,000 frames of an interactive program with about 4 million live objects.
 On a busy virtual machine, a frame of 2,000 allocations, 4,000 reads and 4,000 writes takes about 1.7
 ms, much of it waiting for the objects that the program itself reads. The peak is 274 MB. With
@@ -278,3 +310,12 @@ times marking, allocating, waiting and copying by themselves.
 
 package.counts is a profile of bench/frames.stet, which only affects speed. After rewriting busy code,
 take it again with `stet build bench/frames.stet --profile --for-package -o tmp/frames -- tmp/frames`.
+
+## Where the code is
+marker.stet has the public calls. heap/ has the rest of that module, which is the heap's state, its
+cycle, and the rules for paying and waiting. collector/ has the modules underneath, such as the table of
+objects, marking and the pacer. The tests of the public calls are in marker.tests and tests/, filed by
+subject.
+
+Spec functions, claims and the plain heap often look like copies of the code. Keep them apart from it,
+since they're what checks it.

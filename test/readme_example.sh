@@ -34,6 +34,9 @@ peak 94416, largest slice 200
 peak 94416, largest slice 200
 END
 
+# README.md shows that output.
+awk '/^```/ { shown = /text/; next } shown' "$package/README.md" | diff - printed.txt
+
 try_example 2
 diff - printed.txt <<END
 icon: loaded
