@@ -65,6 +65,6 @@ These are the ones that neither SPEC.md nor README.md gives.
   charged for, and isn't in the account.
 - A wait ends when the task gets its object or `:out_of_memory`, gives up, or asks for a different
   number of bytes. It outlasts `:full`, a cycle's end, and a change or removal of the limit.
-- Room is only kept for an object that doesn't fit yet while the latest finished cycle started during its
-  wait, and what that cycle found and the object are within the limit. Kept room isn't part of the heap's
-  size.
+- If the object of the task that has waited longest doesn't fit yet, room is kept for it just while the
+  latest finished cycle started during that wait, and what it found and the object are within the limit.
+  None is kept for any other task, and kept room isn't part of the heap's size.

@@ -59,7 +59,7 @@ demo/main.stet is a longer example, with three tasks. Build it with
 ## What's proved
 These are the main promises. They're proved of the real, tuned code, for any calls in any order.
 
-- **Nothing that you can reach is freed.** Everything that's reachable when a cycle starts, or allocated
+- **What the roots lead to is kept.** Everything that's reachable when a cycle starts, or allocated
   during it, survives that cycle. No live object points to a freed one, and a freed object is refused for
   good, even once its memory has been reused.
 - **Garbage is freed** by the next cycle to start, unless you give it, or other garbage that leads to it,
